@@ -1,0 +1,160 @@
+// Which dogs can walk together, and what's wrong when they can't.
+import ./bonds { Bond, Bonds, Pair }
+import ./dog { DogId }
+
+// Two dogs are at ease on a walk if they're friends, or if the dog that calms them is there too.
+pub spec fn are_at_ease(bonds: Bonds, walk: [DogId], a: DogId, b: DogId) -> Bool {
+  bond = bonds.between(a, b)
+  bond is :friends or (bond is :calmed_by(calmer) and walk.has(calmer))
+}
+
+pub spec fn is_harmonious(bonds: Bonds, walk: [DogId]) -> Bool {
+  every a in walk {
+    every b in walk { a == b or are_at_ease(bonds, walk, a, b) }
+  }
+}
+
+pub spec fn has_no_quarrel(bonds: Bonds, walk: [DogId]) -> Bool {
+  every a in walk {
+    every b in walk { bonds.between(a, b) is not :quarrel }
+  }
+}
+
+// A pair that wouldn't be at ease on some walk. Its bond says why.
+pub data Flag { key pair: Pair, bond: Bond }
+
+fn flag_for(bonds: Bonds, walk: [DogId], pair: Pair) -> Flag? {
+  match bonds.of(pair) {
+    :friends => none
+    :calmed_by(calmer) if walk.has(calmer) => none
+    else => Flag { pair, bond: bonds.of(pair) }
+  }
+}
+
+table gravity(bond: Bond) -> Int {
+  :quarrel        => 3
+  :lost_calmer(_) => 2
+  :strangers      => 1
+  else            => 0
+}
+
+// Every pair on the walk that isn't at ease, with the gravest first.
+pub fn flags(bonds: Bonds, walk: [DogId]) -> List<Flag> {
+  claim every a in walk {
+    every b in walk {
+      flag = Flag { pair: Pair(a, b), bond: bonds.between(a, b) }
+      a == b or result.has(flag) == not are_at_ease(bonds, walk, a, b)
+    }
+  }
+
+  claim every flag in result { walk.has(flag.pair.first) and walk.has(flag.pair.second) }
+  claim result.is_empty() == is_harmonious(bonds, walk)
+
+  pairs_among(walk)
+    .filter_map(pair => flag_for(bonds, walk, pair))
+    .sorted_by(flag => -gravity(flag.bond))
+}
+
+pub fn pairs_among(dogs: [DogId]) -> List<Pair> {
+  claim every pair: Pair {
+    result.has(pair)
+      == (pair.first != pair.second and dogs.has(pair.first) and dogs.has(pair.second))
+  }
+
+  dogs.flat_map(a => dogs.filter(b => a < b).map(b => Pair(a, b)))
+}
+
+pub proof fn removing_a_calmer_flags_its_pairs(
+  bonds: Bonds,
+  walk: [DogId],
+  calmer: DogId,
+  a: DogId,
+  b: DogId,
+) {
+  require walk.has(a) and walk.has(b) and bonds.between(a, b) == :calmed_by(calmer)
+  claim flags(bonds, walk.filter(id => id != calmer))
+    .has(Flag { pair: Pair(a, b), bond: :calmed_by(calmer) })
+}
+
+// Why a dog can't join a pack as it is, with the gravest reason first.
+pub fn objections(bonds: Bonds, pack: [DogId], id: DogId) -> List<Flag> {
+  require not pack.has(id)
+  claim result.is_empty() == every member in pack { are_at_ease(bonds, pack, member, id) }
+
+  pack
+    .filter_map(member => flag_for(bonds, pack, Pair(member, id)))
+    .sorted_by(flag => -gravity(flag.bond))
+}
+
+pub fn can_join(bonds: Bonds, pack: [DogId], id: DogId) -> Bool {
+  not pack.has(id) and objections(bonds, pack, id).is_empty()
+}
+
+// These dogs, followed by the calm dogs that they need, and by any that those need in turn.
+pub fn with_calmers(bonds: Bonds, dogs: [DogId]) -> List<DogId> {
+  claim result.size >= dogs.size and result[..dogs.size] == dogs
+  claim every a in result {
+    every b in result {
+      if bonds.between(a, b) is :calmed_by(calmer) { result.has(calmer) }
+    }
+  }
+
+  var group: List<DogId> = copy dogs
+  while missing_calmer(bonds, group) is some(calmer) { group.push(calmer) }
+
+  group
+}
+
+fn missing_calmer(bonds: Bonds, walk: [DogId]) -> DogId? {
+  for a in walk {
+    for b in walk {
+      if bonds.between(a, b) is :calmed_by(calmer) and not walk.has(calmer) { return calmer }
+    }
+  }
+
+  none
+}
+
+// How a dog stands with a pack that's being put together.
+pub type Fit =
+  | member
+  | welcome
+  | needs(calmers: List<DogId>)  // It can join only along with these dogs.
+  | unsuitable(Flag)
+
+pub fn fit(bonds: Bonds, pack: [DogId], id: DogId) -> Fit {
+  claim (result is :member) == pack.has(id)
+  claim (result is :welcome)
+    == (not pack.has(id) and every member in pack { are_at_ease(bonds, pack, member, id) })
+  claim if result is :needs(calmers) { is_harmonious(bonds, pack + [id] + calmers) }
+
+  if pack.has(id) { return :member }
+  [gravest, ..] = objections(bonds, pack, id) else return :welcome
+  if gravest.bond is :calmed_by(_) {
+    group = with_calmers(bonds, pack + [id])
+    if flags(bonds, group).is_empty() { return :needs(group[pack.size + 1..]) }
+  }
+
+  :unsuitable(gravest)
+}
+
+// Suggests a fuller walk, by adding candidates until no more can join. Each time it takes the one
+// that leaves room for the most others, which usually gives the largest pack, but not always.
+pub fn filled(bonds: Bonds, pack: [DogId], candidates: [DogId]) -> List<DogId> {
+  require flags(bonds, pack).is_empty()
+  claim is_harmonious(bonds, result) and has_no_quarrel(bonds, result)
+  claim result.size >= pack.size and result[..pack.size] == pack
+  claim every id in candidates { not can_join(bonds, result, id) }
+
+  var walk: List<DogId> = copy pack
+  loop {
+    welcome = candidates.filter(id => can_join(bonds, walk, id))
+    best = welcome.max_by(id => room_left(bonds, walk, id, welcome)) else return walk
+    walk.push(best)
+  }
+}
+
+fn room_left(bonds: Bonds, pack: [DogId], joining: DogId, candidates: [DogId]) -> Int {
+  larger = pack + [joining]
+  candidates.count(id => can_join(bonds, larger, id))
+}
