@@ -47,7 +47,10 @@ pub fn flags(bonds: Bonds, walk: [DogId]) -> List<Flag> {
     }
   }
 
-  claim every flag in result { walk.has(flag.pair.first) and walk.has(flag.pair.second) }
+  claim every flag in result {
+    walk.has(flag.pair.first) and walk.has(flag.pair.second) and flag.bond == bonds.of(flag.pair)
+  }
+
   claim result.is_empty() == is_harmonious(bonds, walk)
 
   pairs_among(walk)

@@ -1,0 +1,217 @@
+// Plans the small walks that lead a newcomer into a pack.
+import ./bonds { Bonds, Pair }
+import ./dog { DogId }
+import ./harmony { Flag, are_at_ease }
+
+const small_walk = 3
+const largest_walk = 4
+
+// The last few introductions may be larger, to get the newcomer used to a crowd.
+const larger_walks = 2
+
+// `meeting` is the pair of strangers, and any others among `dogs` are there for company.
+pub data Walk { key meeting: Pair, dogs: List<DogId> }
+
+pub type Plan =
+  | walks(List<Walk>)
+  | blocked(List<Flag>)  // No introduction can mend these.
+
+// Who walks together in the end: the pack, the newcomer, and any calm dogs that they need.
+pub fn joined_pack(bonds: Bonds, pack: [DogId], newcomer: DogId) -> List<DogId> {
+  claim result.has(newcomer) and every id in pack { result.has(id) }
+  claim every a in result {
+    every b in result {
+      if bonds.between(a, b) is :calmed_by(calmer) { result.has(calmer) }
+    }
+  }
+
+  harmony.with_calmers(bonds, if pack.has(newcomer) { copy pack } else { pack + [newcomer] })
+}
+
+spec fn has_obstacle(bonds: Bonds, group: [DogId]) -> Bool {
+  any a in group {
+    any b in group { bonds.between(a, b) is :quarrel | :lost_calmer(_) }
+  }
+}
+
+spec fn is_safe(bonds: Bonds, walk: [DogId]) -> Bool {
+  every a in walk {
+    every b in walk {
+      match bonds.between(a, b) {
+        :calmed_by(calmer) => walk.has(calmer)
+        :quarrel | :lost_calmer(_) => false
+        else => true
+      }
+    }
+  }
+}
+
+// Whether two dogs have still never met, once these walks have been taken.
+spec fn are_strangers_after(bonds: Bonds, taken: [Walk], a: DogId, b: DogId) -> Bool {
+  a != b
+    and bonds.between(a, b) is :strangers
+    and every walk in taken { not (walk.dogs.has(a) and walk.dogs.has(b)) }
+}
+
+spec fn Walk.has_one_new_pair(self, bonds: Bonds, taken: [Walk]) -> Bool {
+  @dogs.has(@meeting.first) and @dogs.has(@meeting.second) and every a in @dogs {
+    every b in @dogs {
+      are_strangers_after(bonds, taken, a, b) == (Pair(a, b) == @meeting)
+    }
+  }
+}
+
+// Plans a walk for each pair of strangers in the group. `others` may come along for company.
+pub fn plan(bonds: Bonds, group: [DogId], others: [DogId]) -> Plan {
+  // There's always a plan, unless two of the group quarrel or have lost their calm dog.
+  claim (result is :blocked(_)) == has_obstacle(bonds, group)
+
+  // Two dogs that quarrel never share a walk, and no pair walks without its calm dog.
+  claim if result is :walks(walks) {
+    every walk in walks { is_safe(bonds, walk.dogs) }
+  }
+
+  // Each walk is small, and has exactly one pair that has never met.
+  claim if result is :walks(walks) {
+    every i in 0..walks.size {
+      walks[i].dogs.size <= 4 and walks[i].has_one_new_pair(bonds, walks[..i])
+    }
+  }
+
+  // After the last walk, everyone in the group has met.
+  claim if result is :walks(walks) {
+    every a in group {
+      every b in group { not are_strangers_after(bonds, walks, a, b) }
+    }
+  }
+
+  obstacles = obstacles_in(bonds, group)
+  if not obstacles.is_empty() { return :blocked(obstacles) }
+
+  meetings = meetings_in(bonds, group)
+  planned = List.filled_by(meetings.size, i => {
+    room = if meetings.size - i <= larger_walks { largest_walk } else { small_walk }
+    walk_for(meetings[i], bonds, meetings[..i], group, others, room)
+  })
+
+  proof have_met(bonds, planned, meetings)
+  prove every i in 0..planned.size { is_safe(bonds, planned[i].dogs) } by {
+    gentle_is_safe(bonds, planned[i], meetings[..i])
+  }
+
+  prove every i in 0..planned.size { planned[i].has_one_new_pair(bonds, planned[..i]) } by {
+    only_the_meeting_is_new(bonds, planned, meetings, i)
+  }
+
+  :walks(planned)
+}
+
+fn obstacles_in(bonds: Bonds, group: [DogId]) -> List<Flag> {
+  claim result.is_empty() == not has_obstacle(bonds, group)
+
+  found = harmony.flags(bonds, group).filter(flag => flag.bond is :quarrel | :lost_calmer(_))
+  prove if found.first() is some(flag) {
+    bonds.between(flag.pair.first, flag.pair.second) is :quarrel | :lost_calmer(_)
+  }
+
+  found
+}
+
+// Every pair of strangers in the group, once, with the easiest meeting first.
+fn meetings_in(bonds: Bonds, group: [DogId]) -> List<Pair> {
+  claim every pair: Pair {
+    result.has(pair) == (harmony.pairs_among(group).has(pair) and bonds.of(pair) is :strangers)
+  }
+
+  claim every i in 0..result.size {
+    every j in 0..i { result[i] != result[j] }
+  }
+
+  strangers = Set.of(harmony.pairs_among(group).filter(pair => bonds.of(pair) is :strangers))
+  strangers.keys().sorted_by(pair => difficulty(bonds, pair.first) + difficulty(bonds, pair.second))
+}
+
+// A dog is easier to meet for each pair that it calms, and harder for each dog that it's uneasy
+// with. Friendships don't count, so a walk that goes well doesn't reshuffle the rest of the plan.
+fn difficulty(bonds: Bonds, id: DogId) -> Int {
+  uneasy = bonds.recorded.count((pair, bond) => pair.has(id) and bond is not :friends)
+  uneasy - 2 * bonds.relying_on(id).size
+}
+
+// The walk for one meeting, once the pairs in `met` have been introduced.
+fn walk_for(
+  meeting: Pair,
+  bonds: Bonds,
+  met: [Pair],
+  group: [DogId],
+  others: [DogId],
+  room: Int,
+) -> Walk {
+  require small_walk <= room <= largest_walk
+  claim result.meeting == meeting and result.dogs.size <= room and result.is_gentle(bonds, met)
+
+  var walk = Walk { meeting, dogs: [meeting.first, meeting.second] }
+  walk.invite(group, bonds, met, room)
+
+  // A friend from outside the pack comes only if nobody in it can.
+  walk.invite(others, bonds, met, small_walk)
+  walk
+}
+
+// The two strangers are on the walk, and every other pair is at ease or has been introduced.
+spec fn Walk.is_gentle(self, bonds: Bonds, met: [Pair]) -> Bool {
+  @dogs.has(@meeting.first) and @dogs.has(@meeting.second) and every a in @dogs {
+    every b in @dogs {
+      a == b or Pair(a, b) == @meeting or met.has(Pair(a, b)) or are_at_ease(bonds, @dogs, a, b)
+    }
+  }
+}
+
+// Adds the easiest of the candidates that know everyone on the walk, while there's room.
+fn Walk.invite(edit self, candidates: [DogId], bonds: Bonds, met: [Pair], room: Int) {
+  proved require @is_gentle(bonds, met)
+  claim @is_gentle(bonds, met) and @meeting == old @meeting
+  claim @dogs.size <= max(room, old @dogs.size)
+
+  for id in candidates.sorted_by(candidate => difficulty(bonds, candidate)) {
+    if @dogs.size >= room { return }
+    if @dogs.has(id) { continue }
+    if harmony.objections(bonds, @dogs, id).all(flag => met.has(flag.pair)) { @dogs.push(id) }
+  }
+}
+
+proof fn have_met(bonds: Bonds, taken: [Walk], meetings: [Pair]) {
+  require taken.size == meetings.size
+  require every i in 0..taken.size {
+    taken[i].dogs.has(meetings[i].first) and taken[i].dogs.has(meetings[i].second)
+  }
+
+  claim every a: DogId {
+    every b: DogId {
+      not (meetings.has(Pair(a, b)) and are_strangers_after(bonds, taken, a, b))
+    }
+  }
+}
+
+// Any other strangers on a walk met on an earlier one, and no earlier one had this walk's meeting.
+proof fn only_the_meeting_is_new(bonds: Bonds, walks: [Walk], meetings: [Pair], at: Int) {
+  require walks.size == meetings.size and 0 <= at < walks.size
+  require every i in 0..walks.size {
+    walks[i].meeting == meetings[i] and walks[i].is_gentle(bonds, meetings[..i])
+  }
+
+  require every i in 0..at { meetings[i] != meetings[at] }
+  require meetings[at].first != meetings[at].second and bonds.of(meetings[at]) is :strangers
+  claim walks[at].has_one_new_pair(bonds, walks[..at])
+
+  have_met(bonds, walks[..at], meetings[..at])
+  prove every i in 0..at {
+    not (walks[i].dogs.has(meetings[at].first) and walks[i].dogs.has(meetings[at].second))
+  }
+}
+
+proof fn gentle_is_safe(bonds: Bonds, walk: Walk, met: [Pair]) {
+  require walk.is_gentle(bonds, met) and bonds.of(walk.meeting) is :strangers
+  require every pair in met { bonds.of(pair) is :strangers }
+  claim is_safe(bonds, walk.dogs)
+}
