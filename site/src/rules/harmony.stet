@@ -93,6 +93,15 @@ pub fn can_join(bonds: Bonds, pack: [DogId], id: DogId) -> Bool {
   not pack.has(id) and objections(bonds, pack, id).is_empty()
 }
 
+// Whether each of these dogs is at ease with all the others on a walk that includes them.
+pub fn are_welcome(bonds: Bonds, walk: [DogId], dogs: [DogId]) -> Bool {
+  claim result == every id in dogs {
+    every other in walk { id == other or are_at_ease(bonds, walk, id, other) }
+  }
+
+  dogs.all(id => walk.all(other => id == other or flag_for(bonds, walk, Pair(id, other)) is none))
+}
+
 // These dogs, followed by the calm dogs that they need, and by any that those need in turn.
 pub fn with_calmers(bonds: Bonds, dogs: [DogId]) -> List<DogId> {
   claim result.size >= dogs.size and result[..dogs.size] == dogs

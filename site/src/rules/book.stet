@@ -1,0 +1,172 @@
+// All that the walker has written down: her dogs, their bonds, her packs and the one on trial.
+import json { Json }
+import unicode
+import ./bonds { Bond, Bonds, Pair }
+import ./dog { Dog, DogId, Name }
+import ./harmony { is_harmonious }
+
+pub type Packs = Map<Name, Set<DogId>>
+pub type Refusal = name_taken | unknown_dog | too_few_dogs | not_at_ease
+
+// A pack is at ease when it's saved, but a later quarrel or removal can leave it flagged.
+pub type Book {
+  pub readonly dogs: Map<DogId, Dog>,
+  pub readonly bonds: Bonds,
+  pub readonly packs: Packs,
+  pub readonly trial: Set<DogId>,
+  next_id: Int,
+}
+  // Nothing refers to a dog that isn't in the book, and no id is used twice.
+  claim every pair, bond in @bonds.recorded { knows_all(@dogs, pair, bond) }
+  claim every _, pack in @packs {
+    every id in pack { @dogs.has(id) }
+  }
+  claim every id in @trial { @dogs.has(id) }
+  claim every id, _ in @dogs { Int(id) < @next_id }
+
+pub Book is Json
+
+fn knows_all(dogs: Map<DogId, Dog>, pair: Pair, bond: Bond) -> Bool {
+  if bond is :calmed_by(calmer) and not dogs.has(calmer) { return false }
+  dogs.has(pair.first) and dogs.has(pair.second)
+}
+
+pub fn Book.new() -> Book {
+  Book { dogs: Map(), bonds: Bonds(), packs: Map(), trial: Set(), next_id: 1 }
+}
+
+pub fn Book.name_of(self, id: DogId) -> Text { @dogs[id].name }
+
+pub fn Book.dog_named(self, name: Str) -> DogId? {
+  @dogs.keys().first_where(id => is_same_name(@dogs[id].name, name))
+}
+
+pub fn Book.pack_named(self, name: Str) -> Name? {
+  @packs.keys().first_where(other => is_same_name(other, name))
+}
+
+fn is_same_name(a: Str, b: Str) -> Bool { unicode.name_key(a) == unicode.name_key(b) }
+
+// The dogs that aren't in any established pack.
+pub fn Book.newcomers(self) -> List<DogId> {
+  @dogs.keys().filter(id => not @packs.any((_, pack) => pack.has(id)))
+}
+
+pub fn Book.add_dog(edit self, dog: Dog) -> DogId {
+  // A new dog is a stranger to everyone.
+  claim if succeeds {
+    every other: DogId { @bonds.between(result, other) is :strangers }
+  }
+
+  if @dog_named(dog.name) is not none { fail Refusal.name_taken }
+  id = DogId(@next_id)
+  @next_id += 1
+  @dogs[id] = dog
+  id
+}
+
+pub fn Book.change_dog(edit self, id: DogId, dog: Dog) {
+  if not @dogs.has(id) { fail Refusal.unknown_dog }
+  if @dog_named(dog.name) is some(other) and other != id { fail Refusal.name_taken }
+  @dogs[id] = dog
+}
+
+pub fn Book.remove_dog(edit self, id: DogId) {
+  claim not @dogs.has(id)
+
+  // Every pair that relied on it is flagged, and no other two dogs' bond changes.
+  claim every pair: Pair {
+    if (old @bonds).of(pair) == :calmed_by(id) {
+      @bonds.of(pair) is :lost_calmer(_)
+    } else {
+      pair.has(id) or @bonds.of(pair) == (old @bonds).of(pair)
+    }
+  }
+
+  dog = @dogs.get(id) else return
+  @bonds.forget(id, dog.name)
+  @packs = packs_without(@packs, id)
+  @trial.retain(member => member != id)
+  @dogs.retain((other, _) => other != id)
+}
+
+// A pack goes with its last dog.
+fn packs_without(packs: Packs, id: DogId) -> Packs {
+  claim are_left_from(result, packs, id)
+
+  var kept = Packs()
+  for name, pack in packs {
+    invariant are_left_from(kept, packs, id)
+
+    rest = pack.filter(member => member != id)
+    if not rest.is_empty() { kept[name] = rest }
+  }
+
+  kept
+}
+
+spec fn are_left_from(kept: Packs, packs: Packs, gone: DogId) -> Bool {
+  every name, rest in kept {
+    packs.has(name) and every id in rest { id != gone and packs[name].has(id) }
+  }
+}
+
+pub fn Book.record(edit self, pair: Pair, bond: Bond) {
+  require bond.suits(pair)
+  claim if succeeds { @bonds.of(pair) == bond }
+
+  if not knows_all(@dogs, pair, bond) { fail Refusal.unknown_dog }
+  @bonds.record(pair, bond)
+}
+
+// Adds all of these dogs to the trial pack, or none if that would raise a flag.
+pub fn Book.join_trial(edit self, joining: [DogId]) {
+  claim if fails {
+    identical(self, old self)
+  } else {
+    every id in joining {
+      @trial.has(id) and every other in @trial {
+        id == other or harmony.are_at_ease(@bonds, @trial.keys(), id, other)
+      }
+    }
+  }
+
+  if not joining.all(id => @dogs.has(id)) { fail Refusal.unknown_dog }
+  larger = Set.of(@trial.keys() + joining)
+  if not harmony.are_welcome(@bonds, larger.keys(), joining) { fail Refusal.not_at_ease }
+  @trial = larger
+}
+
+pub fn Book.leave_trial(edit self, id: DogId) { @trial.retain(member => member != id) }
+
+pub fn Book.clear_trial(edit self) { @trial.clear() }
+
+pub fn Book.fill_trial(edit self) {
+  claim if succeeds { is_harmonious(@bonds, @trial.keys()) }
+
+  if not harmony.flags(@bonds, @trial.keys()).is_empty() { fail Refusal.not_at_ease }
+  @join_trial(harmony.filled(@bonds, @trial.keys(), @dogs.keys()))
+}
+
+// Makes an established pack the trial pack, flags and all, so that it can be mended.
+pub fn Book.try_pack(edit self, name: Name) {
+  if @packs.get(name) is some(pack) { @trial = pack }
+}
+
+// Saves the trial pack, in place of any pack that has the same name.
+pub fn Book.establish_trial(edit self, name: Name) {
+  @establish(@pack_named(name) else name, @trial.keys())
+}
+
+pub fn Book.establish(edit self, name: Name, dogs: [DogId]) {
+  claim if succeeds {
+    is_harmonious(@bonds, dogs) and @packs.get(name) == Set.of(dogs)
+  }
+
+  if dogs.size < 2 { fail Refusal.too_few_dogs }
+  if not dogs.all(id => @dogs.has(id)) { fail Refusal.unknown_dog }
+  if not harmony.flags(@bonds, dogs).is_empty() { fail Refusal.not_at_ease }
+  @packs[name] = Set.of(dogs)
+}
+
+pub fn Book.disband(edit self, name: Name) { @packs.retain((other, _) => other != name) }
