@@ -7,7 +7,17 @@
   --radius: 10px;
   --font-heading: "Iowan Old Style", "Palatino Linotype", Palatino, Georgia, "Liberation Serif", serif;
   --paper: light-dark(#f8f3ea, #191719);
+  --glide: 550ms cubic-bezier(0.3, 0.1, 0.2, 1);
 }
+
+@media (prefers-reduced-motion: reduce) {
+  :root { --glide: 0s }
+}
+
+[data-strand="friends"] { --strand: light-dark(#2f7f5b, #66c497) }
+[data-strand="calmed"] { --strand: light-dark(#a2660a, #e8b04e) }
+[data-strand="quarrel"], [data-strand="lost"] { --strand: light-dark(#c43d3d, #f28585) }
+[data-strand="strangers"] { --strand: var(--primary-text) }
 
 [data-coat="white"] { --fur: #fdf9f2; --fur-shade: #e6dccd; --fur-light: #f1e8da; --backdrop: #a9cde6; --collar: #d9534f }
 [data-coat="cream"] { --fur: #f0dab2; --fur-shade: #b8966a; --fur-light: #fbf0da; --backdrop: #c9bceb; --collar: #2f8f83 }

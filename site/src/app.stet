@@ -1,13 +1,23 @@
-import ./rules/sample { sample_book }
-import ./views/portrait { Portrait }
+// A web of dog friendships, for building a pack and introducing a newcomer to one.
+import icons { Icon }
+import ./state/focus
+import ./views/threads { Legend }
+import ./views/web { Web }
 
 view Page() {
-  <main class="flow">
-    <h1>"Who Walks With Whom"</h1>
-    <div class="row" style.--portrait-size="9rem">
-      for id, dog in sample_book().dogs {
-        <figure><Portrait dog={dog}/><figcaption>{dog.name}</figcaption></figure>
-      }
-    </div>
-  </main>
+  <div class="page">
+    <header><h1><Icon name={icons.paw_print}/>"Who Walks With Whom"</h1></header>
+    <main>
+      <section class="stage" aria-label="Web">
+        <div class="frame"><Web/></div>
+        <footer>
+          <Legend/>
+          <button class="small" disabled={focus.center is none} on.click={focus.center_on(none)}>
+            <Icon name={icons.orbit}/>"Whole web"
+          </button>
+        </footer>
+      </section>
+      <aside></aside>
+    </main>
+  </div>
 }

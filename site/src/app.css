@@ -1,0 +1,34 @@
+.page { display: grid; grid-template: auto minmax(0, 1fr) / minmax(0, 1fr); height: 100dvh; min-height: 36rem }
+
+.page > header {
+  display: flex;
+  align-items: center;
+  gap: 0.5rem;
+  padding: 0.6rem 1.25rem;
+  border-bottom: 1px solid var(--border);
+}
+
+h1 { display: flex; flex: 1; align-items: center; gap: 0.5rem; margin: 0; font-size: 1.45rem; white-space: nowrap }
+h1 :global(svg) { color: var(--primary-text) }
+
+main { display: grid; grid-template: minmax(0, 1fr) / minmax(0, 1fr) clamp(23rem, 32vw, 28rem) }
+aside { display: flex; flex-direction: column; border-left: 1px solid var(--border) }
+
+.stage { display: flex; flex-direction: column; background: var(--paper) }
+.frame { flex: 1; container: web / size }
+
+.stage > footer {
+  display: flex;
+  align-items: center;
+  justify-content: space-between;
+  gap: 1rem;
+  padding: 0.4rem 1.25rem 0.7rem;
+}
+
+@media (width < 56rem) {
+  .page, main { display: block; height: auto }
+  .page > header, .stage > footer { padding-inline: 0.75rem }
+  h1 { font-size: 1.15rem }
+  .frame { flex: none; height: 36rem }
+  aside { border-left: 0; border-top: 1px solid var(--border) }
+}

@@ -1,0 +1,82 @@
+.web {
+  position: relative;
+  width: 100cqw;
+  height: 100cqh;
+
+  /* Everything in a knot is sized from the room that the layout leaves for one dog. */
+  --cell-width: calc(100cqw / var(--columns));
+  --cell: min(var(--cell-width) * 0.88, 100cqh / var(--rows), 7.5rem);
+
+  /* Names hang below their portraits, so the bottom needs more of the margin than the top. */
+  translate: 0 calc(var(--cell) * -0.15);
+}
+
+.knot {
+  --portrait-size: calc(var(--cell) * 0.55);
+  position: absolute;
+  left: var(--x);
+  top: var(--y);
+  display: block;
+  width: auto;
+  min-height: 0;
+  padding: 0;
+  border-radius: 50%;
+  translate: -50% -50%;
+  cursor: pointer;
+  transition: left var(--glide), top var(--glide);
+}
+
+.knot[aria-current="true"] { --portrait-size: calc(var(--cell) * 0.92) }
+.knot:is(:hover, :focus-visible) { z-index: 1 }
+
+.medal {
+  position: relative;
+  display: block;
+  border-radius: 50%;
+  background: var(--paper);
+  box-shadow: 0 0 0 3px var(--paper);
+  transition: scale 150ms, box-shadow 300ms;
+}
+
+.medal > :global(.portrait) {
+  transition: width var(--glide), height var(--glide), opacity 300ms, filter 300ms;
+}
+
+.knot:hover .medal { scale: 1.07 }
+
+.words {
+  position: absolute;
+  top: calc(100% + var(--cell) * 0.05);
+  left: 50%;
+  display: flex;
+  flex-direction: column;
+  align-items: center;
+  width: max-content;
+  max-width: calc(var(--cell-width) * 1.05);
+  translate: -50%;
+  font-size: min(var(--cell) * 0.14, 0.9rem);
+  line-height: 1.15;
+  text-align: center;
+  white-space: normal;
+}
+
+.words > * {
+  max-width: 100%;
+  padding: 0 0.25em;
+  overflow: hidden;
+  border-radius: 0.4em;
+  background: color-mix(in srgb, var(--paper) 88%, transparent);
+}
+
+.words b { text-overflow: ellipsis; white-space: nowrap }
+.knot[aria-current="true"] b { font: 700 1.45em/1.15 var(--font-heading) }
+
+/* In a tall frame the web is turned on its side, and threads.css does the same. */
+@container web (orientation: portrait) {
+  .web {
+    --cell-width: calc(100cqw / var(--rows));
+    --cell: min(var(--cell-width) * 1.3, 92cqh / var(--columns), 7.5rem);
+  }
+
+  .knot { left: var(--y); top: var(--x) }
+}

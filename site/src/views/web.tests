@@ -1,0 +1,37 @@
+import test_tabs { BrowserTab, css, open_tab, wait }
+
+with test_tabs
+
+fn middle_of(tab: BrowserTab, name: Str) -> Point {
+  web = tab.bounding_box(css(".threads"))
+  knot = tab.bounding_box(css("[data-dog={name}]"))
+  Point {
+    x: 100.0 * (knot.x + knot.width / 2.0 - web.x) / web.width,
+    y: 100.0 * (knot.y + knot.height / 2.0 - web.y) / web.height,
+  }
+}
+
+test "centering a dog picks out its own bonds" {
+  tab = open_tab("/")
+  tab.click("Center Fernet")
+  expect tab.texts(css(".knot[aria-current=true] b")) == ["Fernet"]
+  expect tab.count(css(".threads .spoke")) == 6
+  for (pair, strand) in [
+    ("Rocco Fernet", "quarrel"), ("Fernet Chispa", "calmed"), ("Negra Fernet", "friends"),
+  ] {
+    expect tab.attribute(css(".spoke[data-pair='{pair}']"), "data-strand") == strand
+  }
+
+  tab.click("Whole web")
+  expect tab.count(css(".threads .spoke")) == 0 and tab.count(css(".knot")) == 16
+}
+
+test "a thread runs between its own two dogs" {
+  tab = open_tab("/")
+  path = tab.attribute(css("[data-pair='Rocco Fernet']"), "d") else panic("no thread")
+  numbers =
+    path.replace("M", "").replace("Q", "").words().list().filter_map(word => word.to_float())
+  (from, to) = (middle_of(tab, "Rocco"), middle_of(tab, "Fernet"))
+  expect (numbers[0] - from.x).hypot(numbers[1] - from.y) < 0.5
+  expect (numbers[4] - to.x).hypot(numbers[5] - to.y) < 0.5
+}
