@@ -7,6 +7,9 @@
   --radius: 10px;
   --font-heading: "Iowan Old Style", "Palatino Linotype", Palatino, Georgia, "Liberation Serif", serif;
   --paper: light-dark(#f8f3ea, #191719);
+  --friendly: light-dark(#2f7f5b, #66c497);
+  --careful: light-dark(#a2660a, #e8b04e);
+  --hostile: light-dark(#c43d3d, #f28585);
   --glide: 550ms cubic-bezier(0.3, 0.1, 0.2, 1);
 }
 
@@ -14,9 +17,19 @@
   :root { --glide: 0s }
 }
 
-[data-strand="friends"] { --strand: light-dark(#2f7f5b, #66c497) }
-[data-strand="calmed"] { --strand: light-dark(#a2660a, #e8b04e) }
-[data-strand="quarrel"], [data-strand="lost"] { --strand: light-dark(#c43d3d, #f28585) }
+h2 { font-size: 1.3rem }
+h3 { font-size: 1.1rem }
+
+/* A portrait or an icon, some words that take the spare room, and then any buttons. */
+.line { display: flex; align-items: center; gap: 0.6rem }
+.line > .grow { flex: 1; min-width: 0; overflow-wrap: anywhere }
+.line > :is(svg, button) { flex: none }
+.bare { margin: 0; padding: 0; list-style: none }
+.bare > li { margin: 0 }
+
+[data-strand="friends"] { --strand: var(--friendly) }
+[data-strand="calmed"] { --strand: var(--careful) }
+[data-strand="quarrel"], [data-strand="lost"] { --strand: var(--hostile) }
 [data-strand="strangers"] { --strand: var(--primary-text) }
 
 [data-coat="white"] { --fur: #fdf9f2; --fur-shade: #e6dccd; --fur-light: #f1e8da; --backdrop: #a9cde6; --collar: #d9534f }

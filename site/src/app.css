@@ -14,6 +14,17 @@ h1 :global(svg) { color: var(--primary-text) }
 main { display: grid; grid-template: minmax(0, 1fr) / minmax(0, 1fr) clamp(23rem, 32vw, 28rem) }
 aside { display: flex; flex-direction: column; border-left: 1px solid var(--border) }
 
+.panel {
+  position: relative;
+  display: grid;
+  flex: 1;
+  grid-template-columns: minmax(0, 1fr);
+  align-content: start;
+  gap: 1.5rem;
+  padding: 1.1rem 1.25rem 2rem;
+  overflow-y: auto;
+}
+
 .stage { display: flex; flex-direction: column; background: var(--paper) }
 .frame { flex: 1; container: web / size }
 

@@ -1,7 +1,9 @@
 // A web of dog friendships, for building a pack and introducing a newcomer to one.
 import icons { Icon }
+import widgets/toasts
 import ./state/focus
 import ./views/threads { Legend }
+import ./views/trial { TrialPanel }
 import ./views/web { Web }
 
 view Page() {
@@ -17,7 +19,8 @@ view Page() {
           </button>
         </footer>
       </section>
-      <aside></aside>
+      <aside><div class="panel"><TrialPanel/></div></aside>
     </main>
+    <toasts.ToastList/>
   </div>
 }

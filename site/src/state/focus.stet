@@ -1,5 +1,6 @@
 // What the walker is looking at.
 import ../rules/dog { DogId }
+import ../rules/tags
 import ./notebook
 
 var chosen: DogId? = notebook.trial.last()
@@ -8,3 +9,10 @@ var chosen: DogId? = notebook.trial.last()
 pub live center: DogId? = if @chosen is some(id) and notebook.book.dogs.has(id) { id } else { none }
 
 pub fn center_on(id: DogId?) { @chosen = id }
+
+// Adds a companion to the trial pack, and moves on to it.
+pub fn follow(id: DogId) {
+  joining = tags.party(notebook.book, @center).filter(dog => not notebook.trial.has(dog)) + [id]
+  notebook.attempt(book => book.join_trial(joining))
+  center_on(id)
+}

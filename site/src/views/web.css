@@ -71,6 +71,44 @@
 .words b { text-overflow: ellipsis; white-space: nowrap }
 .knot[aria-current="true"] b { font: 700 1.45em/1.15 var(--font-heading) }
 
+.words small { color: var(--tone, var(--muted-foreground)); font-size: 0.86em; font-weight: 400 }
+
+.pin {
+  position: absolute;
+  right: -0.2em;
+  bottom: -0.1em;
+  display: grid;
+  place-items: center;
+  width: 1.6em;
+  height: 1.6em;
+  border-radius: 50%;
+  background: var(--tone);
+  box-shadow: 0 0 0 2px var(--paper);
+  color: var(--paper);
+  font-size: calc(var(--cell) * 0.115);
+  font-weight: 700;
+  line-height: 1;
+}
+
+.pin :global(svg) { width: 1.05em; height: 1.05em; stroke-width: 3.25 }
+[aria-current="true"] .pin { right: 0.2em; bottom: 0.2em; font-size: calc(var(--cell) * 0.14) }
+
+[data-standing="welcome"] { --tone: var(--friendly) }
+[data-standing="member"] { --tone: var(--primary-text) }
+[data-standing="flagged"], [data-standing="quarreling"] { --tone: var(--hostile) }
+
+:is([data-standing="member"], [data-standing="flagged"]) .medal {
+  box-shadow: 0 0 0 2px var(--paper), 0 0 0 5px var(--tone);
+}
+
+/* Only the portrait fades, so that the reason stays easy to read. */
+:is([data-standing="faded"], [data-standing="quarreling"]) :global(.portrait) {
+  opacity: 0.4;
+  filter: grayscale(0.8);
+}
+
+:is([data-standing="faded"], [data-standing="quarreling"]) b { color: var(--muted-foreground) }
+
 /* In a tall frame the web is turned on its side, and threads.css does the same. */
 @container web (orientation: portrait) {
   .web {

@@ -1,9 +1,10 @@
 // The web: a button for each dog, over a thread for each bond.
+import icons { Icon }
 import extra/zoomable { Zoomable }
-import ../rules/bonds { Bond, Pair }
 import ../rules/book { Book }
 import ../rules/dog { Dog, DogId }
 import ../rules/layout { Layout, Point }
+import ../rules/tags { Tag }
 import ../state/focus
 import ../state/notebook
 import ./portrait { Portrait }
@@ -20,6 +21,7 @@ fn arrange(book: Book, center: DogId?) -> Layout {
 pub view Web() {
   var pointed_at: DogId? = none
   live places = arrange(notebook.book, focus.center)
+  live tags_by_dog = tags.for_trial(notebook.book, focus.center)
 
   <Zoomable label="The web of dogs" fills={true} most={4.0}>
     <div class="web" style.--columns={@places.width} style.--rows={@places.height}>
@@ -28,6 +30,7 @@ pub view Web() {
         <Knot
           id={id}
           dog={dog}
+          tag={@tags_by_dog[id]}
           place={@places.percent(id)}
           on.point={@pointed_at = if value { id } else { none }}
         />
@@ -36,19 +39,44 @@ pub view Web() {
   </Zoomable>
 }
 
-view Knot(id: DogId, dog: Dog, place: Point, on.point: Bool) {
+view Knot(id: DogId, dog: Dog, tag: Tag, place: Point, on.point: Bool) {
+  fn choose(click: PointerEvent) {
+    // The dogs move at a click, so the second half of a double click may land on another.
+    if click.click_count > 1 { return }
+    if tag.standing is :welcome { focus.follow(id) } else { focus.center_on(id) }
+  }
+
+  // The frame would zoom at a double click. It still hears fingers, which may be pinching it.
+  fn keep_from_frame(press: PointerEvent) {
+    if not press.touch { press.stop_propagation() }
+  }
+
   <button
     class="plain knot"
-    aria-label="Center {dog.name}"
+    aria-label={if tag.standing is :welcome { "Follow {dog.name}" } else { "Center {dog.name}" }}
+    aria-description={tag.caption}
     aria-current={focus.center == id}
     data-dog={dog.name}
+    data-standing={tag.standing}
     style.--x="{place.x}%"
     style.--y="{place.y}%"
-    on.click={focus.center_on(id)}
+    on.click={choose(event)}
+    on.pointerdown={keep_from_frame(event)}
     on.pointerenter={on.point(true)}
     on.pointerleave={on.point(false)}
   >
-    <span class="medal"><Portrait dog={dog}/></span>
-    <span class="words"><b>{dog.name}</b></span>
+    <span class="medal">
+      <Portrait dog={dog}/>
+      match tag.standing {
+        :welcome => <span class="pin"><Icon name={icons.plus}/></span>
+        :member => <span class="pin"><Icon name={icons.check}/></span>
+        :flagged => <span class="pin"><Icon name={icons.flag}/></span>
+        else => {}
+      }
+    </span>
+    <span class="words">
+      <b>{dog.name}</b>
+      if not tag.caption.is_empty() { <small>{tag.caption}</small> }
+    </span>
   </button>
 }

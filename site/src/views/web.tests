@@ -1,4 +1,4 @@
-import test_tabs { BrowserTab, css, open_tab, wait }
+import test_tabs { BrowserTab, css, open_blank_tab, open_tab, wait }
 
 with test_tabs
 
@@ -34,4 +34,16 @@ test "a thread runs between its own two dogs" {
   (from, to) = (middle_of(tab, "Rocco"), middle_of(tab, "Fernet"))
   expect (numbers[0] - from.x).hypot(numbers[1] - from.y) < 0.5
   expect (numbers[4] - to.x).hypot(numbers[5] - to.y) < 0.5
+}
+
+test "a finger can choose a dog while the web is zoomed in" {
+  tab = open_blank_tab()
+  tab.add_touch_screen()
+  tab.visit("/")
+  tab.tap("Leave Luna home")
+  tab.tap("Zoom in")
+  wait(1s)
+  tab.tap("Follow Luna")
+  expect tab.is_visible("Leave Luna home")
+  expect tab.bounding_box(css(".threads")).x < 0.0
 }

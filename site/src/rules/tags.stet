@@ -1,0 +1,48 @@
+// What the web says about each dog.
+import ./book { Book }
+import ./dog { DogId }
+import ./harmony
+import ./wording
+
+pub type Standing = neutral | member | flagged | welcome | faded | quarreling
+
+pub data Tag { standing: Standing = :neutral, caption: Text = "" }
+
+// The dogs that a companion would be joining. An empty trial pack starts from the centered dog.
+pub fn party(book: Book, center: DogId?) -> List<DogId> {
+  if book.trial.is_empty() and center is some(id) { [id] } else { book.trial.keys() }
+}
+
+// How each dog stands with the trial pack.
+pub fn for_trial(book: Book, center: DogId?) -> Map<DogId, Tag> {
+  pack = party(book, center)
+  flags = harmony.flags(book.bonds, pack)
+  Map.of(book.dogs.keys(), id => (id, trial_tag(book, pack, flags, id)))
+}
+
+fn trial_tag(book: Book, pack: [DogId], flags: [harmony.Flag], id: DogId) -> Tag {
+  if pack.is_empty() { return Tag {} }
+  if flags.first_where(flag => flag.pair.has(id)) is some(flag) {
+    return Tag { standing: :flagged, caption: wording.reason(book, flag, id) }
+  }
+
+  match harmony.fit(book.bonds, pack, id) {
+    :member if book.trial.has(id) => Tag { standing: :member, caption: "In the pack" }
+    :member => Tag { caption: "Starts the pack" }
+    :welcome => Tag { standing: :welcome, caption: thanks(book, pack, id) }
+    :needs(calmers) => Tag { standing: :faded, caption: "Needs {wording.names(book, calmers)} too" }
+    :unsuitable(flag) => unsuitable(book, flag, id)
+  }
+}
+
+fn unsuitable(book: Book, flag: harmony.Flag, id: DogId) -> Tag {
+  standing: Standing = if flag.bond is :quarrel { :quarreling } else { :faded }
+  Tag { standing, caption: wording.reason(book, flag, id) }
+}
+
+// Names the members without whom a welcome dog couldn't come.
+fn thanks(book: Book, pack: [DogId], id: DogId) -> Text {
+  calmers =
+    pack.filter(calmer => pack.any(member => book.bonds.between(member, id) == :calmed_by(calmer)))
+  if calmers.is_empty() { "" } else { "Calmed by {wording.names(book, calmers)}" }
+}

@@ -1,0 +1,41 @@
+// Puts the rules' findings into words.
+import ./book { Book, Refusal }
+import ./dog { DogId }
+import ./harmony { Flag }
+
+// Gives "Tango", "Tango and Luna" or "Tango, Luna and Rocco".
+pub fn names(book: Book, ids: [DogId]) -> Text {
+  all = ids.map(id => book.name_of(id))
+  if all.size < 2 { return all.join("") }
+  "{all[..all.size - 1].join(", ")} and {all[all.size - 1]}"
+}
+
+// A few words to go under one of the flagged pair.
+pub fn reason(book: Book, flag: Flag, id: DogId) -> Text {
+  other = book.name_of(flag.pair.other_than(id))
+  match flag.bond {
+    :quarrel => "Quarrels with {other}"
+    :strangers => "Hasn't met {other}"
+    :calmed_by(calmer) => "Needs {book.name_of(calmer)} too"
+    :lost_calmer(_) => "Uneasy with {other}"
+    :friends => panic("friends are never flagged")
+  }
+}
+
+pub fn sentence(book: Book, flag: Flag) -> Text {
+  both = names(book, [flag.pair.first, flag.pair.second])
+  match flag.bond {
+    :quarrel => "{both} quarrel."
+    :strangers => "{both} have never met."
+    :calmed_by(calmer) => "{both} behave only when {book.name_of(calmer)} comes too."
+    :lost_calmer(name) => "{both} relied on {name}, who has left."
+    :friends => panic("friends are never flagged")
+  }
+}
+
+pub table refusal(why: Refusal) -> Str {
+  :name_taken   => "Another dog has that name. Add an initial to tell them apart."
+  :unknown_dog  => "That dog is no longer in your book."
+  :too_few_dogs => "A pack needs at least two dogs."
+  :not_at_ease  => "Those dogs can't walk together."
+}

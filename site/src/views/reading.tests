@@ -1,0 +1,18 @@
+// Ways to read the page back, which the page tests share.
+import test_tabs { BrowserTab, css }
+
+pub fn trial_pack(tab: BrowserTab) -> List<Text> { tab.texts(css(".members li")) }
+
+pub fn centered(tab: BrowserTab) -> List<Text> { tab.texts(css(".knot[aria-current=true] b")) }
+
+pub fn standing(tab: BrowserTab, name: Str) -> List<Text> {
+  tab.texts(css("[data-standing={name}] b"))
+}
+
+pub fn caption(tab: BrowserTab, dog: Str) -> Text {
+  tab.texts(css("[data-dog={dog}] small")).join("")
+}
+
+pub fn flags_in(tab: BrowserTab, selector: Str) -> List<Text> {
+  tab.texts(css("{selector} .flags li"))
+}

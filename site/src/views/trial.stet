@@ -1,0 +1,104 @@
+// The panel in which the trial pack takes shape.
+import icons { Icon }
+import ../rules/dog { DogId }
+import ../rules/harmony { Flag }
+import ../rules/wording
+import ../state/focus
+import ../state/notebook
+import ./flags { Flags }
+import ./portrait { Portrait }
+
+live flags = harmony.flags(notebook.book.bonds, notebook.trial)
+
+live welcome =
+  notebook.everyone.filter(id => harmony.can_join(notebook.book.bonds, notebook.trial, id))
+
+live summary: Text = {
+  dogs = notebook.trial.size.with_noun("dog", "dogs")
+  if notebook.trial.is_empty() {
+    "Center a dog, and then follow its companions."
+  } else if not @flags.is_empty() {
+    "Not ready to walk: {@flags.size.with_noun("pair is", "pairs are")} flagged."
+  } else if @welcome.is_empty() {
+    "{dogs}, at ease. Nobody else fits."
+  } else {
+    "{dogs}, at ease. {@welcome.size.with_noun("other", "others")} could come next."
+  }
+}
+
+pub view TrialPanel() {
+  <section class="trial stack">
+    <header class="line">
+      <h2 class="grow">"Trial pack"</h2>
+      <button
+        class="small"
+        disabled={@welcome.is_empty() or not @flags.is_empty()}
+        on.click={notebook.attempt(book => book.fill_trial())}
+      >
+        <Icon name={icons.sparkles}/>"Fill it for me"
+      </button>
+      <button class="small ghost" disabled={notebook.trial.is_empty()} on.click={start_over()}>
+        "Clear"
+      </button>
+    </header>
+    <p class="muted" role="status">{@summary}</p>
+    <ul class="members bare" aria-label="Dogs in the trial pack" tabindex="-1">
+      for id in notebook.trial { <Member id={id}/> }
+    </ul>
+    <Flags flags={@flags}/>
+    for calmer in @welcome {
+      if not @flags.any(flag => flag.bond == :calmed_by(calmer)) { continue }
+      <button on.click={join([calmer])}>"Bring {notebook.book.name_of(calmer)} along"</button>
+    }
+  </section>
+  if focus.center is some(id) and not notebook.trial.has(id) { <Candidate id={id}/> }
+}
+
+fn start_over() {
+  notebook.attempt(book => book.clear_trial())
+  focus.center_on(none)
+}
+
+fn join(dogs: [DogId]) { notebook.attempt(book => book.join_trial(dogs)) }
+
+view Member(id: DogId) {
+  fn leave(click: PointerEvent) {
+    leaving = id
+    if click.click_count <= 1 { notebook.attempt(book => book.leave_trial(leaving)) }
+  }
+
+  dog = notebook.book.dogs.get(id) else return
+
+  <li class="line" class.flagged={@flags.any(flag => flag.pair.has(id))}>
+    <Portrait dog={dog}/>
+    <span class="grow">{dog.name}</span>
+    <button class="icon ghost small" aria-label="Leave {dog.name} home" on.click={leave(event)}>
+      <Icon name={icons.x}/>
+    </button>
+  </li>
+}
+
+// All that stands between the centered dog and the trial pack, and what can be done about it.
+view Candidate(id: DogId) {
+  (book, trial) = (notebook.book, notebook.trial)
+  dog = book.dogs.get(id) else return
+  fit = harmony.fit(book.bonds, trial, id)
+
+  if fit is :member { return }
+
+  <section class="candidate card stack">
+    <header class="line">
+      <Portrait dog={dog}/>
+      <h3 class="grow">
+        if fit is :welcome { "{dog.name} can come" } else { "Why not {dog.name}?" }
+      </h3>
+      if fit is :welcome { <button on.click={join([id])}>"Add to the pack"</button> }
+    </header>
+    <Flags flags={harmony.objections(book.bonds, trial, id)}/>
+    if fit is :needs(calmers) {
+      <button on.click={join([id] + calmers)}>
+        "Add {wording.names(book, [id] + calmers)} together"
+      </button>
+    }
+  </section>
+}

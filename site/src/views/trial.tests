@@ -1,0 +1,81 @@
+import test_tabs { css, open_tab, wait }
+import ./reading { caption, centered, flags_in, standing, trial_pack }
+
+with test_tabs
+
+test "unsuitable dogs fade, each with its reason" {
+  tab = open_tab("/")
+  expect trial_pack(tab) == ["Tango", "Luna"]
+  expect standing(tab, "welcome") == ["Rocco", "Milanesa", "Frida", "Negra", "Pampa", "Canela"]
+  expect tab.is_visible("2 dogs, at ease. 6 others could come next.")
+  expect standing(tab, "quarreling") == ["Lobo"] and standing(tab, "faded").size == 7
+  expect caption(tab, "Lobo") == "Quarrels with Luna"
+  expect caption(tab, "Truco") == "Hasn't met Tango"
+  expect caption(tab, "Chispa") == "Needs Negra too"
+  expect caption(tab, "Rocco") == "Calmed by Tango"
+}
+
+test "following a companion adds it, centers it and narrows the choice" {
+  tab = open_tab("/")
+  tab.click("Follow Milanesa")
+  expect centered(tab) == ["Milanesa"] and standing(tab, "welcome") == ["Rocco", "Frida"]
+  expect caption(tab, "Pampa") == "Quarrels with Milanesa"
+  tab.reload()
+  expect trial_pack(tab) == ["Tango", "Luna", "Milanesa"]
+}
+
+test "a new pack starts from the centered dog" {
+  tab = open_tab("/")
+  tab.click("Clear")
+  expect centered(tab) == [] and standing(tab, "neutral").size == 16
+  tab.click("Center Mora")
+  expect trial_pack(tab) == [] and standing(tab, "welcome") == ["Canela"]
+  tab.click("Follow Canela")
+  expect trial_pack(tab) == ["Mora", "Canela"]
+  expect tab.is_visible("2 dogs, at ease. Nobody else fits.")
+}
+
+test "a faded dog can be centered to see all its reasons, and isn't added" {
+  tab = open_tab("/")
+  tab.click("Center Lobo")
+  expect trial_pack(tab) == ["Tango", "Luna"]
+  expect flags_in(tab, ".candidate") == ["Luna and Lobo quarrel.", "Tango and Lobo have never met."]
+  tab.click("Center Chispa")
+  tab.click("Add Chispa and Negra together")
+  expect trial_pack(tab) == ["Tango", "Luna", "Chispa", "Negra"]
+}
+
+test "leaving the calm dog home flags every pair that relied on it" {
+  tab = open_tab("/")
+  for name in ["Rocco", "Milanesa", "Frida"] { tab.click("Follow {name}") }
+  tab.click("Leave Tango home")
+  expect flags_in(tab, ".trial") == [
+    "Luna and Rocco behave only when Tango comes too.",
+    "Rocco and Milanesa behave only when Tango comes too.",
+  ]
+  expect standing(tab, "flagged") == ["Luna", "Rocco", "Milanesa"]
+  expect tab.is_visible("Not ready to walk: 2 pairs are flagged.")
+  expect tab.is_disabled("Fill it for me")
+  tab.click("Bring Tango along")
+  expect flags_in(tab, ".trial") == []
+}
+
+test "filling the pack takes everyone who fits, and nobody who quarrels" {
+  tab = open_tab("/")
+  tab.click("Follow Pampa")
+  tab.click("Follow Negra")
+  tab.click("Fill it for me")
+  expect trial_pack(tab) == ["Tango", "Luna", "Pampa", "Negra", "Chispa"]
+  expect tab.is_disabled("Fill it for me")
+}
+
+test "a double click follows one dog, and doesn't zoom the web" {
+  tab = open_tab("/")
+  web = tab.bounding_box(css(".threads"))
+  tab.double_click("Follow Frida")
+  expect trial_pack(tab) == ["Tango", "Luna", "Frida"]
+  wait(1s)
+  expect tab.bounding_box(css(".threads")).width == web.width
+  tab.double_click("Leave Luna home")
+  expect trial_pack(tab) == ["Tango", "Frida"]
+}
