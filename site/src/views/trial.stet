@@ -7,6 +7,7 @@ import ../state/focus
 import ../state/notebook
 import ./flags { Flags }
 import ./portrait { Portrait }
+import ./street { Street }
 
 live flags = harmony.flags(notebook.book.bonds, notebook.trial)
 
@@ -41,6 +42,7 @@ pub view TrialPanel() {
         "Clear"
       </button>
     </header>
+    <Street dogs={notebook.trial} flags={@flags}/>
     <p class="muted" role="status">{@summary}</p>
     <ul class="members bare" aria-label="Dogs in the trial pack" tabindex="-1">
       for id in notebook.trial { <Member id={id}/> }
