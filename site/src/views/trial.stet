@@ -63,18 +63,15 @@ fn start_over() {
 
 fn join(dogs: [DogId]) { notebook.attempt(book => book.join_trial(dogs)) }
 
-view Member(id: DogId) {
-  fn leave(click: PointerEvent) {
-    leaving = id
-    if click.click_count <= 1 { notebook.attempt(book => book.leave_trial(leaving)) }
-  }
+fn leave(id: DogId) { notebook.attempt(book => book.leave_trial(id)) }
 
+view Member(id: DogId) {
   dog = notebook.book.dogs.get(id) else return
 
   <li class="line" class.flagged={@flags.any(flag => flag.pair.has(id))}>
     <Portrait dog={dog}/>
     <span class="grow">{dog.name}</span>
-    <button class="icon ghost small" aria-label="Leave {dog.name} home" on.click={leave(event)}>
+    <button class="icon ghost small" aria-label="Leave {dog.name} home" on.click={leave(id)}>
       <Icon name={icons.x}/>
     </button>
   </li>

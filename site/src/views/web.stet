@@ -40,9 +40,7 @@ pub view Web() {
 }
 
 view Knot(id: DogId, dog: Dog, tag: Tag, place: Point, on.point: Bool) {
-  fn choose(click: PointerEvent) {
-    // The dogs move at a click, so the second half of a double click may land on another.
-    if click.click_count > 1 { return }
+  fn choose() {
     if tag.standing is :welcome { focus.follow(id) } else { focus.center_on(id) }
   }
 
@@ -60,7 +58,7 @@ view Knot(id: DogId, dog: Dog, tag: Tag, place: Point, on.point: Bool) {
     data-standing={tag.standing}
     style.--x="{place.x}%"
     style.--y="{place.y}%"
-    on.click={choose(event)}
+    on.click={choose()}
     on.pointerdown={keep_from_frame(event)}
     on.pointerenter={on.point(true)}
     on.pointerleave={on.point(false)}
