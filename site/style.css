@@ -17,12 +17,18 @@
   :root { --glide: 0s }
 }
 
-h2 { font-size: 1.3rem }
-h3 { font-size: 1.1rem }
+h2, h3 { margin: 0; font-family: var(--font-heading); overflow-wrap: anywhere }
+h2 { font-size: 1.35rem }
+h3 { font-size: 1.15rem }
+[tabindex="-1"]:is(section, ul, ol) { outline: none }
+
+.stack { --gap: 0.7rem }
+.card { padding: 0.85rem }
 
 /* A portrait or an icon, some words that take the spare room, and then any buttons. */
-.line { display: flex; align-items: center; gap: 0.6rem }
+.line { display: flex; flex-direction: row; align-items: center; gap: 0.6rem; margin: 0 }
 .line > .grow { flex: 1; min-width: 0; overflow-wrap: anywhere }
+.grow > small { display: block; color: var(--muted-foreground); line-height: 1.3 }
 .line > :is(svg, button) { flex: none }
 .bare { margin: 0; padding: 0; list-style: none }
 .bare > li { margin: 0 }

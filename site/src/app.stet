@@ -1,6 +1,7 @@
 // A web of dog friendships, for building a pack and introducing a newcomer to one.
 import icons { Icon }
 import widgets/toasts
+import widgets/tooltips
 import ./state/focus
 import ./views/threads { Legend }
 import ./views/trial { TrialPanel }
@@ -22,5 +23,6 @@ view Page() {
       <aside><div class="panel"><TrialPanel/></div></aside>
     </main>
     <toasts.ToastList/>
+    <tooltips.Tooltips/>
   </div>
 }

@@ -16,3 +16,7 @@ pub fn caption(tab: BrowserTab, dog: Str) -> Text {
 pub fn flags_in(tab: BrowserTab, selector: Str) -> List<Text> {
   tab.texts(css("{selector} .flags li"))
 }
+
+pub fn members_of(tab: BrowserTab, pack: Str) -> List<Text> {
+  tab.texts(css("article[aria-label='{pack}'] .grow small"))
+}

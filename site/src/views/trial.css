@@ -1,4 +1,4 @@
-.members { --portrait-size: 1.75rem; display: flex; flex-wrap: wrap; gap: 0.4rem; outline: none }
+.members { --portrait-size: 1.75rem; display: flex; flex-wrap: wrap; gap: 0.4rem }
 
 .members li {
   gap: 0.35rem;

@@ -6,6 +6,7 @@ import ../rules/wording
 import ../state/focus
 import ../state/notebook
 import ./flags { Flags }
+import ./packs { Packs, SaveForm }
 import ./portrait { Portrait }
 import ./street { Street }
 
@@ -52,8 +53,10 @@ pub view TrialPanel() {
       if not @flags.any(flag => flag.bond == :calmed_by(calmer)) { continue }
       <button on.click={join([calmer])}>"Bring {notebook.book.name_of(calmer)} along"</button>
     }
+    if notebook.trial.size > 1 and @flags.is_empty() { <SaveForm/> }
   </section>
   if focus.center is some(id) and not notebook.trial.has(id) { <Candidate id={id}/> }
+  <Packs/>
 }
 
 fn start_over() {
