@@ -38,6 +38,7 @@ aside { display: flex; flex-direction: column; border-left: 1px solid var(--bord
 
 @media (width < 56rem) {
   .page, main { display: block; height: auto }
+  .page > header { flex-wrap: wrap }
   .page > header, .stage > footer { padding-inline: 0.75rem }
   h1 { font-size: 1.15rem }
   .frame { flex: none; height: 36rem }

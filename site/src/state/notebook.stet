@@ -1,16 +1,22 @@
 // The walker's book, which is kept in the browser.
 import locale
 import storage
+import extra/undo
 import widgets/toasts
 import ../rules/book { Book, Refusal }
 import ../rules/dog { DogId }
 import ../rules/sample { sample_book }
 import ../rules/wording
 
-live saved = storage.slot("book", sample_book(), area: :unsent)
+var history = undo.History<Book>.new(max_steps: 200)
+
+// Undoing past another tab's change would erase it.
+live saved = storage.slot("book", sample_book(), area: :unsent, on.outside_change: @history.clear())
 
 pub live book = @saved.value
 pub live trial = @book.trial.keys()
+pub live can_undo = @history.can_undo()
+pub live can_redo = @history.can_redo()
 
 // All the dogs, in alphabetical order.
 pub live everyone: List<DogId> = {
@@ -20,7 +26,10 @@ pub live everyone: List<DogId> = {
 }
 
 pub fn change<R: Owned>(make_change: pure fn(edit Book) -> R fails Refusal) -> R fails Refusal {
-  @saved.change(make_change)
+  // The newest saved book may be ahead of the one on the screen.
+  (before, answer) = @saved.change(newest => (copy newest, make_change(edit newest)))
+  if @book != before { @history.record(before) }
+  answer
 }
 
 // For a change that's offered only when it's allowed, though another tab may have got there first.
@@ -31,4 +40,14 @@ pub fn attempt(make_change: pure fn(edit Book) fails Refusal) -> ignorable Bool 
   }
 
   true
+}
+
+pub fn step_back() {
+  var restored = copy @book
+  if @history.undo(edit restored) { @saved.set(restored) }
+}
+
+pub fn step_forward() {
+  var restored = copy @book
+  if @history.redo(edit restored) { @saved.set(restored) }
 }

@@ -1,3 +1,4 @@
+// Small ways to show which dogs a row is about.
 import ../rules/dog { DogId }
 import ../state/notebook
 import ./portrait { Portrait }
@@ -12,4 +13,10 @@ pub view Huddle(dogs: [DogId]) {
       <span><Portrait dog={dog}/></span>
     }
   </span>
+}
+
+pub view Nameplate(id: DogId) {
+  dog = notebook.book.dogs.get(id) else return
+
+  <span class="nameplate"><Portrait dog={dog}/>{dog.name}</span>
 }
