@@ -14,6 +14,9 @@ h1 :global(svg) { color: var(--primary-text) }
 main { display: grid; grid-template: minmax(0, 1fr) / minmax(0, 1fr) clamp(23rem, 32vw, 28rem) }
 aside { display: flex; flex-direction: column; border-left: 1px solid var(--border) }
 
+.modes { flex: none; margin: 0; padding: 0.25rem 1.25rem 0 }
+.modes :global([role="tab"]) { flex: 1; justify-content: center }
+
 .panel {
   position: relative;
   display: grid;
@@ -26,6 +29,7 @@ aside { display: flex; flex-direction: column; border-left: 1px solid var(--bord
 }
 
 .stage { display: flex; flex-direction: column; background: var(--paper) }
+.hint { margin: 0; padding: 0.7rem 1.25rem; color: var(--muted-foreground); text-align: center }
 .frame { flex: 1; container: web / size }
 
 .stage > footer {

@@ -1,10 +1,12 @@
 // A web of dog friendships, for building a pack and introducing a newcomer to one.
 import icons { Icon }
 import widgets/shortcuts
+import widgets/tabs
 import widgets/toasts
 import widgets/tooltips
-import ./state/focus
+import ./state/focus { Mode }
 import ./state/notebook
+import ./views/friendships { FriendshipsPanel }
 import ./views/threads { Legend }
 import ./views/toolbar { Toolbar }
 import ./views/trial { TrialPanel }
@@ -30,19 +32,48 @@ view Page() {
 
   <div class="page" on.keydown={press(event)}>
     <header><h1><Icon name={icons.paw_print}/>"Who Walks With Whom"</h1><Toolbar/></header>
-    <main>
-      <section class="stage" aria-label="Web">
-        <div class="frame"><Web/></div>
-        <footer>
-          <Legend/>
-          <button class="small" disabled={focus.center is none} on.click={focus.center_on(none)}>
-            <Icon name={icons.orbit}/>"Whole web"
-          </button>
-        </footer>
-      </section>
-      <aside><div class="panel"><TrialPanel/></div></aside>
-    </main>
+    <main><Stage/><Sidebar/></main>
     <toasts.ToastList/>
     <tooltips.Tooltips/>
   </div>
+}
+
+table hint(mode: Mode, has_center: Bool) -> Str {
+  _            | false => "Choose a dog to center it and see its companions."
+  :pack        | true  => "Follow a dog with a + to add it to the pack. Choose a faded one to see why it can't come."
+  :friendships | true  => "The inner ring has the dogs that this one has met. Choose any dog to center it."
+}
+
+view Stage() {
+  <section class="stage" aria-label="Web">
+    <p class="hint">{hint(focus.mode, focus.center is not none)}</p>
+    <div class="frame"><Web/></div>
+    <footer>
+      <Legend/>
+      <button class="small" disabled={focus.center is none} on.click={focus.center_on(none)}>
+        <Icon name={icons.orbit}/>"Whole web"
+      </button>
+    </footer>
+  </section>
+}
+
+view Sidebar() {
+  <aside>
+    <tabs.Tabs
+      id="mode"
+      class="modes"
+      aria-label="What to do"
+      items={Mode.all}
+      selected={focus.mode}
+      on.select={focus.show(value)}
+    >
+      view label(mode) { {mode.label} }
+    </tabs.Tabs>
+    <tabs.Panel id="mode" class="panel" key={focus.mode}>
+      match focus.mode {
+        :pack => <TrialPanel/>
+        :friendships => <FriendshipsPanel/>
+      }
+    </tabs.Panel>
+  </aside>
 }

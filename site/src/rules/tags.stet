@@ -46,3 +46,21 @@ fn thanks(book: Book, pack: [DogId], id: DogId) -> Text {
     pack.filter(calmer => pack.any(member => book.bonds.between(member, id) == :calmed_by(calmer)))
   if calmers.is_empty() { "" } else { "Calmed by {wording.names(book, calmers)}" }
 }
+
+// How each dog gets along with the centered one.
+pub fn for_bonds(book: Book, center: DogId?) -> Map<DogId, Tag> {
+  Map.of(book.dogs.keys(), id => (id, bond_tag(book, center else id, id)))
+}
+
+fn bond_tag(book: Book, center: DogId, id: DogId) -> Tag {
+  if id == center { return Tag {} }
+  bond = book.bonds.between(center, id)
+  standing: Standing = match bond {
+    :strangers => :faded
+    :quarrel => :quarreling
+    :lost_calmer(_) => :flagged
+    :friends | :calmed_by(_) => :neutral
+  }
+
+  Tag { standing, caption: wording.bond_label(book, bond) }
+}

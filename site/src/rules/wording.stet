@@ -1,4 +1,5 @@
 // Puts the rules' findings into words.
+import ./bonds { Bond }
 import ./book { Book, Refusal }
 import ./dog { DogId }
 import ./harmony { Flag }
@@ -8,6 +9,16 @@ pub fn names(book: Book, ids: [DogId]) -> Text {
   all = ids.map(id => book.name_of(id))
   if all.size < 2 { return all.join("") }
   "{all[..all.size - 1].join(", ")} and {all[all.size - 1]}"
+}
+
+pub fn bond_label(book: Book, bond: Bond) -> Text {
+  match bond {
+    :friends => "Friends"
+    :quarrel => "They quarrel"
+    :strangers => "Never met"
+    :calmed_by(calmer) => "Only with {book.name_of(calmer)}"
+    :lost_calmer(name) => "Relied on {name}, who has left"
+  }
 }
 
 // A few words to go under one of the flagged pair.

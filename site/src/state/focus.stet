@@ -3,10 +3,18 @@ import ../rules/dog { DogId }
 import ../rules/tags
 import ./notebook
 
+pub table Mode | label: Str {
+  pack         | "Build a pack"
+  friendships  | "Friendships"
+}
+
+pub var mode = Mode.pack
 var chosen: DogId? = notebook.trial.last()
 
 // The dog in the middle of the web. Without one, the web shows everyone alike.
 pub live center: DogId? = if @chosen is some(id) and notebook.book.dogs.has(id) { id } else { none }
+
+pub fn show(wanted: Mode) { @mode = wanted }
 
 pub fn center_on(id: DogId?) { @chosen = id }
 

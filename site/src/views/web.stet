@@ -21,7 +21,10 @@ fn arrange(book: Book, center: DogId?) -> Layout {
 pub view Web() {
   var pointed_at: DogId? = none
   live places = arrange(notebook.book, focus.center)
-  live tags_by_dog = tags.for_trial(notebook.book, focus.center)
+  live tags_by_dog = match focus.mode {
+    :pack => tags.for_trial(notebook.book, focus.center)
+    :friendships => tags.for_bonds(notebook.book, focus.center)
+  }
 
   <Zoomable label="The web of dogs" fills={true} most={4.0}>
     <div class="web" style.--columns={@places.width} style.--rows={@places.height}>

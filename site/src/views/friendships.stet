@@ -1,0 +1,111 @@
+// The panel in which the walker records how the centered dog gets along with each other one.
+import icons { Icon }
+import widgets/menus
+import ../rules/bonds { Bond, Pair }
+import ../rules/dog { DogId }
+import ../rules/wording
+import ../state/focus
+import ../state/notebook
+import ./huddle { Nameplate }
+import ./portrait { Portrait }
+import ./threads { Strand, strand_of }
+
+pub view FriendshipsPanel() {
+  if focus.center is some(id) {
+    <Profile id={id}/>
+    <ul class="bonds bare" aria-label="Bonds" key={id}>
+      for other in notebook.everyone {
+        if other != id { <BondRow pair={Pair(id, other)} other={other}/> }
+      }
+    </ul>
+  } else {
+    <p class="muted">"Center a dog to record who it gets along with."</p>
+  }
+}
+
+view Profile(id: DogId) {
+  book = notebook.book
+  dog = book.dogs.get(id) else return
+
+  <section class="profile stack">
+    <header class="line">
+      <Portrait dog={dog}/>
+      <div class="grow"><h2>{dog.name}</h2><small>{dog.breed.label}</small></div>
+    </header>
+    if not dog.note.is_empty() { <p class="note">{dog.note}</p> }
+    for pair in book.bonds.relying_on(id) key pair {
+      <p class="calms line">
+        <Icon name={icons.leaf}/>
+        <span class="grow">
+          "Keeps the peace between {wording.names(book, [pair.first, pair.second])}."
+        </span>
+      </p>
+    }
+  </section>
+}
+
+fn record(pair: Pair, bond: Bond) { notebook.attempt(book => book.record(pair, bond)) }
+
+view BondRow(pair: Pair, other: DogId) {
+  dog = notebook.book.dogs.get(other) else return
+  bond = notebook.book.bonds.of(pair)
+
+  <li class="line" data-strand={strand_of(bond)}>
+    <Portrait dog={dog}/>
+    <div class="grow">
+      <b>{dog.name}</b><small>{wording.bond_label(notebook.book, bond)}</small>
+    </div>
+    <div class="choices">
+      <Choice pair={pair} bond={:friends} label="Friends with {dog.name}">
+        <Icon name={icons.heart}/>
+      </Choice>
+      <CalmerMenu pair={pair} label="Needs a calm dog with {dog.name}"/>
+      <Choice pair={pair} bond={:quarrel} label="Quarrels with {dog.name}">
+        <Icon name={icons.zap}/>
+      </Choice>
+      <Choice pair={pair} bond={:strangers} label="Has never met {dog.name}">
+        <Icon name={icons.circle_dashed}/>
+      </Choice>
+    </div>
+  </li>
+}
+
+view Choice(pair: Pair, bond: Bond, label: Str, children: view()) {
+  is_chosen = notebook.book.bonds.of(pair) == bond
+
+  <button
+    class="icon ghost"
+    class.chosen={is_chosen}
+    aria-label={label}
+    aria-pressed={is_chosen}
+    data-tip={label}
+    on.click={record(pair, bond)}
+  >
+    children()
+  </button>
+}
+
+view CalmerMenu(pair: Pair, label: Str) {
+  bond = notebook.book.bonds.of(pair)
+
+  <menus.Menu
+    class="icon ghost"
+    class.chosen={bond is :calmed_by(_)}
+    aria-label={label}
+    data-tip={label}
+    popup_label="Who has to come too?"
+    disabled={notebook.everyone.size < 3}
+  >
+    view label() { <Icon name={icons.leaf}/> }
+    <small class="question muted" aria-hidden="true">"Who has to come too?"</small>
+    for calmer in notebook.everyone {
+      if pair.has(calmer) { continue }
+      <menus.RadioItem
+        checked={bond == :calmed_by(calmer)}
+        on.click={record(pair, :calmed_by(calmer))}
+      >
+        <Nameplate id={calmer}/>
+      </menus.RadioItem>
+    }
+  </menus.Menu>
+}

@@ -1,0 +1,46 @@
+import test_tabs { css, open_tab, role }
+import ./reading { caption, flags_in, trial_pack }
+
+with test_tabs
+
+test "a dog's page lists its bonds, and the pairs that it calms" {
+  tab = open_tab("/")
+  tab.click("Friendships")
+  expect tab.texts(css(".bonds b"))[..5] == ["Alfajor", "Borges", "Canela", "Chispa", "Fernet"]
+  expect tab.texts(css(".bonds small"))[..4]
+    == ["Never met", "Never met", "Friends", "Only with Negra"]
+  tab.click("Center Tango")
+  expect tab.texts(css(".calms"))
+    == ["Keeps the peace between Luna and Rocco.", "Keeps the peace between Rocco and Milanesa."]
+}
+
+test "a bond shows from both sides, and can be taken back" {
+  tab = open_tab("/")
+  tab.click("Friendships")
+  tab.click("Friends with Mora")
+  tab.click("Center Mora")
+  expect caption(tab, "Luna") == "Friends"
+  tab.click("Has never met Luna")
+  expect caption(tab, "Luna") == "Never met" and tab.count(css(".threads .spoke")) == 1
+}
+
+test "a new quarrel flags each pack that has both dogs" {
+  tab = open_tab("/")
+  tab.click("Friendships")
+  tab.click("Quarrels with Tango")
+  tab.click("Build a pack")
+  expect flags_in(tab, ".trial") == ["Tango and Luna quarrel."]
+  expect flags_in(tab, ".packs") == ["Tango and Luna quarrel."]
+  expect tab.is_disabled("Fill it for me")
+}
+
+test "only a third dog can be chosen to calm a pair" {
+  tab = open_tab("/")
+  tab.click("Friendships")
+  tab.click("Needs a calm dog with Frida")
+  offered = tab.texts(role(:menuitemradio))
+  expect offered.size == 14 and not offered.has("Luna") and not offered.has("Frida")
+  tab.click(role(:menuitemradio, "Canela"))
+  tab.click("Build a pack")
+  expect caption(tab, "Frida") == "Needs Canela too"
+}
