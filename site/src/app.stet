@@ -1,5 +1,6 @@
 // A web of dog friendships, for building a pack and introducing a newcomer to one.
 import icons { Icon }
+import widgets/dialog
 import widgets/shortcuts
 import widgets/tabs
 import widgets/toasts
@@ -33,6 +34,7 @@ view Page() {
   <div class="page" on.keydown={press(event)}>
     <header><h1><Icon name={icons.paw_print}/>"Who Walks With Whom"</h1><Toolbar/></header>
     <main><Stage/><Sidebar/></main>
+    <dialog.ConfirmDialog/>
     <toasts.ToastList/>
     <tooltips.Tooltips/>
   </div>

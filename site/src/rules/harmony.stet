@@ -58,6 +58,16 @@ pub fn flags(bonds: Bonds, walk: [DogId]) -> List<Flag> {
     .sorted_by(flag => -gravity(flag.bond))
 }
 
+// Every pair whose calm dog has been removed from the book, whether or not they share a pack.
+pub fn left_without_calmer(bonds: Bonds) -> List<Flag> {
+  claim every pair: Pair {
+    result.has(Flag { pair, bond: bonds.of(pair) }) == (bonds.of(pair) is :lost_calmer(_))
+  }
+
+  pairs = bonds.recorded.keys().filter(pair => bonds.of(pair) is :lost_calmer(_))
+  pairs.map(pair => Flag { pair, bond: bonds.of(pair) })
+}
+
 pub fn pairs_among(dogs: [DogId]) -> List<Pair> {
   claim every pair: Pair {
     result.has(pair)

@@ -1,29 +1,73 @@
 // The panel in which the walker records how the centered dog gets along with each other one.
 import icons { Icon }
+import widgets/dialog
 import widgets/menus
 import ../rules/bonds { Bond, Pair }
 import ../rules/dog { DogId }
+import ../rules/harmony
 import ../rules/wording
 import ../state/focus
 import ../state/notebook
+import ./dog_form { DogForm }
+import ./dog_picker { DogPicker }
+import ./flags { Flags }
 import ./huddle { Nameplate }
 import ./portrait { Portrait }
-import ./threads { Strand, strand_of }
+import ./threads { strand_of }
 
 pub view FriendshipsPanel() {
+  <LostCalmers/>
   if focus.center is some(id) {
-    <Profile id={id}/>
+    <Profile id={id} key={id}/>
     <ul class="bonds bare" aria-label="Bonds" key={id}>
       for other in notebook.everyone {
         if other != id { <BondRow pair={Pair(id, other)} other={other}/> }
       }
     </ul>
   } else {
-    <p class="muted">"Center a dog to record who it gets along with."</p>
+    <section class="stack">
+      <h2>{notebook.everyone.size.with_noun("dog", "dogs")}</h2>
+      <p class="muted">"Choose a dog, or add one, to record who it gets along with."</p>
+      <DogPicker dogs={notebook.everyone} label="All the dogs"/>
+    </section>
+  }
+}
+
+view LostCalmers() {
+  flags = harmony.left_without_calmer(notebook.book.bonds)
+
+  if flags.is_empty() { return }
+  <section class="lost stack">
+    <Flags flags={flags}/>
+    <small class="muted">
+      "They won't be suggested together until you record how they get along now."
+    </small>
+  </section>
+}
+
+action remove(id: DogId) {
+  skip if running
+
+  name = notebook.book.name_of(id)
+  reliant = notebook.book.bonds.relying_on(id).size
+  var detail = "{name} will leave the web and every pack."
+  if reliant > 0 {
+    detail += " {reliant.with_noun("pair relies", "pairs rely")} on {name}, and will be flagged."
+  }
+
+  if await dialog.confirm(
+    "Remove {name}?",
+    detail: detail,
+    accept: "Remove",
+    is_destructive: true,
+  ) {
+    notebook.attempt(book => book.remove_dog(id))
   }
 }
 
 view Profile(id: DogId) {
+  var is_editing = false
+
   book = notebook.book
   dog = book.dogs.get(id) else return
 
@@ -31,6 +75,22 @@ view Profile(id: DogId) {
     <header class="line">
       <Portrait dog={dog}/>
       <div class="grow"><h2>{dog.name}</h2><small>{dog.breed.label}</small></div>
+      <button
+        class="icon ghost"
+        aria-label="Edit {dog.name}"
+        data-tip="Edit"
+        on.click={@is_editing = true}
+      >
+        <Icon name={icons.pencil}/>
+      </button>
+      <button
+        class="icon ghost"
+        aria-label="Remove {dog.name}"
+        data-tip="Remove"
+        on.click={remove(id)}
+      >
+        <Icon name={icons.trash_2}/>
+      </button>
     </header>
     if not dog.note.is_empty() { <p class="note">{dog.note}</p> }
     for pair in book.bonds.relying_on(id) key pair {
@@ -42,6 +102,7 @@ view Profile(id: DogId) {
       </p>
     }
   </section>
+  if @is_editing { <DogForm id={id} on.close={@is_editing = false}/> }
 }
 
 fn record(pair: Pair, bond: Bond) { notebook.attempt(book => book.record(pair, bond)) }

@@ -44,3 +44,30 @@ test "only a third dog can be chosen to calm a pair" {
   tab.click("Build a pack")
   expect caption(tab, "Frida") == "Needs Canela too"
 }
+
+test "removing a calm dog from the book flags its pairs until they're recorded again" {
+  tab = open_tab("/")
+  for step in ["Friendships", "Center Tango", "Remove Tango"] { tab.click(step) }
+  expect tab.has_text(css("dialog"), "2 pairs rely on Tango")
+  tab.click("Remove")
+  lost: List<Text> = [
+    "Luna and Rocco relied on Tango, who has left.",
+    "Rocco and Milanesa relied on Tango, who has left.",
+  ]
+  expect flags_in(tab, ".lost") == lost and tab.is_visible("15 dogs")
+
+  tab.reload()
+  expect trial_pack(tab) == ["Luna"] and flags_in(tab, ".packs") == lost
+  expect caption(tab, "Rocco") == "Uneasy with Luna"
+  tab.click("Friendships")
+  tab.click("Friends with Rocco")
+  expect flags_in(tab, ".lost") == lost[1..]
+}
+
+test "a removal can be declined, or undone" {
+  tab = open_tab("/")
+  for step in ["Friendships", "Center Tango", "Remove Tango", "Cancel"] { tab.click(step) }
+  expect tab.is_disabled("Undo")
+  for step in ["Remove Tango", "Remove", "Undo"] { tab.click(step) }
+  expect tab.count(css(".calms")) == 2 and flags_in(tab, ".lost") == []
+}

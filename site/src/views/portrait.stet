@@ -35,12 +35,14 @@ table features(breed: Breed) -> (Head, Ear, Marking) {
   :shepherd  => (:long, :pointed, :mask)
 }
 
+pub view Portrait(dog: Dog) { <Likeness breed={dog.breed} coat={dog.coat}/> }
+
 // A dog's name is always written beside its portrait, so screen readers skip the picture.
-pub view Portrait(dog: Dog) {
-  <svg class="portrait" viewBox="0 0 100 100" data-coat={dog.coat} aria-hidden="true">
+pub view Likeness(breed: Breed, coat: Coat) {
+  <svg class="portrait" viewBox="0 0 100 100" data-coat={coat} aria-hidden="true">
     <path class="shade" d="M30 68C26 80 22 90 21 102H79C78 90 74 80 70 68Z"/>
     <path class="collar" d="M28 80Q50 97 72 80"/>
-    <Face breed={dog.breed}/>
+    <Face breed={breed}/>
   </svg>
 }
 

@@ -5,11 +5,15 @@ import widgets/combobox
 import ../rules/dog { DogId }
 import ../state/focus
 import ../state/notebook
+import ./dog_form { DogForm }
 import ./huddle { Nameplate }
 
 pub view Toolbar() {
+  var is_adding = false
+
   <div class="toolbar line">
     <div class="grow"><Finder/></div>
+    <button on.click={@is_adding = true}><Icon name={icons.plus}/>"New dog"</button>
     <button
       class="icon ghost"
       aria-label="Undo"
@@ -29,6 +33,7 @@ pub view Toolbar() {
       <Icon name={icons.redo_2}/>
     </button>
   </div>
+  if @is_adding { <DogForm id={none} on.close={@is_adding = false}/> }
 }
 
 view Finder() {

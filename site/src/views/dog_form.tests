@@ -1,0 +1,40 @@
+import test_tabs { css, open_tab, role }
+import ./reading { centered, standing }
+
+with test_tabs
+
+test "a new dog is centered, and is a stranger to everyone" {
+  tab = open_tab("/")
+  tab.click("New dog")
+  tab.type("Name", " Ñoqui ")
+  for step in ["Pug", "Black", "Add to the web"] { tab.click(step) }
+  expect centered(tab) == ["Ñoqui"] and standing(tab, "faded").size == 16
+  expect tab.texts(css(".profile small")) == ["Pug"]
+  expect tab.attribute(css(".profile .portrait"), "data-coat") == "black"
+}
+
+test "a blank name or a taken one is explained, and the form keeps the rest" {
+  tab = open_tab("/")
+  tab.click("New dog")
+  tab.type("Note", "Bites shoes")
+  tab.click("Add to the web")
+  expect tab.is_visible("Give the dog a name.")
+  tab.type("Name", "tango")
+  tab.click("Add to the web")
+  expect tab.has_text(css("dialog"), "Another dog has that name.")
+  expect tab.value("Note") == "Bites shoes"
+  tab.click("Cancel")
+  expect tab.count(css(".knot")) == 16
+}
+
+test "a renamed dog keeps its bonds, and a canceled edit is forgotten" {
+  tab = open_tab("/")
+  for step in ["Friendships", "Edit Luna"] { tab.click(step) }
+  tab.type("Note", "Half a thought")
+  tab.press("escape")
+  tab.click("Edit Luna")
+  tab.type("Name", "Lunita")
+  tab.click("Save changes")
+  expect centered(tab) == ["Lunita"] and tab.count(css(".threads .spoke")) == 10
+  expect tab.is_visible("Herds the others at every crossing.") and tab.is_visible("Border collie")
+}
