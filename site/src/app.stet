@@ -8,6 +8,7 @@ import widgets/tooltips
 import ./state/focus { Mode }
 import ./state/notebook
 import ./views/friendships { FriendshipsPanel }
+import ./views/introductions { IntroductionsPanel }
 import ./views/threads { Legend }
 import ./views/toolbar { Toolbar }
 import ./views/trial { TrialPanel }
@@ -41,9 +42,10 @@ view Page() {
 }
 
 table hint(mode: Mode, has_center: Bool) -> Str {
-  _            | false => "Choose a dog to center it and see its companions."
-  :pack        | true  => "Follow a dog with a + to add it to the pack. Choose a faded one to see why it can't come."
-  :friendships | true  => "The inner ring has the dogs that this one has met. Choose any dog to center it."
+  _              | false => "Choose a dog to center it and see its companions."
+  :pack          | true  => "Follow a dog with a + to add it to the pack. Choose a faded one to see why it can't come."
+  :friendships   | true  => "The inner ring has the dogs that this one has met. Choose any dog to center it."
+  :introductions | true  => "Choose any dog to plan its way into a pack."
 }
 
 view Stage() {
@@ -67,7 +69,7 @@ view Sidebar() {
       aria-label="What to do"
       items={Mode.all}
       selected={focus.mode}
-      on.select={focus.show(value)}
+      on.select={focus.switch_to(value)}
     >
       view label(mode) { {mode.label} }
     </tabs.Tabs>
@@ -75,6 +77,7 @@ view Sidebar() {
       match focus.mode {
         :pack => <TrialPanel/>
         :friendships => <FriendshipsPanel/>
+        :introductions => <IntroductionsPanel/>
       }
     </tabs.Panel>
   </aside>

@@ -4,9 +4,10 @@ import unicode
 import ./bonds { Bond, Bonds, Pair }
 import ./dog { Dog, DogId, Name }
 import ./harmony { is_harmonious }
+import ./introductions
 
 pub type Packs = Map<Name, Set<DogId>>
-pub type Refusal = name_taken | unknown_dog | too_few_dogs | not_at_ease
+pub type Refusal = name_taken | unknown_dog | unknown_pack | too_few_dogs | not_at_ease
 
 // A pack is at ease when it's saved, but a later quarrel or removal can leave it flagged.
 pub type Book {
@@ -167,6 +168,12 @@ pub fn Book.establish(edit self, name: Name, dogs: [DogId]) {
   if not dogs.all(id => @dogs.has(id)) { fail Refusal.unknown_dog }
   if not harmony.flags(@bonds, dogs).is_empty() { fail Refusal.not_at_ease }
   @packs[name] = Set.of(dogs)
+}
+
+// Adds a newcomer that has met everyone to a pack, along with any calm dogs that are needed.
+pub fn Book.admit(edit self, name: Name, newcomer: DogId) {
+  pack = @packs.get(name) else fail Refusal.unknown_pack
+  @establish(name, introductions.joined_pack(@bonds, pack.keys(), newcomer))
 }
 
 pub fn Book.disband(edit self, name: Name) { @packs.retain((other, _) => other != name) }

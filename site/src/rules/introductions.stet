@@ -12,6 +12,8 @@ const larger_walks = 2
 // `meeting` is the pair of strangers, and any others among `dogs` are there for company.
 pub data Walk { key meeting: Pair, dogs: List<DogId> }
 
+pub fn Walk.company(self) -> List<DogId> { @dogs.filter(id => not @meeting.has(id)) }
+
 pub type Plan =
   | walks(List<Walk>)
   | blocked(List<Flag>)  // No introduction can mend these.
@@ -34,7 +36,8 @@ spec fn has_obstacle(bonds: Bonds, group: [DogId]) -> Bool {
   }
 }
 
-spec fn is_safe(bonds: Bonds, walk: [DogId]) -> Bool {
+// No two of the dogs quarrel, and no pair is without the calm dog that it needs.
+pub spec fn is_safe(bonds: Bonds, walk: [DogId]) -> Bool {
   every a in walk {
     every b in walk {
       match bonds.between(a, b) {

@@ -1,5 +1,5 @@
 // Puts the rules' findings into words.
-import ./bonds { Bond }
+import ./bonds { Bond, Pair }
 import ./book { Book, Refusal }
 import ./dog { DogId }
 import ./harmony { Flag }
@@ -44,9 +44,20 @@ pub fn sentence(book: Book, flag: Flag) -> Text {
   }
 }
 
+// Names the newcomer first, if it's one of the pair.
+pub fn meeting(book: Book, pair: Pair, newcomer: DogId) -> Text {
+  guest = if pair.has(newcomer) { newcomer } else { pair.first }
+  "{book.name_of(guest)} meets {book.name_of(pair.other_than(guest))}"
+}
+
+pub fn company(book: Book, dogs: [DogId]) -> Text {
+  if dogs.is_empty() { "Just the two of them" } else { "With {names(book, dogs)} for company" }
+}
+
 pub table refusal(why: Refusal) -> Str {
   :name_taken   => "Another dog has that name. Add an initial to tell them apart."
   :unknown_dog  => "That dog is no longer in your book."
+  :unknown_pack => "That pack has been disbanded."
   :too_few_dogs => "A pack needs at least two dogs."
   :not_at_ease  => "Those dogs can't walk together."
 }

@@ -3,9 +3,10 @@ import ../rules/dog { DogId }
 import ../rules/tags
 import ./notebook
 
-pub table Mode | label: Str {
-  pack         | "Build a pack"
-  friendships  | "Friendships"
+pub table Mode  | label: Str {
+  pack          | "Build a pack"
+  friendships   | "Friendships"
+  introductions | "Introductions"
 }
 
 pub var mode = Mode.pack
@@ -15,6 +16,18 @@ var chosen: DogId? = notebook.trial.last()
 pub live center: DogId? = if @chosen is some(id) and notebook.book.dogs.has(id) { id } else { none }
 
 pub fn show(wanted: Mode) { @mode = wanted }
+
+// Opening the introductions turns to a dog that needs them, unless one is centered already.
+pub fn switch_to(wanted: Mode) {
+  newcomers = notebook.book.newcomers()
+  if wanted is :introductions
+      and not newcomers.any(id => id == @center)
+      and newcomers.first() is some(first) {
+    center_on(first)
+  }
+
+  show(wanted)
+}
 
 pub fn center_on(id: DogId?) { @chosen = id }
 

@@ -23,7 +23,7 @@ pub view Web() {
   live places = arrange(notebook.book, focus.center)
   live tags_by_dog = match focus.mode {
     :pack => tags.for_trial(notebook.book, focus.center)
-    :friendships => tags.for_bonds(notebook.book, focus.center)
+    :friendships | :introductions => tags.for_bonds(notebook.book, focus.center)
   }
 
   <Zoomable label="The web of dogs" fills={true} most={4.0}>

@@ -1,0 +1,32 @@
+// A newcomer's ways into the established packs.
+import ./book { Book }
+import ./dog { DogId, Name }
+import ./introductions { Plan, Walk }
+
+// `group` is who walks together once the plan is done, and `extras` are the calm dogs among them
+// that would have to join the pack too.
+pub data Route { key pack: Name, group: List<DogId>, extras: List<DogId>, plan: Plan }
+
+// A route into each pack that the dog isn't in yet.
+pub fn all_for(book: Book, newcomer: DogId) -> List<Route> {
+  others = book.packs.filter((_, pack) => not pack.has(newcomer))
+  others.map((name, pack) => route_into(book, name, pack.keys(), newcomer))
+}
+
+fn route_into(book: Book, name: Name, members: [DogId], newcomer: DogId) -> Route {
+  // The last walk, with the whole pack, is suggested too, so it has to be as safe as the others.
+  claim result.plan is :blocked(_) or introductions.is_safe(book.bonds, result.group)
+
+  group = introductions.joined_pack(book.bonds, members, newcomer)
+  extras = group.filter(id => id != newcomer and not members.has(id))
+  Route { pack: name, group, extras, plan: introductions.plan(book.bonds, group, book.dogs.keys()) }
+}
+
+// The open route with the fewest walks, or else a blocked one, which at least says what's wrong.
+pub fn shortest(routes: [Route]) -> Route? {
+  routes.min_by(route => (route.plan is :blocked(_), route.walks().size))
+}
+
+pub fn Route.walks(self) -> List<Walk> {
+  if @plan is :walks(walks) { walks } else { [] }
+}

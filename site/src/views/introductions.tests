@@ -1,0 +1,84 @@
+import test_tabs { BrowserTab, css, open_tab }
+import ./reading { centered, flags_in, members_of }
+
+with test_tabs
+
+fn open_introductions() -> BrowserTab {
+  tab = open_tab("/")
+  tab.click("Introductions")
+  tab
+}
+
+fn walks(tab: BrowserTab) -> List<Text> { tab.texts(css(".walks b")) }
+
+fn company(tab: BrowserTab) -> List<Text> { tab.texts(css(".walks small")) }
+
+test "a newcomer is offered the pack where it already has a friend" {
+  tab = open_introductions()
+  expect centered(tab) == ["Mora"]
+  expect tab.texts(css(".routes .badge")) == ["5 small walks", "5 small walks", "3 small walks"]
+  expect walks(tab)
+    == ["Mora meets Borges", "Mora meets Truco", "Mora meets Lobo", "Then the whole pack"]
+  expect company(tab) == [
+    "With Canela for company",
+    "With Borges and Canela for company",
+    "With Borges and Canela for company",
+    "Borges, Canela, Truco, Lobo and Mora",
+  ]
+}
+
+test "the way into a pack of strangers begins with its calm dog, and ends with its hardest" {
+  tab = open_introductions()
+  tab.click(css(".routes b", text: "Bosques de Palermo"))
+  expect walks(tab)[..5]
+    == ["Tango", "Frida", "Milanesa", "Luna", "Rocco"].map(name => "Mora meets {name}")
+  expect company(tab)[..2] == ["With Canela for company", "With Tango for company"]
+}
+
+test "walks that go well lead into the pack" {
+  tab = open_introductions()
+  for _ in 0..3 { tab.click("They got along") }
+  expect walks(tab) == ["Everyone has met"]
+  tab.click("Welcome Mora to the pack")
+  expect members_of(tab, "Parque Lezama") == ["Borges, Canela, Truco, Lobo and Mora"]
+}
+
+test "a walk that ends in a quarrel blocks that pack, until it's undone" {
+  tab = open_introductions()
+  tab.click("They quarreled")
+  expect flags_in(tab, ".blocked") == ["Borges and Mora quarrel."] and walks(tab) == []
+  tab.click("Undo")
+  expect walks(tab).size == 4
+}
+
+test "a friend from outside that turns out to be needed is brought into the pack too" {
+  tab = open_introductions()
+  tab.click(css(".routes b", text: "Bosques de Palermo"))
+  tab.click("Only with Canela")
+  expect tab.is_visible("Canela would join too, to keep the peace.")
+  expect walks(tab).has("Rocco meets Canela") and walks(tab).has("Milanesa meets Canela")
+}
+
+test "a blocked pack isn't the one that's offered first" {
+  tab = open_introductions()
+  tab.click("Center Pipa")
+  expect tab.texts(css(".routes .badge")) == ["5 small walks", "Blocked", "4 small walks"]
+  expect tab.texts(css(".routes [aria-pressed=true] b")) == ["Parque Lezama"]
+}
+
+test "a double click records one walk, and not the next as well" {
+  tab = open_introductions()
+  expect tab.bounding_box("They got along").width > 0.0  // This moves the test to a real browser.
+  tab.double_click("They got along")
+  expect walks(tab)[0] == "Mora meets Truco"
+}
+
+test "with no pack to join, the panel says so" {
+  tab = open_tab("/")
+  for pack in ["Bosques de Palermo", "Parque Centenario", "Parque Lezama"] {
+    tab.click("Disband {pack}")
+  }
+
+  tab.click("Introductions")
+  expect tab.is_visible("There's no pack to join yet. Build one and save it first.")
+}
