@@ -30,3 +30,6 @@ pub fn shortest(routes: [Route]) -> Route? {
 pub fn Route.walks(self) -> List<Walk> {
   if @plan is :walks(walks) { walks } else { [] }
 }
+
+// Everyone who has a part in the route, including friends who only come for company.
+pub fn Route.cast(self) -> Set<DogId> { Set.of(@group + @walks().flat_map(walk => walk.dogs)) }

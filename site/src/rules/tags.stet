@@ -1,12 +1,15 @@
 // What the web says about each dog.
+import ./bonds { Pair }
 import ./book { Book }
 import ./dog { DogId }
 import ./harmony
+import ./routes { Route }
 import ./wording
 
-pub type Standing = neutral | member | flagged | welcome | faded | quarreling
+pub type Standing = neutral | member | flagged | welcome | faded | quarreling | planned
 
-pub data Tag { standing: Standing = :neutral, caption: Text = "" }
+// `walk` is the number of the introduction at which the centered dog meets this one.
+pub data Tag { standing: Standing = :neutral, caption: Text = "", walk: Int? = none }
 
 // The dogs that a companion would be joining. An empty trial pack starts from the centered dog.
 pub fn party(book: Book, center: DogId?) -> List<DogId> {
@@ -63,4 +66,21 @@ fn bond_tag(book: Book, center: DogId, id: DogId) -> Tag {
   }
 
   Tag { standing, caption: wording.bond_label(book, bond) }
+}
+
+// When the newcomer meets each dog on its route. Those that have no part in it fade.
+pub fn for_route(book: Book, newcomer: DogId, route: Route) -> Map<DogId, Tag> {
+  var all = for_bonds(book, newcomer)
+  cast = route.cast()
+  for id in book.dogs.keys() {
+    if not cast.has(id) { all[id] = Tag { standing: :faded } }
+  }
+
+  for i, walk in route.walks() {
+    if not walk.meeting.has(newcomer) { continue }
+    caption = if i == 0 { "Next to meet" } else { "On walk {i + 1}" }
+    all[walk.meeting.other_than(newcomer)] = Tag { standing: :planned, caption, walk: i + 1 }
+  }
+
+  all
 }

@@ -5,6 +5,7 @@ import extra/undo
 import widgets/toasts
 import ../rules/book { Book, Refusal }
 import ../rules/dog { DogId }
+import ../rules/harmony
 import ../rules/sample { sample_book }
 import ../rules/wording
 
@@ -15,6 +16,7 @@ live saved = storage.slot("book", sample_book(), area: :unsent, on.outside_chang
 
 pub live book = @saved.value
 pub live trial = @book.trial.keys()
+pub live trial_flags = harmony.flags(@book.bonds, @trial)
 pub live can_undo = @history.can_undo()
 pub live can_redo = @history.can_redo()
 

@@ -27,6 +27,14 @@ pub fn choose(pack: Name) {
   if focus.center is some(id) { @chosen_packs[id] = pack }
 }
 
+// Turns to the centered dog's introductions, into a pack of this stranger's if there is one.
+pub fn plan_to_meet(stranger: DogId) {
+  focus.show(:introductions)
+  if @choices.first_where(choice => choice.group.has(stranger)) is some(found) {
+    choose(found.pack)
+  }
+}
+
 pub fn record_outcome(pack: Name, meeting: Pair, outcome: Bond) {
   // A walk that went badly shouldn't silently switch the plan to another pack.
   choose(pack)

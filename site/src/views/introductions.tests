@@ -1,5 +1,5 @@
 import test_tabs { BrowserTab, css, open_tab }
-import ./reading { centered, flags_in, members_of }
+import ./reading { centered, flags_in, members_of, standing }
 
 with test_tabs
 
@@ -81,4 +81,20 @@ test "with no pack to join, the panel says so" {
 
   tab.click("Introductions")
   expect tab.is_visible("There's no pack to join yet. Build one and save it first.")
+}
+
+test "the web numbers the dogs in the order that they'll be met" {
+  tab = open_introductions()
+  tab.click(css(".routes b", text: "Bosques de Palermo"))
+  expect standing(tab, "planned") == ["Tango", "Luna", "Rocco", "Milanesa", "Frida"]
+  expect tab.texts(css(".pin")) == ["1", "4", "5", "3", "2"]
+  expect standing(tab, "neutral") == ["Canela", "Mora"]
+  expect tab.count(css(".threads [data-strand=strangers]")) == 5
+}
+
+test "a stranger to the trial pack can be taken straight to its introductions" {
+  tab = open_tab("/")
+  for step in ["Center Borges", "Plan introductions"] { tab.click(step) }
+  expect tab.texts(css(".routes [aria-pressed=true] b")) == ["Bosques de Palermo"]
+  expect walks(tab)[0] == "Borges meets Tango" and company(tab)[0] == "With Frida for company"
 }

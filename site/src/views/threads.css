@@ -17,10 +17,11 @@ path {
 .overview path { opacity: 0.5 }
 .threads .lit { stroke-width: 2; opacity: 0.7 }
 path.spoke, .threads .spoke, .overview .lit { stroke-width: 2.75; opacity: 1 }
+.threads .flagged { stroke: var(--hostile); stroke-width: 2.75; opacity: 1 }
 
 [data-strand="calmed"] { stroke-dasharray: 8 7 }
-[data-strand="quarrel"] { stroke-dasharray: 2 4; stroke-linecap: butt; stroke-width: 4 }
-path[data-strand="quarrel"]:is(.spoke, .lit) { stroke-width: 7 }
+[data-strand="quarrel"] { stroke-dasharray: 2 4; stroke-linecap: butt; stroke-width: 2.5 }
+path[data-strand="quarrel"]:is(.spoke, .lit, .flagged) { stroke-width: 7 }
 [data-strand="lost"] { stroke-dasharray: 8 6 0 6 }
 [data-strand="strangers"] { stroke-dasharray: 0 7 }
 

@@ -1,16 +1,18 @@
 // The lines of the web, and their key.
 import ../rules/bonds { Bond, Pair }
 import ../rules/dog { DogId }
+import ../rules/harmony
 import ../rules/layout { Layout, Point }
 import ../state/focus
 import ../state/notebook
+import ../state/welcome
 
 pub table Strand | label: Str {
   friends        | "Friends"
   calmed         | "Only with a calm dog"
   quarrel        | "Quarrel"
   lost           | "Lost their calm dog"
-  strangers      | "Strangers"
+  strangers      | "Yet to meet"
 }
 
 pub table strand_of(bond: Bond) -> Strand {
@@ -21,9 +23,30 @@ pub table strand_of(bond: Bond) -> Strand {
   :strangers      => :strangers
 }
 
-// A thread bows toward the middle, which keeps it clear of the other dogs in its ring.
+// A thread for each bond, and one for each meeting that's planned.
+live strands: Map<Pair, Strand> = {
+  bonds = notebook.book.bonds
+  meetings = (welcome.route?.walks() else []).map(walk => walk.meeting)
+  Map.of(bonds.recorded.keys() + meetings, pair => (pair, strand_of(bonds.of(pair))))
+}
+
+live flagged: List<Pair> = {
+  in_trial = if focus.mode is :pack { notebook.trial_flags } else { [] }
+  (in_trial + harmony.left_without_calmer(notebook.book.bonds)).map(flag => flag.pair)
+}
+
+// A thread bows toward the middle, which keeps it clear of the other dogs in its ring. One
+// that would cross the middle swerves, or it would seem to end at the centered dog.
 fn curve(from: Point, to: Point) -> Text {
-  bend = Point { x: (from.x + to.x + 50.0) / 3.0, y: (from.y + to.y + 50.0) / 3.0 }
+  var bend = Point { x: (from.x + to.x + 50.0) / 3.0, y: (from.y + to.y + 50.0) / 3.0 }
+  are_opposite = (from.x - 50.0) * (to.x - 50.0) + (from.y - 50.0) * (to.y - 50.0) < 0.0
+  if are_opposite {
+    is_clockwise = (from.x - 50.0) * (to.y - 50.0) > (from.y - 50.0) * (to.x - 50.0)
+    swerve = if is_clockwise { 0.3 } else { -0.3 }
+    bend.x += swerve * (to.y - from.y)
+    bend.y -= swerve * (to.x - from.x)
+  }
+
   "M{coordinates(from)} Q{coordinates(bend)} {coordinates(to)}"
 }
 
@@ -39,12 +62,13 @@ pub view Threads(places: Layout, pointed_at: DogId?) {
     preserveAspectRatio="none"
     aria-hidden="true"
   >
-    for pair, bond in book.bonds.recorded {
+    for pair, strand in @strands {
       <path
         d={curve(places.percent(pair.first), places.percent(pair.second))}
-        data-strand={strand_of(bond)}
+        data-strand={strand}
         data-pair="{book.name_of(pair.first)} {book.name_of(pair.second)}"
         class.spoke={focus.center is some(id) and pair.has(id)}
+        class.flagged={@flagged.has(pair)}
         class.lit={pointed_at is some(id) and pair.has(id)}
       />
     }
@@ -54,7 +78,7 @@ pub view Threads(places: Layout, pointed_at: DogId?) {
 pub view Legend() {
   <ul class="legend" aria-label="Key to the threads">
     for strand in Strand.all {
-      if not notebook.book.bonds.recorded.any((_, bond) => strand_of(bond) == strand) { continue }
+      if not @strands.values().has(strand) { continue }
       <li>
         <svg viewBox="0 0 28 6" aria-hidden="true">
           <path class="spoke" data-strand={strand} d="M2 3H26"/>

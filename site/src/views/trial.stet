@@ -5,14 +5,15 @@ import ../rules/harmony { Flag }
 import ../rules/wording
 import ../state/focus
 import ../state/notebook
+import ../state/welcome
 import ./flags { Flags }
 import ./packs { Packs, SaveForm }
 import ./portrait { Portrait }
 import ./street { Street }
 
-live flags = harmony.flags(notebook.book.bonds, notebook.trial)
+live flags = notebook.trial_flags
 
-live welcome =
+live joinable =
   notebook.everyone.filter(id => harmony.can_join(notebook.book.bonds, notebook.trial, id))
 
 live summary: Text = {
@@ -21,10 +22,10 @@ live summary: Text = {
     "Center a dog, and then follow its companions."
   } else if not @flags.is_empty() {
     "Not ready to walk: {@flags.size.with_noun("pair is", "pairs are")} flagged."
-  } else if @welcome.is_empty() {
+  } else if @joinable.is_empty() {
     "{dogs}, at ease. Nobody else fits."
   } else {
-    "{dogs}, at ease. {@welcome.size.with_noun("other", "others")} could come next."
+    "{dogs}, at ease. {@joinable.size.with_noun("other", "others")} could come next."
   }
 }
 
@@ -34,7 +35,7 @@ pub view TrialPanel() {
       <h2 class="grow">"Trial pack"</h2>
       <button
         class="small"
-        disabled={@welcome.is_empty() or not @flags.is_empty()}
+        disabled={@joinable.is_empty() or not @flags.is_empty()}
         on.click={notebook.attempt(book => book.fill_trial())}
       >
         <Icon name={icons.sparkles}/>"Fill it for me"
@@ -49,7 +50,7 @@ pub view TrialPanel() {
       for id in notebook.trial { <Member id={id}/> }
     </ul>
     <Flags flags={@flags}/>
-    for calmer in @welcome {
+    for calmer in @joinable {
       if not @flags.any(flag => flag.bond == :calmed_by(calmer)) { continue }
       <button on.click={join([calmer])}>"Bring {notebook.book.name_of(calmer)} along"</button>
     }
@@ -97,6 +98,11 @@ view Candidate(id: DogId) {
       if fit is :welcome { <button on.click={join([id])}>"Add to the pack"</button> }
     </header>
     <Flags flags={harmony.objections(book.bonds, trial, id)}/>
+    if fit is :unsuitable(flag) and flag.bond is :strangers {
+      <button on.click={welcome.plan_to_meet(flag.pair.other_than(id))}>
+        "Plan introductions"
+      </button>
+    }
     if fit is :needs(calmers) {
       <button on.click={join([id] + calmers)}>
         "Add {wording.names(book, [id] + calmers)} together"

@@ -4,26 +4,34 @@ import extra/zoomable { Zoomable }
 import ../rules/book { Book }
 import ../rules/dog { Dog, DogId }
 import ../rules/layout { Layout, Point }
+import ../rules/routes { Route }
 import ../rules/tags { Tag }
 import ../state/focus
 import ../state/notebook
+import ../state/welcome
 import ./portrait { Portrait }
 import ./threads { Threads }
 
-fn arrange(book: Book, center: DogId?) -> Layout {
+// The inner ring has the dogs that the centered one has met, or those on its way into a pack.
+fn arrange(book: Book, center: DogId?, route: Route?) -> Layout {
   // Packmates sit side by side, which keeps most threads short.
   dogs = Set.of(book.packs.values().flat_map(pack => pack.keys()) + book.newcomers()).keys()
   middle = center else return layout.overview(dogs)
-  near = dogs.filter(id => book.bonds.between(middle, id) is not :strangers)
+  inner =
+    route?.cast() else Set.of(dogs.filter(id => book.bonds.between(middle, id) is not :strangers))
+  near = dogs.filter(id => id != middle and inner.has(id))
   layout.around(middle, near, dogs.filter(id => id != middle and not near.has(id)))
 }
 
 pub view Web() {
   var pointed_at: DogId? = none
-  live places = arrange(notebook.book, focus.center)
-  live tags_by_dog = match focus.mode {
-    :pack => tags.for_trial(notebook.book, focus.center)
-    :friendships | :introductions => tags.for_bonds(notebook.book, focus.center)
+  live places = arrange(notebook.book, focus.center, welcome.route)
+  live tags_by_dog = if focus.mode is :pack {
+    tags.for_trial(notebook.book, focus.center)
+  } else if welcome.route is some(route) and focus.center is some(newcomer) {
+    tags.for_route(notebook.book, newcomer, route)
+  } else {
+    tags.for_bonds(notebook.book, focus.center)
   }
 
   <Zoomable label="The web of dogs" fills={true} most={4.0}>
@@ -72,7 +80,7 @@ view Knot(id: DogId, dog: Dog, tag: Tag, place: Point, on.point: Bool) {
         :welcome => <span class="pin"><Icon name={icons.plus}/></span>
         :member => <span class="pin"><Icon name={icons.check}/></span>
         :flagged => <span class="pin"><Icon name={icons.flag}/></span>
-        else => {}
+        else => if tag.walk is some(number) { <span class="pin">{number}</span> }
       }
     </span>
     <span class="words">
