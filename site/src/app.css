@@ -28,16 +28,23 @@ aside { display: flex; flex-direction: column; border-left: 1px solid var(--bord
   overflow-y: auto;
 }
 
-.stage { display: flex; flex-direction: column; background: var(--paper) }
+/* The strip along the bottom of the frame keeps the dogs clear of its zoom buttons. */
+.stage { --button-strip: 2.5rem; display: flex; flex-direction: column; background: var(--paper) }
 .hint { margin: 0; padding: 0.7rem 1.25rem; color: var(--muted-foreground); text-align: center }
 .frame { flex: 1; container: web / size }
 
 .stage > footer {
+  position: relative;
   display: flex;
   align-items: center;
-  justify-content: space-between;
-  gap: 1rem;
-  padding: 0.4rem 1.25rem 0.7rem;
+  gap: 0.5rem 1.25rem;
+  width: fit-content;
+  max-width: calc(100% - 9.5rem);
+  min-height: 3rem;
+  margin-top: -3rem;
+  padding: 0.5rem 1.25rem;
+  border-top-right-radius: var(--radius);
+  background: var(--paper);
 }
 
 @media (width < 56rem) {
@@ -45,6 +52,12 @@ aside { display: flex; flex-direction: column; border-left: 1px solid var(--bord
   .page > header { flex-wrap: wrap }
   .page > header, .stage > footer { padding-inline: 0.75rem }
   h1 { font-size: 1.15rem }
-  .frame { flex: none; height: 36rem }
-  aside { border-left: 0; border-top: 1px solid var(--border) }
+  .frame { flex: none; height: 38rem }
+  .hint { padding-block: 0.5rem; font-size: 0.8rem }
+  .stage > footer { flex-direction: column; align-items: start; gap: 1rem; max-width: none; background: none; pointer-events: none }
+  .stage > footer button { pointer-events: auto }
+
+  /* The tabs stay in view, whether the web or the panel is on the screen. */
+  aside { display: contents }
+  .modes { position: sticky; inset-block: 0; z-index: 2; padding-inline: 0.5rem; border-top: 1px solid var(--border); background: var(--background) }
 }

@@ -41,22 +41,24 @@ view Page() {
   </div>
 }
 
-table hint(mode: Mode, has_center: Bool) -> Str {
-  _              | false => "Choose a dog to center it and see its companions."
-  :pack          | true  => "Follow a dog with a + to add it to the pack. Choose a faded one to see why it can't come."
-  :friendships   | true  => "The inner ring has the dogs that this one has met. Choose any dog to center it."
-  :introductions | true  => "Choose any dog to plan its way into a pack."
+live hint: Text = match focus.mode {
+  :pack if focus.center is not none or not notebook.trial.is_empty() =>
+    "Follow a dog with a + to add it to the pack. Choose a faded one to see why it can't come."
+  :friendships if focus.center is not none =>
+    "The inner ring has the dogs that this one has met. Choose any dog to center it."
+  :introductions => "Choose any dog to plan its way into a pack."
+  else => "Choose a dog to center it and see its companions."
 }
 
 view Stage() {
   <section class="stage" aria-label="Web">
-    <p class="hint">{hint(focus.mode, focus.center is not none)}</p>
+    <p class="hint">{@hint}</p>
     <div class="frame"><Web/></div>
     <footer>
-      <Legend/>
       <button class="small" disabled={focus.center is none} on.click={focus.center_on(none)}>
         <Icon name={icons.orbit}/>"Whole web"
       </button>
+      <Legend/>
     </footer>
   </section>
 }

@@ -11,6 +11,20 @@ pub type Standing = neutral | member | flagged | welcome | faded | quarreling | 
 // `walk` is the number of the introduction at which the centered dog meets this one.
 pub data Tag { standing: Standing = :neutral, caption: Text = "", walk: Int? = none }
 
+// Which established packs each dog walks with.
+pub fn for_overview(book: Book) -> Map<DogId, Tag> {
+  Map.of(book.dogs.keys(), id => (id, Tag { caption: packs_of(book, id) }))
+}
+
+fn packs_of(book: Book, id: DogId) -> Text {
+  names = book.packs.filter((_, pack) => pack.has(id)).keys()
+  match names {
+    [] => "No pack yet"
+    [only] => only
+    else => "{names.size} packs"
+  }
+}
+
 // The dogs that a companion would be joining. An empty trial pack starts from the centered dog.
 pub fn party(book: Book, center: DogId?) -> List<DogId> {
   if book.trial.is_empty() and center is some(id) { [id] } else { book.trial.keys() }
@@ -19,12 +33,12 @@ pub fn party(book: Book, center: DogId?) -> List<DogId> {
 // How each dog stands with the trial pack.
 pub fn for_trial(book: Book, center: DogId?) -> Map<DogId, Tag> {
   pack = party(book, center)
+  if pack.is_empty() { return for_overview(book) }
   flags = harmony.flags(book.bonds, pack)
   Map.of(book.dogs.keys(), id => (id, trial_tag(book, pack, flags, id)))
 }
 
 fn trial_tag(book: Book, pack: [DogId], flags: [harmony.Flag], id: DogId) -> Tag {
-  if pack.is_empty() { return Tag {} }
   if flags.first_where(flag => flag.pair.has(id)) is some(flag) {
     return Tag { standing: :flagged, caption: wording.reason(book, flag, id) }
   }
@@ -51,8 +65,8 @@ fn thanks(book: Book, pack: [DogId], id: DogId) -> Text {
 }
 
 // How each dog gets along with the centered one.
-pub fn for_bonds(book: Book, center: DogId?) -> Map<DogId, Tag> {
-  Map.of(book.dogs.keys(), id => (id, bond_tag(book, center else id, id)))
+pub fn for_bonds(book: Book, center: DogId) -> Map<DogId, Tag> {
+  Map.of(book.dogs.keys(), id => (id, bond_tag(book, center, id)))
 }
 
 fn bond_tag(book: Book, center: DogId, id: DogId) -> Tag {

@@ -2,6 +2,9 @@
 .note { font: italic 1.1rem/1.35 var(--font-heading); overflow-wrap: anywhere }
 .calms { color: var(--careful) }
 
+.key { display: flex; flex-wrap: wrap; justify-content: space-between; gap: 0.25rem 0.5rem; margin-bottom: -1rem }
+.key span { display: flex; align-items: center; gap: 0.25rem }
+
 .bonds li { padding-block: 0.4rem; border-top: 1px solid var(--border) }
 .bonds li[data-strand="strangers"] { --strand: var(--muted-foreground) }
 .bonds .grow small { color: var(--strand) }

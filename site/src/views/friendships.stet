@@ -19,6 +19,7 @@ pub view FriendshipsPanel() {
   <LostCalmers/>
   if focus.center is some(id) {
     <Profile id={id} key={id}/>
+    <ChoiceKey/>
     <ul class="bonds bare" aria-label="Bonds" key={id}>
       for other in notebook.everyone {
         if other != id { <BondRow pair={Pair(id, other)} other={other}/> }
@@ -106,6 +107,16 @@ view Profile(id: DogId) {
 }
 
 fn record(pair: Pair, bond: Bond) { notebook.attempt(book => book.record(pair, bond)) }
+
+// A finger gets no tooltips, so the icons are explained once above the list.
+view ChoiceKey() {
+  <small class="key muted" aria-hidden="true">
+    <span><Icon name={icons.heart}/>"Friends"</span>
+    <span><Icon name={icons.leaf}/>"With a calm dog"</span>
+    <span><Icon name={icons.zap}/>"Quarrel"</span>
+    <span><Icon name={icons.circle_dashed}/>"Never met"</span>
+  </small>
+}
 
 view BondRow(pair: Pair, other: DogId) {
   dog = notebook.book.dogs.get(other) else return

@@ -37,12 +37,12 @@ live flagged: List<Pair> = {
 
 // A thread bows toward the middle, which keeps it clear of the other dogs in its ring. One
 // that would cross the middle swerves, or it would seem to end at the centered dog.
-fn curve(from: Point, to: Point) -> Text {
+fn curve(from: Point, to: Point, has_center: Bool) -> Text {
   var bend = Point { x: (from.x + to.x + 50.0) / 3.0, y: (from.y + to.y + 50.0) / 3.0 }
   are_opposite = (from.x - 50.0) * (to.x - 50.0) + (from.y - 50.0) * (to.y - 50.0) < 0.0
-  if are_opposite {
+  if has_center and are_opposite {
     is_clockwise = (from.x - 50.0) * (to.y - 50.0) > (from.y - 50.0) * (to.x - 50.0)
-    swerve = if is_clockwise { 0.3 } else { -0.3 }
+    swerve = if is_clockwise { 0.2 } else { -0.2 }
     bend.x += swerve * (to.y - from.y)
     bend.y -= swerve * (to.x - from.x)
   }
@@ -64,7 +64,7 @@ pub view Threads(places: Layout, pointed_at: DogId?) {
   >
     for pair, strand in @strands {
       <path
-        d={curve(places.percent(pair.first), places.percent(pair.second))}
+        d={curve(places.percent(pair.first), places.percent(pair.second), focus.center is not none)}
         data-strand={strand}
         data-pair="{book.name_of(pair.first)} {book.name_of(pair.second)}"
         class.spoke={focus.center is some(id) and pair.has(id)}

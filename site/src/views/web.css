@@ -1,11 +1,13 @@
 .web {
   position: relative;
   width: 100cqw;
-  height: 100cqh;
+  height: var(--height);
+  margin-bottom: var(--button-strip);
+  --height: calc(100cqh - var(--button-strip));
 
   /* Everything in a knot is sized from the room that the layout leaves for one dog. */
   --cell-width: calc(100cqw / var(--columns));
-  --cell: min(var(--cell-width) * 0.88, 100cqh / var(--rows), 7.5rem);
+  --cell: min(var(--cell-width) * 0.88, var(--height) / var(--rows), 7.5rem);
 
   /* Names hang below their portraits, so the bottom needs more of the margin than the top. */
   translate: 0 calc(var(--cell) * -0.15);
@@ -94,7 +96,7 @@
 [aria-current="true"] .pin { right: 0.2em; bottom: 0.2em; font-size: calc(var(--cell) * 0.14) }
 
 [data-standing="welcome"] { --tone: var(--friendly) }
-[data-standing="member"] { --tone: var(--primary-text) }
+[data-standing="member"], [data-standing="planned"] { --tone: var(--primary-text) }
 [data-standing="flagged"], [data-standing="quarreling"] { --tone: var(--hostile) }
 
 :is([data-standing="member"], [data-standing="flagged"]) .medal {
@@ -113,8 +115,9 @@
 @container web (orientation: portrait) {
   .web {
     --cell-width: calc(100cqw / var(--rows));
-    --cell: min(var(--cell-width) * 1.3, 92cqh / var(--columns), 7.5rem);
+    --cell: min(var(--cell-width) * 1.3, var(--height) / var(--columns), 7.5rem);
   }
 
+  .words { font-size: min(var(--cell) * 0.16, 0.9rem) }
   .knot { left: var(--y); top: var(--x) }
 }

@@ -30,8 +30,10 @@ pub view Web() {
     tags.for_trial(notebook.book, focus.center)
   } else if welcome.route is some(route) and focus.center is some(newcomer) {
     tags.for_route(notebook.book, newcomer, route)
+  } else if focus.center is some(id) {
+    tags.for_bonds(notebook.book, id)
   } else {
-    tags.for_bonds(notebook.book, focus.center)
+    tags.for_overview(notebook.book)
   }
 
   <Zoomable label="The web of dogs" fills={true} most={4.0}>

@@ -1,4 +1,5 @@
 import test_tabs { BrowserTab, css, open_blank_tab, open_tab, wait }
+import ./reading { caption }
 
 with test_tabs
 
@@ -24,6 +25,8 @@ test "centering a dog picks out its own bonds" {
 
   tab.click("Whole web")
   expect tab.count(css(".threads .spoke")) == 0 and tab.count(css(".knot")) == 16
+  tab.click("Clear")
+  expect caption(tab, "Fernet") == "Parque Centenario" and caption(tab, "Mora") == "No pack yet"
 }
 
 test "a thread runs between its own two dogs" {
