@@ -14,6 +14,14 @@ h1 :global(svg) { color: var(--primary-text) }
 main { display: grid; grid-template: minmax(0, 1fr) / minmax(0, 1fr) clamp(23rem, 32vw, 28rem) }
 aside { display: flex; flex-direction: column; border-left: 1px solid var(--border) }
 
+.empty-book {
+  grid-column: 1 / -1;
+  place-self: center;
+  width: min(100%, 44rem);
+  margin-inline: auto;
+  padding: 1.5rem;
+}
+
 .modes { flex: none; margin: 0; padding: 0.25rem 1.25rem 0 }
 .modes :global([role="tab"]) { flex: 1; justify-content: center }
 

@@ -7,8 +7,11 @@ import widgets/toasts
 import widgets/tooltips
 import ./state/focus { Mode }
 import ./state/notebook
+import ./views/book_menu { SampleNotice }
+import ./views/dog_form { AddDogButton }
 import ./views/friendships { FriendshipsPanel }
 import ./views/introductions { IntroductionsPanel }
+import ./views/street { Street }
 import ./views/threads { Legend }
 import ./views/toolbar { Toolbar }
 import ./views/trial { TrialPanel }
@@ -34,11 +37,27 @@ view Page() {
 
   <div class="page" on.keydown={press(event)}>
     <header><h1><Icon name={icons.paw_print}/>"Who Walks With Whom"</h1><Toolbar/></header>
-    <main><Stage/><Sidebar/></main>
+    <main>
+      if notebook.book.dogs.is_empty() {
+        <EmptyBook/>
+      } else {
+        <Stage/>
+        <Sidebar/>
+      }
+    </main>
     <dialog.ConfirmDialog/>
     <toasts.ToastList/>
     <tooltips.Tooltips/>
   </div>
+}
+
+view EmptyBook() {
+  <section class="empty-book stack">
+    <Street dogs={[]}/>
+    <h2>"A walker with nobody to walk"</h2>
+    <p class="muted">"Add your dogs, and note who gets along. The web grows from there."</p>
+    <AddDogButton label="Add your first dog" class="primary"/>
+  </section>
 }
 
 live hint: Text = match focus.mode {
@@ -76,11 +95,17 @@ view Sidebar() {
       view label(mode) { {mode.label} }
     </tabs.Tabs>
     <tabs.Panel id="mode" class="panel" key={focus.mode}>
+      if notebook.is_unreadable {
+        <p class="alert warning" role="alert">
+          "Your saved book couldn't be read, so these are sample dogs."
+        </p>
+      }
       match focus.mode {
         :pack => <TrialPanel/>
         :friendships => <FriendshipsPanel/>
         :introductions => <IntroductionsPanel/>
       }
+      <SampleNotice/>
     </tabs.Panel>
   </aside>
 }

@@ -15,6 +15,7 @@ var history = undo.History<Book>.new(max_steps: 200)
 live saved = storage.slot("book", sample_book(), area: :unsent, on.outside_change: @history.clear())
 
 pub live book = @saved.value
+pub live is_unreadable = @saved.is_unreadable
 pub live trial = @book.trial.keys()
 pub live trial_flags = harmony.flags(@book.bonds, @trial)
 pub live can_undo = @history.can_undo()

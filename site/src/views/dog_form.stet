@@ -1,4 +1,5 @@
 // The dialog for adding a dog, or for changing one.
+import icons { Icon }
 import unicode
 import widgets/dialog
 import ../rules/dog { Breed, Coat, Dog, DogId, Name }
@@ -6,6 +7,13 @@ import ../rules/wording
 import ../state/focus
 import ../state/notebook
 import ./portrait { Likeness }
+
+pub view AddDogButton(label: Str, ...button) {
+  var is_adding = false
+
+  <button on.click={@is_adding = true} ...><Icon name={icons.plus}/>{label}</button>
+  if @is_adding { <DogForm id={none} on.close={@is_adding = false}/> }
+}
 
 // Without an id, it adds a new dog.
 pub view DogForm(id: DogId?, on.close) {

@@ -5,15 +5,14 @@ import widgets/combobox
 import ../rules/dog { DogId }
 import ../state/focus
 import ../state/notebook
-import ./dog_form { DogForm }
+import ./book_menu { BookMenu }
+import ./dog_form { AddDogButton }
 import ./huddle { Nameplate }
 
 pub view Toolbar() {
-  var is_adding = false
-
   <div class="toolbar line">
     <div class="grow"><Finder/></div>
-    <button on.click={@is_adding = true}><Icon name={icons.plus}/>"New dog"</button>
+    <AddDogButton label="New dog"/>
     <button
       class="icon ghost"
       aria-label="Undo"
@@ -32,8 +31,8 @@ pub view Toolbar() {
     >
       <Icon name={icons.redo_2}/>
     </button>
+    <BookMenu/>
   </div>
-  if @is_adding { <DogForm id={none} on.close={@is_adding = false}/> }
 }
 
 view Finder() {

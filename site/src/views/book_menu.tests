@@ -1,0 +1,51 @@
+import test_tabs { BrowserTab, css, open_tab }
+import ./reading { members_of, trial_pack }
+
+with test_tabs
+
+fn choose_backup(tab: BrowserTab, contents: [u8]) {
+  tab.click("Your book")
+  tab.add_file("backup.json", "application/json", contents)
+  tab.type(css("input[type=file]"), "backup.json")
+}
+
+test "a walker starts her own book, and builds its first pack" {
+  tab = open_tab("/")
+  for step in ["Start your own book", "Replace", "Add your first dog"] { tab.click(step) }
+  tab.type("Name", "Ada")
+  for step in ["Add to the web", "New dog"] { tab.click(step) }
+  tab.type("Name", "Bo")
+  for step in ["Add to the web", "Friends with Ada", "Build a pack", "Follow Ada"] {
+    tab.click(step)
+  }
+
+  tab.type("Name of the pack", "Dawn")
+  tab.click("Save pack")
+  tab.reload()
+  expect members_of(tab, "Dawn") == ["Bo and Ada"] and not tab.is_visible("Start your own book")
+}
+
+test "a backup brings back the book as it was" {
+  tab = open_tab("/")
+  for step in ["Follow Frida", "Your book", "Download a backup"] { tab.click(step) }
+  for step in ["Your book", "Load the sample dogs", "Replace"] { tab.click(step) }
+  expect trial_pack(tab) == ["Tango", "Luna"]
+  choose_backup(tab, tab.downloads()[0].body)
+  tab.click("Replace")
+  expect trial_pack(tab) == ["Tango", "Luna", "Frida"]
+}
+
+test "a declined replacement or a wrong file changes nothing" {
+  tab = open_tab("/")
+  for step in ["Your book", "Start an empty book", "Cancel"] { tab.click(step) }
+  choose_backup(tab, `{"recipes":[]}`)
+  expect tab.is_visible("That file isn't a backup from this page, so nothing was changed.")
+  expect tab.is_disabled("Undo")
+}
+
+test "a saved book that can't be read is reported" {
+  tab = open_tab("/")
+  tab.store(:unsent, "book", "scribbles")
+  tab.reload()
+  expect tab.is_visible("Your saved book couldn't be read, so these are sample dogs.")
+}
