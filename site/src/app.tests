@@ -1,4 +1,8 @@
+import json
 import test_tabs { css, open_blank_tab, open_tab, wait }
+import ./rules/book { Book }
+import ./rules/dog { Dog }
+import ./rules/harmony
 
 with test_tabs
 
@@ -21,4 +25,29 @@ test "every tab fits a phone, and no button covers a dog" {
 test "random clicking and typing never breaks the page" {
   set_time_limit(3m)
   open_tab("/").run_random_steps(150)
+}
+
+// Four packs of fourteen, and four newcomers.
+fn busy_book() -> Book {
+  var book = Book()
+  ids = List.filled_by(60, number => book.add_dog(Dog { name: "Dog {number}" }))
+  for number in 0..4 {
+    pack = ids[14 * number..14 * (number + 1)]
+    for pair in harmony.pairs_among(pack) { book.record(pair, :friends) }
+    book.establish("Pack {number}", pack)
+  }
+
+  book
+}
+
+test "a book of sixty dogs draws only the threads that matter, and still plans" {
+  set_time_limit(2m)
+  tab = open_tab("/")
+  tab.store(:unsent, "book", json.encode(busy_book()))
+  tab.click("Center Dog 20")
+  tab.click("Fill it for me")
+  expect tab.texts(css(".members li")).sorted() == List.filled_by(14, i => "Dog {14 + i}")
+  expect tab.count(css(".threads path")) == 13
+  tab.click("Introductions")
+  expect tab.texts(css(".routes .badge")) == List.filled(4, "14 small walks")
 }

@@ -37,3 +37,12 @@ pub fn follow(id: DogId) {
   notebook.attempt(book => book.join_trial(joining))
   center_on(id)
 }
+
+// Adds every dog that fits. An empty trial pack is built round the centered dog.
+pub fn fill_trial() {
+  party = tags.party(notebook.book, @center)
+  notebook.attempt(book => {
+    book.join_trial(party)
+    book.fill_trial()
+  })
+}

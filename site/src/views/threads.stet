@@ -7,6 +7,9 @@ import ../state/focus
 import ../state/notebook
 import ../state/welcome
 
+// Any more faint threads than this behind a centered dog would only be a haze.
+const most_in_background = 120
+
 pub table Strand | label: Str {
   friends        | "Friends"
   calmed         | "Only with a calm dog"
@@ -29,6 +32,16 @@ live strands: Map<Pair, Strand> = {
   meetings = (welcome.route?.walks() else []).map(walk => walk.meeting)
   Map.of(bonds.recorded.keys() + meetings, pair => (pair, strand_of(bonds.of(pair))))
 }
+
+// The centered dog's own threads. On its way into a pack, only those to that pack's walks count.
+live spokes: Set<Pair> = if focus.center is some(center) {
+  others = welcome.route?.cast() else Set.of(notebook.everyone)
+  Set.of(others.map(other => Pair(center, other)))
+} else {
+  Set()
+}
+
+live is_crowded = focus.center is not none and @strands.size > most_in_background
 
 live flagged: List<Pair> = {
   in_trial = if focus.mode is :pack { notebook.trial_flags } else { [] }
@@ -63,13 +76,16 @@ pub view Threads(places: Layout, pointed_at: DogId?) {
     aria-hidden="true"
   >
     for pair, strand in @strands {
+      is_lit = pointed_at is some(id) and pair.has(id)
+      is_in_front = is_lit or @spokes.has(pair) or @flagged.has(pair)
+      if @is_crowded and not is_in_front { continue }
       <path
         d={curve(places.percent(pair.first), places.percent(pair.second), focus.center is not none)}
         data-strand={strand}
         data-pair="{book.name_of(pair.first)} {book.name_of(pair.second)}"
-        class.spoke={focus.center is some(id) and pair.has(id)}
+        class.spoke={@spokes.has(pair)}
         class.flagged={@flagged.has(pair)}
-        class.lit={pointed_at is some(id) and pair.has(id)}
+        class.lit={is_lit}
       />
     }
   </svg>

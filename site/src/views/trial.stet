@@ -16,6 +16,9 @@ live flags = notebook.trial_flags
 live joinable =
   notebook.everyone.filter(id => harmony.can_join(notebook.book.bonds, notebook.trial, id))
 
+// The calm dogs that a flagged pair is missing, if they're able to come.
+live missed = @joinable.filter(id => @flags.any(flag => flag.bond == :calmed_by(id)))
+
 live summary: Text = {
   dogs = notebook.trial.size.with_noun("dog", "dogs")
   if notebook.trial.is_empty() {
@@ -36,7 +39,7 @@ pub view TrialPanel() {
       <button
         class="small"
         disabled={@joinable.is_empty() or not @flags.is_empty()}
-        on.click={notebook.attempt(book => book.fill_trial())}
+        on.click={focus.fill_trial()}
       >
         <Icon name={icons.sparkles}/>"Fill it for me"
       </button>
@@ -50,13 +53,12 @@ pub view TrialPanel() {
       for id in notebook.trial { <Member id={id}/> }
     </ul>
     <Flags flags={@flags}/>
-    for calmer in @joinable {
-      if not @flags.any(flag => flag.bond == :calmed_by(calmer)) { continue }
+    for calmer in @missed {
       <button on.click={join([calmer])}>"Bring {notebook.book.name_of(calmer)} along"</button>
     }
     if notebook.trial.size > 1 and @flags.is_empty() { <SaveForm/> }
   </section>
-  if focus.center is some(id) and not notebook.trial.has(id) { <Candidate id={id}/> }
+  if focus.center is some(id) and not @missed.has(id) { <Candidate id={id}/> }
   <Packs/>
 }
 

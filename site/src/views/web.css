@@ -73,7 +73,14 @@
 .words b { text-overflow: ellipsis; white-space: nowrap }
 .knot[aria-current="true"] b { font: 700 1.45em/1.15 var(--font-heading) }
 
-.words small { color: var(--tone, var(--muted-foreground)); font-size: 0.86em; font-weight: 400 }
+.words small {
+  display: -webkit-box;
+  -webkit-box-orient: vertical;
+  -webkit-line-clamp: 2;
+  color: var(--tone, var(--muted-foreground));
+  font-size: 0.86em;
+  font-weight: 400;
+}
 
 .pin {
   position: absolute;
