@@ -138,7 +138,8 @@ fn meetings_in(bonds: Bonds, group: [DogId]) -> List<Pair> {
 // with. Friendships don't count, so a walk that goes well doesn't reshuffle the rest of the plan.
 fn difficulty(bonds: Bonds, id: DogId) -> Int {
   uneasy = bonds.recorded.count((pair, bond) => pair.has(id) and bond is not :friends)
-  uneasy - 2 * bonds.relying_on(id).size
+  calmed = bonds.recorded.count((_, bond) => bond is :calmed_by(calmer) and calmer == id)
+  uneasy - 2 * calmed
 }
 
 // The walk for one meeting, once the pairs in `met` have been introduced.
@@ -157,7 +158,7 @@ fn walk_for(
   walk.invite(group, bonds, met, room)
 
   // A friend from outside the pack comes only if nobody in it can.
-  walk.invite(others, bonds, met, small_walk)
+  if walk.dogs.size < small_walk { walk.invite(others, bonds, met, small_walk) }
   walk
 }
 
