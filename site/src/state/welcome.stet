@@ -16,11 +16,9 @@ pub live choices: List<Route> = if focus.mode is :introductions and focus.center
 
 live chosen_pack: Name? = if focus.center is some(id) { @chosen_packs.get(id) } else { none }
 
-pub live route: Route? = if @choices.first_where(choice => choice.pack == @chosen_pack)
-    is some(chosen) {
-  chosen
-} else {
-  routes.shortest(@choices)
+pub live route: Route? = {
+  chosen = @choices.first_where(choice => choice.pack == @chosen_pack)
+  if chosen is none { routes.shortest(@choices) } else { chosen }
 }
 
 pub fn choose(pack: Name) {

@@ -17,7 +17,7 @@ pub view Itinerary(route: Route, newcomer: DogId) {
       <section class="blocked stack">
         <Flags flags={obstacles}/>
         <p class="muted">
-          "No walk can mend that. Choose another pack, or build one that keeps them apart."
+          "Choose another pack. Or if things have changed, record that under Friendships."
         </p>
       </section>
     }

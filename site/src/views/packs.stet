@@ -1,6 +1,7 @@
 // The established packs, and the form that makes the trial pack one of them.
 import icons { Icon }
 import unicode
+import widgets/toasts
 import ../rules/dog { DogId, Name }
 import ../rules/harmony
 import ../rules/wording
@@ -24,7 +25,10 @@ fn try_out(name: Name) {
   focus.center_on(notebook.trial.first())
 }
 
-fn disband(name: Name) { notebook.attempt(book => book.disband(name)) }
+fn disband(name: Name) {
+  notebook.attempt(book => book.disband(name))
+  toasts.show("{name} was disbanded. Undo brings it back.")
+}
 
 view Pack(name: Name, dogs: [DogId]) {
   <article class="stack" aria-label={name}>

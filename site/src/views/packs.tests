@@ -28,14 +28,16 @@ test "an established pack changes only when it's replaced by name" {
   expect trial_pack(tab) == ["Borges", "Canela", "Truco", "Lobo"] and centered(tab) == ["Borges"]
   tab.click("Leave Lobo home")
   expect members_of(tab, "Parque Lezama") == ["Borges, Canela, Truco and Lobo"]
-  tab.type("Name of the pack", "parque lezama")
+  tab.type("Name of the pack", " parque lezama ")
   tab.click("Replace pack")
   expect members_of(tab, "Parque Lezama") == ["Borges, Canela and Truco"]
 }
 
-test "disbanding a pack keeps its dogs" {
+test "disbanding a pack keeps its dogs, and can be undone" {
   tab = open_tab("/")
   tab.click("Disband Parque Centenario")
   expect tab.texts(css(".packs b")) == ["Bosques de Palermo", "Parque Lezama"]
   expect tab.count(css(".knot")) == 16
+  tab.click("Undo")
+  expect members_of(tab, "Parque Centenario") == ["Negra, Fernet, Alfajor, Pampa and Chispa"]
 }
