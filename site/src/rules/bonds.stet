@@ -6,6 +6,8 @@ import ./dog { DogId }
 pub data Pair { first: DogId, second: DogId } where first <= second
 
 pub fn Pair.new(a: DogId, b: DogId) -> Pair {
+  claim (result.first, result.second) == (a, b) or (result.first, result.second) == (b, a)
+
   if a <= b { Pair { first: a, second: b } } else { Pair { first: b, second: a } }
 }
 

@@ -115,6 +115,7 @@ spec fn are_left_from(kept: Packs, packs: Packs, gone: DogId) -> Bool {
 pub fn Book.record(edit self, pair: Pair, bond: Bond) {
   require bond.suits(pair)
   claim if succeeds { @bonds.of(pair) == bond }
+  claim every other: Pair { other == pair or @bonds.of(other) == (old @bonds).of(other) }
 
   if not knows_all(@dogs, pair, bond) { fail Refusal.unknown_dog }
   @bonds.record(pair, bond)
