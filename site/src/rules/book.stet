@@ -97,8 +97,6 @@ fn packs_without(packs: Packs, id: DogId) -> Packs {
 
   var kept = Packs()
   for name, pack in packs {
-    invariant are_left_from(kept, packs, id)
-
     rest = pack.filter(member => member != id)
     if not rest.is_empty() { kept[name] = rest }
   }

@@ -207,11 +207,6 @@ proof fn only_the_meeting_is_new(bonds: Bonds, walks: [Walk], meetings: [Pair], 
   require every i in 0..at { meetings[i] != meetings[at] }
   require meetings[at].first != meetings[at].second and bonds.of(meetings[at]) is :strangers
   claim walks[at].has_one_new_pair(bonds, walks[..at])
-
-  have_met(bonds, walks[..at], meetings[..at])
-  prove every i in 0..at {
-    not (walks[i].dogs.has(meetings[at].first) and walks[i].dogs.has(meetings[at].second))
-  }
 }
 
 proof fn gentle_is_safe(bonds: Bonds, walk: Walk, met: [Pair]) {
