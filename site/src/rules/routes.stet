@@ -22,8 +22,10 @@ fn route_into(book: Book, name: Name, members: [DogId], newcomer: DogId) -> Rout
   Route { pack: name, group, extras, plan: introductions.plan(book.bonds, group, book.dogs.keys()) }
 }
 
-// The open route with the fewest walks, or else a blocked one, which at least says what's wrong.
-pub fn shortest(routes: [Route]) -> Route? {
+// The route into the wanted pack. Failing that, it's the open one with the fewest walks, or else a
+// blocked one, which at least says what's wrong.
+pub fn pick(routes: [Route], wanted: Name?) -> Route? {
+  if routes.first_where(route => route.pack == wanted) is some(found) { return found }
   routes.min_by(route => (route.plan is :blocked(_), route.walks().size))
 }
 

@@ -16,10 +16,7 @@ pub live choices: List<Route> = if focus.mode is :introductions and focus.center
 
 live chosen_pack: Name? = if focus.center is some(id) { @chosen_packs.get(id) } else { none }
 
-pub live route: Route? = {
-  chosen = @choices.first_where(choice => choice.pack == @chosen_pack)
-  if chosen is none { routes.shortest(@choices) } else { chosen }
-}
+pub live route = routes.pick(@choices, @chosen_pack)
 
 pub fn choose(pack: Name) {
   if focus.center is some(id) { @chosen_packs[id] = pack }
