@@ -20,6 +20,8 @@ test "a bond shows from both sides, and can be taken back" {
   tab.click("Friends with Mora")
   tab.click("Center Mora")
   expect caption(tab, "Luna") == "Friends"
+  expect tab.attribute("Friends with Luna", "aria-pressed") == "true"
+  expect tab.attribute("Quarrels with Luna", "aria-pressed") == "false"
   tab.click("Has never met Luna")
   expect caption(tab, "Luna") == "Never met" and tab.count(css(".threads .spoke")) == 1
 }
@@ -55,6 +57,7 @@ test "removing a calm dog from the book flags its pairs until they're recorded a
     "Rocco and Milanesa relied on Tango, who has left.",
   ]
   expect flags_in(tab, ".lost") == lost and tab.is_visible("15 dogs")
+  expect tab.count(css(".threads .flagged[data-strand=lost]")) == 2
 
   tab.reload()
   expect trial_pack(tab) == ["Luna"] and flags_in(tab, ".packs") == lost

@@ -1,5 +1,5 @@
 import test_tabs { BrowserTab, css, open_tab }
-import ./reading { centered, flags_in, members_of, standing }
+import ./reading { caption, centered, flags_in, members_of, standing }
 
 with test_tabs
 
@@ -35,6 +35,16 @@ test "the way into a pack of strangers begins with its calm dog, and ends with i
   expect company(tab)[..2] == ["With Canela for company", "With Tango for company"]
 }
 
+test "each walk is numbered, and pictures its own dogs" {
+  tab = open_introductions()
+  expect tab.texts(css(".walks .step"))[..3] == ["1", "2", "3"]
+  expect [1, 2, 3].map(n => tab.count(css(".walks li:nth-child({n}) .portrait"))) == [3, 4, 4]
+
+  // These are Borges, Mora and Canela.
+  expect tab.count(css(".street .dog")) == 3
+  for coat in ["gray", "brown", "red"] { expect tab.count(css(".street [data-coat={coat}]")) == 1 }
+}
+
 test "walks that go well lead into the pack" {
   tab = open_introductions()
   for _ in 0..3 { tab.click("They got along") }
@@ -57,6 +67,10 @@ test "a friend from outside that turns out to be needed is brought into the pack
   tab.click("Only with Canela")
   expect tab.is_visible("Canela would join too, to keep the peace.")
   expect walks(tab).has("Rocco meets Canela") and walks(tab).has("Milanesa meets Canela")
+  for _ in 0..6 { tab.click("They got along") }
+  tab.click("Welcome Mora to the pack")
+  expect members_of(tab, "Bosques de Palermo")
+    == ["Tango, Luna, Rocco, Milanesa, Frida, Mora and Canela"]
 }
 
 test "a blocked pack isn't the one that's offered first" {
@@ -88,6 +102,7 @@ test "the web numbers the dogs in the order that they'll be met" {
   tab.click(css(".routes b", text: "Bosques de Palermo"))
   expect standing(tab, "planned") == ["Tango", "Luna", "Rocco", "Milanesa", "Frida"]
   expect tab.texts(css(".pin")) == ["1", "4", "5", "3", "2"]
+  expect caption(tab, "Tango") == "Next to meet" and caption(tab, "Rocco") == "On walk 5"
   expect standing(tab, "neutral") == ["Canela", "Mora"]
   expect tab.count(css(".threads [data-strand=strangers]")) == 5
 }
