@@ -38,10 +38,58 @@ h3 { font-size: 1.15rem }
 [data-strand="quarrel"], [data-strand="lost"] { --strand: var(--hostile) }
 [data-strand="strangers"] { --strand: var(--primary-text) }
 
-[data-coat="white"] { --fur: #fdf9f2; --fur-shade: #e6dccd; --fur-light: #f1e8da; --backdrop: #a9cde6; --collar: #d9534f }
-[data-coat="cream"] { --fur: #f0dab2; --fur-shade: #b8966a; --fur-light: #fbf0da; --backdrop: #c9bceb; --collar: #2f8f83 }
-[data-coat="golden"] { --fur: #e5ac58; --fur-shade: #bf7f32; --fur-light: #f8dfb0; --backdrop: #c4e0ee; --collar: #3f74c4 }
-[data-coat="red"] { --fur: #c9703c; --fur-shade: #974822; --fur-light: #efc097; --backdrop: #cfe6c8; --collar: #2f8f83 }
-[data-coat="brown"] { --fur: #966645; --fur-shade: #65412b; --fur-light: #d9b48e; --backdrop: #f6dfa6; --collar: #d9534f }
-[data-coat="gray"] { --fur: #9fa4ad; --fur-shade: #70757f; --fur-light: #dfe1e5; --backdrop: #f7d3cb; --collar: #7a5cd0 }
-[data-coat="black"] { --fur: #48424b; --fur-shade: #2d2930; --fur-light: #a2979a; --backdrop: #ded2f4; --collar: #eeb33c }
+[data-coat="white"] {
+  --fur: #fdf9f2;
+  --fur-shade: #e6dccd;
+  --fur-light: #f1e8da;
+  --backdrop: #a9cde6;
+  --collar: #d9534f;
+}
+
+[data-coat="cream"] {
+  --fur: #f0dab2;
+  --fur-shade: #b8966a;
+  --fur-light: #fbf0da;
+  --backdrop: #c9bceb;
+  --collar: #2f8f83;
+}
+
+[data-coat="golden"] {
+  --fur: #e5ac58;
+  --fur-shade: #bf7f32;
+  --fur-light: #f8dfb0;
+  --backdrop: #c4e0ee;
+  --collar: #3f74c4;
+}
+
+[data-coat="red"] {
+  --fur: #c9703c;
+  --fur-shade: #974822;
+  --fur-light: #efc097;
+  --backdrop: #cfe6c8;
+  --collar: #2f8f83;
+}
+
+[data-coat="brown"] {
+  --fur: #966645;
+  --fur-shade: #65412b;
+  --fur-light: #d9b48e;
+  --backdrop: #f6dfa6;
+  --collar: #d9534f;
+}
+
+[data-coat="gray"] {
+  --fur: #9fa4ad;
+  --fur-shade: #70757f;
+  --fur-light: #dfe1e5;
+  --backdrop: #f7d3cb;
+  --collar: #7a5cd0;
+}
+
+[data-coat="black"] {
+  --fur: #48424b;
+  --fur-shade: #2d2930;
+  --fur-light: #a2979a;
+  --backdrop: #ded2f4;
+  --collar: #eeb33c;
+}

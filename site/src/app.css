@@ -1,4 +1,9 @@
-.page { display: grid; grid-template: auto minmax(0, 1fr) / minmax(0, 1fr); height: 100dvh; min-height: 36rem }
+.page {
+  display: grid;
+  grid-template: auto minmax(0, 1fr) / minmax(0, 1fr);
+  height: 100dvh;
+  min-height: 36rem;
+}
 
 .page > header {
   display: flex;
@@ -8,7 +13,16 @@
   border-bottom: 1px solid var(--border);
 }
 
-h1 { display: flex; flex: 1; align-items: center; gap: 0.5rem; margin: 0; font-size: 1.45rem; white-space: nowrap }
+h1 {
+  display: flex;
+  flex: 1;
+  align-items: center;
+  gap: 0.5rem;
+  margin: 0;
+  font-size: 1.45rem;
+  white-space: nowrap;
+}
+
 h1 :global(svg) { color: var(--primary-text) }
 
 main { display: grid; grid-template: minmax(0, 1fr) / minmax(0, 1fr) clamp(23rem, 32vw, 28rem) }
@@ -37,7 +51,7 @@ aside { display: flex; flex-direction: column; border-left: 1px solid var(--bord
 }
 
 /* The strip along the bottom of the frame keeps the dogs clear of its zoom buttons. */
-.stage { --button-strip: 2.5rem; display: flex; flex-direction: column; background: var(--paper) }
+.stage { --button-strip: 3.25rem; display: flex; flex-direction: column; background: var(--paper) }
 .hint { margin: 0; padding: 0.7rem 1.25rem; color: var(--muted-foreground); text-align: center }
 .frame { flex: 1; container: web / size }
 
@@ -60,12 +74,29 @@ aside { display: flex; flex-direction: column; border-left: 1px solid var(--bord
   .page > header { flex-wrap: wrap }
   .page > header, .stage > footer { padding-inline: 0.75rem }
   h1 { font-size: 1.15rem }
-  .frame { flex: none; height: 38rem }
+  .frame { flex: none; height: 36rem }
   .hint { padding-block: 0.5rem; font-size: 0.8rem }
-  .stage > footer { flex-direction: column; align-items: start; gap: 1rem; max-width: none; background: none; pointer-events: none }
+
+  .stage > footer {
+    flex-direction: column;
+    align-items: start;
+    gap: 1rem;
+    max-width: none;
+    background: none;
+    pointer-events: none;
+  }
+
   .stage > footer button { pointer-events: auto }
 
   /* The tabs stay in view, whether the web or the panel is on the screen. */
   aside { display: contents }
-  .modes { position: sticky; inset-block: 0; z-index: 2; padding-inline: 0.5rem; border-top: 1px solid var(--border); background: var(--background) }
+
+  .modes {
+    position: sticky;
+    inset-block: 0;
+    z-index: 2;
+    padding-inline: 0.5rem;
+    border-top: 1px solid var(--border);
+    background: var(--background);
+  }
 }

@@ -2,7 +2,15 @@
 .note { font: italic 1.1rem/1.35 var(--font-heading); overflow-wrap: anywhere }
 .calms { color: var(--careful) }
 
-.key { display: flex; flex-wrap: wrap; justify-content: space-between; gap: 0.25rem 0.5rem; margin-bottom: -1rem }
+.key {
+  display: flex;
+  flex-wrap: wrap;
+  justify-content: space-between;
+  gap: 0.25rem;
+  margin-bottom: -1rem;
+  font-size: 0.75rem;
+}
+
 .key span { display: flex; align-items: center; gap: 0.25rem }
 
 .bonds li { padding-block: 0.4rem; border-top: 1px solid var(--border) }

@@ -21,4 +21,7 @@
 
 [data-marking="spots"] .ear { fill: #38333a }
 [data-marking="mask"] .muzzle { fill: #594641 }
-:is([data-marking="blaze"], [data-marking="light_face"], [data-marking="beard"]) .muzzle { fill: #fffaf2 }
+
+:is([data-marking="blaze"], [data-marking="light_face"], [data-marking="beard"]) .muzzle {
+  fill: #fffaf2;
+}

@@ -1,6 +1,6 @@
 .threads { position: absolute; inset: 0; width: 100%; height: 100% }
 
-@container web (orientation: portrait) {
+@container web (aspect-ratio < 0.85) {
   .threads path { transform: matrix(0, 1, 1, 0, 0, 0) }
 }
 

@@ -7,7 +7,7 @@
 
   /* Everything in a knot is sized from the room that the layout leaves for one dog. */
   --cell-width: calc(100cqw / var(--columns));
-  --cell: min(var(--cell-width) * 0.88, var(--height) / var(--rows), 7.5rem);
+  --cell: min(var(--cell-width) * 0.9, var(--height) / var(--rows), 7.5rem);
 
   /* Names hang below their portraits, so the bottom needs more of the margin than the top. */
   translate: 0 calc(var(--cell) * -0.15);
@@ -66,8 +66,10 @@
   max-width: 100%;
   padding: 0 0.25em;
   overflow: hidden;
-  border-radius: 0.4em;
-  background: color-mix(in srgb, var(--paper) 88%, transparent);
+
+  /* A halo keeps the words clear of the threads behind them. */
+  -webkit-text-stroke: 0.45em var(--paper);
+  paint-order: stroke;
 }
 
 .words b { text-overflow: ellipsis; white-space: nowrap }
@@ -119,10 +121,10 @@
 :is([data-standing="faded"], [data-standing="quarreling"]) b { color: var(--muted-foreground) }
 
 /* In a tall frame the web is turned on its side, and threads.css does the same. */
-@container web (orientation: portrait) {
+@container web (aspect-ratio < 0.85) {
   .web {
     --cell-width: calc(100cqw / var(--rows));
-    --cell: min(var(--cell-width) * 1.3, var(--height) / var(--columns), 7.5rem);
+    --cell: min(var(--cell-width) * 1.12, var(--height) / var(--columns), 7.5rem);
   }
 
   .words { font-size: min(var(--cell) * 0.16, 0.9rem) }
