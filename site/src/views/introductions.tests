@@ -1,5 +1,5 @@
 import test_tabs { BrowserTab, css, open_tab }
-import ./reading { caption, centered, flags_in, members_of, standing }
+import ./reading { caption, centered, company, flags_in, members_of, standing, walks }
 
 with test_tabs
 
@@ -8,10 +8,6 @@ fn open_introductions() -> BrowserTab {
   tab.click("Introductions")
   tab
 }
-
-fn walks(tab: BrowserTab) -> List<Text> { tab.texts(css(".walks b")) }
-
-fn company(tab: BrowserTab) -> List<Text> { tab.texts(css(".walks small")) }
 
 test "a newcomer is offered the pack where it already has a friend" {
   tab = open_introductions()
@@ -110,6 +106,6 @@ test "the web numbers the dogs in the order that they'll be met" {
 test "a stranger to the trial pack can be taken straight to its introductions" {
   tab = open_tab("/")
   for step in ["Center Borges", "Plan introductions"] { tab.click(step) }
-  expect tab.texts(css(".routes [aria-pressed=true] b")) == ["Bosques de Palermo"]
+  expect tab.texts(css(".routes [aria-pressed=true] b")) == ["Trial pack"]
   expect walks(tab)[0] == "Borges meets Tango" and company(tab)[0] == "With Frida for company"
 }

@@ -20,3 +20,7 @@ pub fn flags_in(tab: BrowserTab, selector: Str) -> List<Text> {
 pub fn members_of(tab: BrowserTab, pack: Str) -> List<Text> {
   tab.texts(css("article[aria-label='{pack}'] .grow small"))
 }
+
+pub fn walks(tab: BrowserTab) -> List<Text> { tab.texts(css(".walks b")) }
+
+pub fn company(tab: BrowserTab) -> List<Text> { tab.texts(css(".walks small")) }

@@ -1,0 +1,132 @@
+// The plan into the trial pack, from the press of Plan introductions to the dog's joining.
+import test_tabs { BrowserTab, css, open_tab }
+import ./reading { centered, company, flags_in, members_of, trial_pack, walks }
+
+with test_tabs
+
+fn open_after(steps: [Str]) -> BrowserTab {
+  tab = open_tab("/")
+  for step in steps { tab.click(step) }
+  tab
+}
+
+fn plan_for_borges() -> BrowserTab {
+  open_after(["Clear", "Center Mora", "Follow Canela", "Center Borges", "Plan introductions"])
+}
+
+fn plans(tab: BrowserTab) -> List<Text> { tab.texts(css(".routes b")) }
+
+fn chosen(tab: BrowserTab) -> List<Text> { tab.texts(css(".routes [aria-pressed=true] b")) }
+
+fn badges(tab: BrowserTab) -> List<Text> { tab.texts(css(".routes .badge")) }
+
+test "the plan mends the card's reason, and ends in the trial pack" {
+  tab = plan_for_borges()
+  expect plans(tab) == ["Trial pack", "Bosques de Palermo", "Parque Centenario"]
+  expect chosen(tab) == ["Trial pack"]
+  expect walks(tab) == ["Borges meets Mora", "Then the whole pack"]
+  expect company(tab) == ["With Canela for company", "Mora, Canela and Borges"]
+  for step in ["They got along", "Welcome Borges to the pack"] { tab.click(step) }
+  expect trial_pack(tab) == ["Mora", "Canela", "Borges"]
+  expect tab.is_visible("Borges has joined the trial pack.")
+  expect tab.texts(css(".packs .grow small")) == [
+    "Tango, Luna, Rocco, Milanesa and Frida",
+    "Negra, Fernet, Alfajor, Pampa and Chispa",
+    "Borges, Canela, Truco and Lobo",
+  ]
+}
+
+test "a quarrel blocks the plan into the trial pack, which stays chosen" {
+  tab = plan_for_borges()
+  tab.click("They quarreled")
+  expect chosen(tab) == ["Trial pack"] and walks(tab) == []
+  expect flags_in(tab, ".blocked") == ["Borges and Mora quarrel."]
+  expect tab.has_text(css(".blocked"), "Change the trial pack.")
+  tab.click("Undo")
+  expect walks(tab) == ["Borges meets Mora", "Then the whole pack"]
+}
+
+test "the plans into established packs stay beside it, and any of them can be chosen" {
+  tab = open_after(["Follow Negra", "Center Mora", "Plan introductions"])
+  expect badges(tab) == ["3 small walks", "5 small walks", "5 small walks", "3 small walks"]
+  tab.click(css(".routes b", text: "Parque Lezama"))
+  expect chosen(tab) == ["Parque Lezama"] and walks(tab)[0] == "Mora meets Borges"
+  tab.click(css(".routes b", text: "Trial pack"))
+  expect walks(tab)
+    == ["Mora meets Tango", "Mora meets Negra", "Mora meets Luna", "Then the whole pack"]
+}
+
+test "a quarrel with a dog that isn't coming doesn't block it" {
+  tab = open_after(["Clear", "Center Alfajor", "Follow Negra", "Center Pipa", "Plan introductions"])
+  expect walks(tab) == ["Pipa meets Negra", "Then the whole pack"]
+  expect company(tab)[0] == "With Alfajor for company"
+  expect plans(tab)[2] == "Parque Centenario" and badges(tab)[2] == "Blocked"
+}
+
+test "a calm dog from outside is introduced too, and joins with the dog" {
+  tab = open_after(["Clear", "Center Luna", "Follow Truco", "Center Chispa", "Plan introductions"])
+  expect walks(tab) == ["Negra meets Truco", "Chispa meets Truco", "Then the whole pack"]
+  expect tab.is_visible("Negra would join too, to keep the peace.")
+  for step in ["They got along", "They got along", "Welcome Chispa to the pack"] { tab.click(step) }
+  expect trial_pack(tab) == ["Luna", "Truco", "Chispa", "Negra"] and flags_in(tab, ".trial") == []
+}
+
+fn add_dog(tab: BrowserTab, name: Str) {
+  tab.click("New dog")
+  tab.type("Name", name)
+  for step in ["Add to the web", "Build a pack"] { tab.click(step) }
+}
+
+test "there's a plan into the trial pack in a book with no established pack" {
+  tab = open_after(["Start your own book", "Replace"])
+  for name in ["Ada", "Bo"] { add_dog(tab, name) }
+  for step in ["Center Ada", "Add to the pack", "Center Bo", "Plan introductions"] {
+    tab.click(step)
+  }
+
+  expect walks(tab) == ["Bo meets Ada", "Then the whole pack"]
+  expect company(tab)[0] == "Just the two of them"
+  expect not tab.has_text(css("aside"), "no pack to join")
+  for step in ["Build a pack", "Clear", "Introductions"] { tab.click(step) }
+  expect tab.has_text(css("aside"), "no pack to join")
+}
+
+test "an established pack that's named Trial pack has its own plan, and doesn't change" {
+  tab = open_tab("/")
+  tab.type("Name of the pack", "Trial pack")
+  for step in ["Save pack", "Leave Luna home", "Center Mora", "Plan introductions"] {
+    tab.click(step)
+  }
+
+  expect plans(tab).count(name => name == "Trial pack") == 2 and chosen(tab) == ["Trial pack"]
+  for step in ["They got along", "Welcome Mora to the pack"] { tab.click(step) }
+  expect trial_pack(tab) == ["Tango", "Mora"]
+  expect members_of(tab, "Trial pack") == ["Tango and Luna"]
+}
+
+test "the plan follows the trial pack, and goes when that's empty" {
+  tab = open_after(["Center Mora", "Plan introductions"])
+  for step in ["Build a pack", "Leave Tango home", "Introductions"] { tab.click(step) }
+  expect chosen(tab) == ["Trial pack"] and walks(tab) == ["Mora meets Luna", "Then the whole pack"]
+  for step in ["Build a pack", "Leave Luna home", "Introductions"] { tab.click(step) }
+  expect not plans(tab).has("Trial pack") and chosen(tab) == ["Parque Lezama"]
+}
+
+test "the plan goes when the trial pack has the dog, and Undo brings it back" {
+  tab = plan_for_borges()
+  for step in ["They got along", "Welcome Borges to the pack", "Introductions", "Center Borges"] {
+    tab.click(step)
+  }
+
+  expect plans(tab) == ["Bosques de Palermo", "Parque Centenario"]
+  tab.click("Undo")
+  expect chosen(tab) == ["Trial pack"] and walks(tab) == ["Everyone has met"]
+}
+
+test "each dog has the plan only once its own button has been pressed" {
+  tab = plan_for_borges()
+  tab.click("Center Pipa")
+  expect plans(tab) == ["Bosques de Palermo", "Parque Centenario", "Parque Lezama"]
+  for step in ["Build a pack", "Plan introductions", "Center Borges"] { tab.click(step) }
+  expect centered(tab) == ["Borges"] and chosen(tab) == ["Trial pack"]
+}
