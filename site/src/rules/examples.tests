@@ -1,14 +1,16 @@
-// Dogs and bonds that the tests of the rules share.
+// Dogs and bonds that the tests share.
 import random
 import ./bonds { Bond, Bonds, Pair }
-import ./dog { DogId }
+import ./book { Book }
+import ./dog { Dog, DogId }
 
-pub const ada = DogId(0)
-pub const bo = DogId(1)
-pub const cleo = DogId(2)
-pub const dot = DogId(3)
-pub const elmo = DogId(4)
-pub const fig = DogId(5)
+// These are the ids that a new book gives out.
+pub const ada = DogId(1)
+pub const bo = DogId(2)
+pub const cleo = DogId(3)
+pub const dot = DogId(4)
+pub const elmo = DogId(5)
+pub const fig = DogId(6)
 pub const everyone: List<DogId> = [ada, bo, cleo, dot, elmo, fig]
 
 pub fn all_friends(dogs: [DogId]) -> Bonds {
@@ -38,4 +40,17 @@ pub fn drawn_bonds(seed: u32) -> Bonds {
   }
 
   bonds
+}
+
+// A book with drawn bonds and packs, which may be flagged. Fig is never on trial.
+pub fn drawn_book(seed: u32) -> Book {
+  var book = Book()
+  for name in ["Ada", "Bo", "Cleo", "Dot", "Elmo", "Fig"] { _ = book.add_dog(Dog { name }) }
+  pairs = all_friends(everyone).recorded.keys()
+  for pair in pairs { book.record(pair, :friends) }
+  book.join_trial(everyone[..1 + seed % 3])
+  if seed % 2 == 0 { book.establish("Trial pack", [ada, cleo, elmo]) }
+  bonds = drawn_bonds(seed)
+  for pair in pairs { book.record(pair, bonds.of(pair)) }
+  book
 }

@@ -1,0 +1,61 @@
+// Compares a dog's card and its plan with a plain model of them, on drawn books.
+import json
+import test_tabs { BrowserTab, css, open_tab }
+import ../rules/bonds { Pair }
+import ../rules/book { Book }
+import ../rules/dog { DogId }
+import ../rules/examples { drawn_book, everyone, fig }
+import ./reading { flags_in, trial_pack }
+
+with test_tabs
+
+fn open_figs_card(book: Book) -> BrowserTab {
+  tab = open_tab("/")
+  tab.store(:unsent, "book", json.encode(book))
+  for step in ["Friendships", "Center Fig", "Build a pack"] { tab.click(step) }
+  tab
+}
+
+fn pairs_of(dogs: [DogId]) -> List<Pair> {
+  var pairs = List<Pair>()
+  for i, a in dogs {
+    for b in dogs[..i] { pairs.push(Pair(a, b)) }
+  }
+
+  pairs
+}
+
+// The trial pack, Fig, and any calm dogs that they need.
+fn all_coming(book: Book) -> List<DogId> {
+  var coming = Set.of(book.trial.keys() + [fig])
+  for _ in everyone {
+    for pair in pairs_of(coming.keys()) {
+      if book.bonds.of(pair) is :calmed_by(calmer) { coming.add(calmer) }
+    }
+  }
+
+  coming.keys()
+}
+
+test "a plan that goes well gets the dog into the trial pack, and changes nothing else" {
+  set_time_limit(2m)
+  book = drawn_book(u32(each(0..120)))
+  tab = open_figs_card(book)
+  coming = all_coming(book)
+  strangers = pairs_of(coming).filter(pair => book.bonds.of(pair) is :strangers)
+  is_blocked = pairs_of(coming).any(pair => book.bonds.of(pair) is :quarrel | :lost_calmer(_))
+  has_walks = not is_blocked and not strangers.is_empty()
+  expect tab.is_visible("Plan introductions") == has_walks
+  if not has_walks { return }
+
+  tab.click("Plan introductions")
+  for _ in strangers { tab.click("They got along") }
+  tab.click("Welcome Fig to the pack")
+  expect trial_pack(tab).sorted() == coming.map(id => book.name_of(id)).sorted()
+  expect flags_in(tab, ".trial") == []
+
+  var introduced = copy book.bonds
+  for pair in strangers { introduced.record(pair, :friends) }
+  saved = json.decode<Book>(tab.stored(:unsent, "book") else panic("the book was saved"))
+  expect saved.bonds == introduced and saved.packs == book.packs
+}
