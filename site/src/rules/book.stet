@@ -175,4 +175,9 @@ pub fn Book.admit(edit self, name: Name, newcomer: DogId) {
   @establish(name, introductions.joined_pack(@bonds, pack.keys(), newcomer))
 }
 
+// Does the same for the trial pack.
+pub fn Book.admit_to_trial(edit self, newcomer: DogId) {
+  @join_trial(introductions.joined_pack(@bonds, @trial.keys(), newcomer))
+}
+
 pub fn Book.disband(edit self, name: Name) { @packs.retain((other, _) => other != name) }

@@ -1,30 +1,42 @@
-// A newcomer's ways into the established packs.
+// A newcomer's ways into the trial pack and the established packs.
 import ./book { Book }
 import ./dog { DogId, Name }
 import ./introductions { Plan, Walk }
 
-// `group` is who walks together once the plan is done, and `extras` are the calm dogs among them
-// that would have to join the pack too.
-pub data Route { key pack: Name, group: List<DogId>, extras: List<DogId>, plan: Plan }
+pub type Destination = trial | established(Name)
 
-// A route into each pack that the dog isn't in yet.
-pub fn all_for(book: Book, newcomer: DogId) -> List<Route> {
-  others = book.packs.filter((_, pack) => not pack.has(newcomer))
-  others.map((name, pack) => route_into(book, name, pack.keys(), newcomer))
+pub fn Destination.label(self) -> Text {
+  if self is :established(name) { name } else { "Trial pack" }
 }
 
-fn route_into(book: Book, name: Name, members: [DogId], newcomer: DogId) -> Route {
+// `group` is who walks together once the plan is done, and `extras` are the calm dogs among them
+// that would have to join the pack too.
+pub data Route { key pack: Destination, group: List<DogId>, extras: List<DogId>, plan: Plan }
+
+// A route into each established pack that the dog isn't in yet.
+pub fn all_for(book: Book, newcomer: DogId) -> List<Route> {
+  others = book.packs.filter((_, pack) => not pack.has(newcomer))
+  others.map((name, pack) => route_into(book, :established(name), pack.keys(), newcomer))
+}
+
+// There's no route into a trial pack that's empty, or that has the dog already.
+pub fn into_trial(book: Book, newcomer: DogId) -> Route? {
+  if book.trial.is_empty() or book.trial.has(newcomer) { return none }
+  route_into(book, :trial, book.trial.keys(), newcomer)
+}
+
+fn route_into(book: Book, pack: Destination, members: [DogId], newcomer: DogId) -> Route {
   // The last walk, with the whole pack, is suggested too, so it has to be as safe as the others.
   claim result.plan is :blocked(_) or introductions.is_safe(book.bonds, result.group)
 
   group = introductions.joined_pack(book.bonds, members, newcomer)
   extras = group.filter(id => id != newcomer and not members.has(id))
-  Route { pack: name, group, extras, plan: introductions.plan(book.bonds, group, book.dogs.keys()) }
+  Route { pack, group, extras, plan: introductions.plan(book.bonds, group, book.dogs.keys()) }
 }
 
 // The route into the wanted pack. Failing that, it's the open one with the fewest walks, or else a
 // blocked one, which at least says what's wrong.
-pub fn pick(routes: [Route], wanted: Name?) -> Route? {
+pub fn pick(routes: [Route], wanted: Destination?) -> Route? {
   if routes.first_where(route => route.pack == wanted) is some(found) { return found }
   routes.min_by(route => (route.plan is :blocked(_), route.walks().size))
 }

@@ -3,6 +3,7 @@ import ./bonds { Bond, Pair }
 import ./book { Book, Refusal }
 import ./dog { DogId }
 import ./harmony { Flag }
+import ./routes { Destination }
 
 // Gives "Tango", "Tango and Luna" or "Tango, Luna and Rocco".
 pub fn names(book: Book, ids: [DogId]) -> Text {
@@ -52,6 +53,13 @@ pub fn meeting(book: Book, pair: Pair, newcomer: DogId) -> Text {
 
 pub fn company(book: Book, dogs: [DogId]) -> Text {
   if dogs.is_empty() { "Just the two of them" } else { "With {names(book, dogs)} for company" }
+}
+
+pub fn arrival(book: Book, pack: Destination, newcomer: DogId) -> Text {
+  match pack {
+    :trial => "{book.name_of(newcomer)} has joined the trial pack."
+    :established(name) => "{book.name_of(newcomer)} now walks with {name}."
+  }
 }
 
 pub table refusal(why: Refusal) -> Str {

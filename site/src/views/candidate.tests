@@ -9,11 +9,10 @@ import ./reading { flags_in, trial_pack }
 
 with test_tabs
 
-fn open_figs_card(book: Book) -> BrowserTab {
-  tab = open_tab("/")
+fn show_figs_card(tab: BrowserTab, book: Book) {
   tab.store(:unsent, "book", json.encode(book))
+  tab.reload()
   for step in ["Friendships", "Center Fig", "Build a pack"] { tab.click(step) }
-  tab
 }
 
 fn pairs_of(dogs: [DogId]) -> List<Pair> {
@@ -37,25 +36,40 @@ fn all_coming(book: Book) -> List<DogId> {
   coming.keys()
 }
 
+fn is_at_ease(book: Book, pair: Pair, walk: [DogId]) -> Bool {
+  book.bonds.of(pair) is :friends or walk.any(id => book.bonds.of(pair) == :calmed_by(id))
+}
+
+// A calm dog that the trial pack is missing, and that can come, gets "Bring Fig along" instead.
+fn has_card(book: Book) -> Bool {
+  trial = book.trial.keys()
+  is_missed = pairs_of(trial).any(pair => book.bonds.of(pair) == :calmed_by(fig))
+  not (is_missed and trial.all(id => is_at_ease(book, Pair(id, fig), trial)))
+}
+
 test "a plan that goes well gets the dog into the trial pack, and changes nothing else" {
-  set_time_limit(2m)
-  book = drawn_book(u32(each(0..120)))
-  tab = open_figs_card(book)
-  coming = all_coming(book)
-  strangers = pairs_of(coming).filter(pair => book.bonds.of(pair) is :strangers)
-  is_blocked = pairs_of(coming).any(pair => book.bonds.of(pair) is :quarrel | :lost_calmer(_))
-  has_walks = not is_blocked and not strangers.is_empty()
-  expect tab.is_visible("Plan introductions") == has_walks
-  if not has_walks { return }
+  set_time_limit(4m)
+  tab = open_tab("/")
+  for seed in 0..120 {
+    book = drawn_book(u32(seed))
+    show_figs_card(tab, book)
+    coming = all_coming(book)
+    strangers = pairs_of(coming).filter(pair => book.bonds.of(pair) is :strangers)
+    is_blocked = pairs_of(coming).any(pair => book.bonds.of(pair) is :quarrel | :lost_calmer(_))
+    is_offered = has_card(book) and not is_blocked and not strangers.is_empty()
+    expect tab.is_visible(css(".candidate")) == has_card(book)
+    expect tab.is_visible("Plan introductions") == is_offered
+    if not is_offered { continue }
 
-  tab.click("Plan introductions")
-  for _ in strangers { tab.click("They got along") }
-  tab.click("Welcome Fig to the pack")
-  expect trial_pack(tab).sorted() == coming.map(id => book.name_of(id)).sorted()
-  expect flags_in(tab, ".trial") == []
+    tab.click("Plan introductions")
+    for _ in strangers { tab.click("They got along") }
+    tab.click("Welcome Fig to the pack")
+    expect trial_pack(tab).sorted() == coming.map(id => book.name_of(id)).sorted()
+    expect flags_in(tab, ".trial") == []
 
-  var introduced = copy book.bonds
-  for pair in strangers { introduced.record(pair, :friends) }
-  saved = json.decode<Book>(tab.stored(:unsent, "book") else panic("the book was saved"))
-  expect saved.bonds == introduced and saved.packs == book.packs
+    var introduced = copy book.bonds
+    for pair in strangers { introduced.record(pair, :friends) }
+    saved = json.decode<Book>(tab.stored(:unsent, "book") else panic("the book was saved"))
+    expect saved.bonds == introduced and saved.packs == book.packs
+  }
 }

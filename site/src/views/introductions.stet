@@ -21,7 +21,7 @@ pub view IntroductionsPanel() {
     </header>
     if focus.center is none {
       <p class="muted">"Center any dog to plan its way into a pack."</p>
-    } else if notebook.book.packs.is_empty() {
+    } else if welcome.choices.is_empty() and notebook.book.packs.is_empty() {
       <p class="muted">"There's no pack to join yet. Build one and save it first."</p>
     } else if welcome.choices.is_empty() {
       <p class="muted">"This dog already walks with every pack."</p>
@@ -42,7 +42,7 @@ view RouteButton(route: Route) {
     on.click={welcome.choose(route.pack)}
   >
     <Huddle dogs={route.group}/>
-    <b class="grow">{route.pack}</b>
+    <b class="grow">{route.pack.label()}</b>
     match route.plan {
       :blocked(_) => <span class="badge danger">"Blocked"</span>
       :walks([]) => <span class="badge success">"Ready"</span>

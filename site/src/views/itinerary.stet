@@ -1,9 +1,9 @@
 // The walks that lead a newcomer into one pack, and the buttons that record how each went.
 import icons { Icon }
 import ../rules/bonds { Bond }
-import ../rules/dog { DogId, Name }
+import ../rules/dog { DogId }
 import ../rules/introductions { Walk }
-import ../rules/routes { Route }
+import ../rules/routes { Destination, Route }
 import ../rules/wording
 import ../state/notebook
 import ../state/welcome
@@ -17,7 +17,8 @@ pub view Itinerary(route: Route, newcomer: DogId) {
       <section class="blocked stack">
         <Flags flags={obstacles}/>
         <p class="muted">
-          "Choose another pack. Or if things have changed, record that under Friendships."
+          if route.pack is :trial { "Change the trial pack. " } else { "Choose another pack. " }
+          "Or if things have changed, record that under Friendships."
         </p>
       </section>
     }
@@ -54,7 +55,7 @@ view Meeting(number: Int, walk: Walk, newcomer: DogId) {
   </div>
 }
 
-view Outcomes(pack: Name, walk: Walk) {
+view Outcomes(pack: Destination, walk: Walk) {
   fn record(outcome: Bond) { welcome.record_outcome(pack, walk.meeting, outcome) }
 
   <div class="outcomes" role="group" aria-label="How did it go?">

@@ -2,6 +2,7 @@
 import icons { Icon }
 import ../rules/dog { DogId }
 import ../rules/harmony { Flag }
+import ../rules/routes
 import ../rules/wording
 import ../state/focus
 import ../state/notebook
@@ -100,10 +101,8 @@ view Candidate(id: DogId) {
       if fit is :welcome { <button on.click={join([id])}>"Add to the pack"</button> }
     </header>
     <Flags flags={harmony.objections(book.bonds, trial, id)}/>
-    if fit is :unsuitable(flag) and flag.bond is :strangers {
-      <button on.click={welcome.plan_to_meet(flag.pair.other_than(id))}>
-        "Plan introductions"
-      </button>
+    if routes.into_trial(book, id) is some(route) and not route.walks().is_empty() {
+      <button on.click={welcome.plan_into_trial(id)}>"Plan introductions"</button>
     }
     if fit is :needs(calmers) {
       <button on.click={join([id] + calmers)}>
