@@ -2,6 +2,7 @@
 import ../rules/dog { DogId }
 import ../rules/tags
 import ./notebook
+import ./welcome
 
 pub table Mode  | label: Str {
   pack          | "Build a pack"
@@ -21,6 +22,7 @@ pub fn show(wanted: Mode) { @mode = wanted }
 pub fn switch_to(wanted: Mode) {
   newcomers = notebook.book.newcomers()
   if wanted is :introductions
+      and welcome.trial_route is none
       and not newcomers.any(id => id == @center)
       and newcomers.first() is some(first) {
     center_on(first)

@@ -12,7 +12,7 @@ var chosen_packs = Map<DogId, Destination>()
 // The dogs for which the walker has asked for a plan into the trial pack.
 var trial_hopefuls = Set<DogId>()
 
-live trial_route: Route? = if focus.center is some(id) and @trial_hopefuls.has(id) {
+pub live trial_route: Route? = if focus.center is some(id) and @trial_hopefuls.has(id) {
   routes.into_trial(notebook.book, id)
 } else {
   none

@@ -130,3 +130,12 @@ test "each dog has the plan only once its own button has been pressed" {
   for step in ["Build a pack", "Plan introductions", "Center Borges"] { tab.click(step) }
   expect centered(tab) == ["Borges"] and chosen(tab) == ["Trial pack"]
 }
+
+test "the Introductions tab stays with a dog that has a plan into the trial pack" {
+  tab = plan_for_borges()
+  for step in ["Build a pack", "Leave Canela home", "Introductions"] { tab.click(step) }
+  expect centered(tab) == ["Borges"] and chosen(tab) == ["Trial pack"]
+  expect company(tab) == ["With Canela for company", "Mora and Borges"]
+  for step in ["Build a pack", "Center Truco", "Introductions"] { tab.click(step) }
+  expect centered(tab) == ["Mora"]
+}
