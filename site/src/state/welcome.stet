@@ -40,6 +40,16 @@ pub fn plan_into_trial(id: DogId) {
   focus.show(:introductions)
 }
 
+// Another book gives the same ids to other dogs.
+pub fn forget_trial_plans() { @trial_hopefuls.clear() }
+
+// If adding a dog is undone, the next new dog gets its id.
+task forget_departed_dogs {
+  restart on notebook.everyone
+
+  @trial_hopefuls.retain(id => notebook.book.dogs.has(id))
+}
+
 pub fn record_outcome(pack: Destination, meeting: Pair, outcome: Bond) {
   // A walk that went badly shouldn't silently switch the plan to another pack.
   choose(pack)

@@ -10,6 +10,7 @@ import ../rules/book { Book }
 import ../rules/sample { sample_book }
 import ../state/focus
 import ../state/notebook
+import ../state/welcome
 
 live original = sample_book()
 
@@ -80,5 +81,6 @@ action replace_book(replacement: Book, description: Text) {
   }
 
   notebook.attempt(book => book = copy replacement)
+  welcome.forget_trial_plans()
   focus.center_on(notebook.trial.last())
 }

@@ -139,3 +139,27 @@ test "the Introductions tab stays with a dog that has a plan into the trial pack
   for step in ["Build a pack", "Center Truco", "Introductions"] { tab.click(step) }
   expect centered(tab) == ["Mora"]
 }
+
+test "a dog doesn't inherit the plan of an undone dog that had its id" {
+  tab = open_tab("/")
+  add_dog(tab, "Ada")
+  for step in ["Plan introductions", "Undo"] { tab.click(step) }
+  add_dog(tab, "Bo")
+  tab.click("Introductions")
+  expect centered(tab) == ["Bo"] and chosen(tab) == ["Parque Lezama"] and plans(tab).size == 3
+}
+
+test "a book doesn't inherit the plans of the one that it replaces" {
+  tab = open_after(["Center Mora", "Plan introductions"])
+  for step in ["Your book", "Load the sample dogs", "Replace", "Center Mora"] { tab.click(step) }
+  expect chosen(tab) == ["Parque Lezama"] and plans(tab).size == 3
+}
+
+test "the plan follows what another tab does to the trial pack" {
+  tab = open_after(["Center Mora", "Plan introductions", "They got along", "They got along"])
+  expect walks(tab) == ["Everyone has met"]
+  other = open_after(["Follow Frida"])
+  expect walks(tab) == ["Mora meets Frida", "Then the whole pack"]
+  for step in ["They got along", "Welcome Mora to the pack"] { tab.click(step) }
+  expect trial_pack(other) == ["Tango", "Luna", "Frida", "Mora"]
+}
