@@ -1,5 +1,5 @@
 import test_tabs { css, open_tab, wait }
-import ./reading { caption, centered, flags_in, standing, trial_pack }
+import ./reading { caption, centered, flags_in, standing, trial_pack, walks }
 
 with test_tabs
 
@@ -79,4 +79,29 @@ test "a double click follows one dog, and doesn't zoom the web" {
   expect tab.bounding_box(css(".threads")).width == web.width
   tab.double_click("Leave Luna home")
   expect trial_pack(tab) == ["Tango", "Frida"]
+}
+
+test "a card says when the calm dog that it asks for couldn't come" {
+  needs_negra: Text = "Luna and Chispa behave only when Negra comes too."
+  tab = open_tab("/")
+  for step in ["Friendships", "Center Tango", "Quarrels with Negra"] { tab.click(step) }
+  for step in ["Build a pack", "Center Chispa"] { tab.click(step) }
+  expect flags_in(tab, ".candidate") == [needs_negra, "Tango and Negra quarrel."]
+  expect tab.texts(css(".candidate button")) == [] and caption(tab, "Chispa") == "Needs Negra too"
+
+  for step in ["Friendships", "Center Tango", "Has never met Negra"] { tab.click(step) }
+  for step in ["Build a pack", "Center Chispa"] { tab.click(step) }
+  expect flags_in(tab, ".candidate") == [needs_negra, "Tango and Negra have never met."]
+  tab.click("Plan introductions")
+  expect walks(tab) == ["Tango meets Negra", "Then the whole pack"]
+}
+
+test "a card lists the dog's own reasons, and then its calm dog's" {
+  tab = open_tab("/")
+  for step in ["Clear", "Center Luna", "Follow Truco", "Center Chispa"] { tab.click(step) }
+  expect flags_in(tab, ".candidate") == [
+    "Chispa and Truco have never met.",
+    "Luna and Chispa behave only when Negra comes too.",
+    "Negra and Truco have never met.",
+  ]
 }
