@@ -30,6 +30,40 @@ pub fn joined_pack(bonds: Bonds, pack: [DogId], newcomer: DogId) -> List<DogId> 
   harmony.with_calmers(bonds, if pack.has(newcomer) { copy pack } else { pack + [newcomer] })
 }
 
+// All the reasons on a dog's card. Its own come first, and then those of any calm dogs that it needs.
+pub fn reasons_against(bonds: Bonds, pack: [DogId], id: DogId) -> List<Flag> {
+  require not pack.has(id)
+  spec coming = joined_pack(bonds, pack, id)
+
+  // If the card asks only for calm dogs, fetching them will do.
+  claim if not result.is_empty() and result.all(flag => flag.bond is :calmed_by(_)) {
+    every a in coming {
+      every b in coming { pack.has(a) or a == b or are_at_ease(bonds, coming, a, b) }
+    }
+  }
+
+  claim every member in pack {
+    is_listed(bonds, result, member, id) == not are_at_ease(bonds, pack, member, id)
+  }
+
+  claim every calmer in coming {
+    calmer == id or pack.has(calmer) or every other in coming {
+      calmer == other or is_listed(bonds, result, calmer, other)
+        == (needs_a_calmer(bonds, pack, id) and not are_at_ease(bonds, coming, calmer, other))
+    }
+  }
+
+  harmony.objections(bonds, pack, id)
+}
+
+spec fn is_listed(bonds: Bonds, flags: [Flag], a: DogId, b: DogId) -> Bool {
+  flags.has(Flag { pair: Pair(a, b), bond: bonds.between(a, b) })
+}
+
+spec fn needs_a_calmer(bonds: Bonds, pack: [DogId], id: DogId) -> Bool {
+  any member in pack { bonds.between(member, id) is :calmed_by(calmer) and not pack.has(calmer) }
+}
+
 spec fn has_obstacle(bonds: Bonds, group: [DogId]) -> Bool {
   any a in group {
     any b in group { bonds.between(a, b) is :quarrel | :lost_calmer(_) }

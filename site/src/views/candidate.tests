@@ -5,6 +5,8 @@ import ../rules/bonds { Pair }
 import ../rules/book { Book }
 import ../rules/dog { DogId }
 import ../rules/examples { drawn_book, everyone, fig }
+import ../rules/harmony { Flag }
+import ../rules/wording
 import ./reading { flags_in, trial_pack }
 
 with test_tabs
@@ -47,7 +49,22 @@ fn has_card(book: Book) -> Bool {
   not (is_missed and trial.all(id => is_at_ease(book, Pair(id, fig), trial)))
 }
 
-test "a plan that goes well gets the dog into the trial pack, and changes nothing else" {
+fn reasons(book: Book) -> List<Text> {
+  (trial, coming) = (book.trial.keys(), all_coming(book))
+  var uneasy = trial.map(id => Pair(id, fig)).filter(pair => not is_at_ease(book, pair, trial))
+  if uneasy.any(pair => book.bonds.of(pair) is :calmed_by(_)) {
+    calmers = coming.filter(id => id != fig and not trial.has(id))
+    for pair in pairs_of(coming) {
+      if calmers.any(id => pair.has(id)) and not is_at_ease(book, pair, coming) {
+        uneasy.push(pair)
+      }
+    }
+  }
+
+  uneasy.map(pair => wording.sentence(book, Flag { pair, bond: book.bonds.of(pair) }))
+}
+
+test "a card gives each reason once, and a plan that goes well mends them and changes nothing else" {
   set_time_limit(4m)
   tab = open_tab("/")
   for seed in 0..120 {
@@ -58,6 +75,7 @@ test "a plan that goes well gets the dog into the trial pack, and changes nothin
     is_blocked = pairs_of(coming).any(pair => book.bonds.of(pair) is :quarrel | :lost_calmer(_))
     is_offered = has_card(book) and not is_blocked and not strangers.is_empty()
     expect tab.is_visible(css(".candidate")) == has_card(book)
+    expect flags_in(tab, ".candidate").sorted() == reasons(book).sorted()
     expect tab.is_visible("Plan introductions") == is_offered
     if not is_offered { continue }
 

@@ -2,6 +2,7 @@
 import icons { Icon }
 import ../rules/dog { DogId }
 import ../rules/harmony { Flag }
+import ../rules/introductions
 import ../rules/routes
 import ../rules/wording
 import ../state/focus
@@ -100,7 +101,7 @@ view Candidate(id: DogId) {
       </h3>
       if fit is :welcome { <button on.click={join([id])}>"Add to the pack"</button> }
     </header>
-    <Flags flags={harmony.objections(book.bonds, trial, id)}/>
+    <Flags flags={introductions.reasons_against(book.bonds, trial, id)}/>
     if routes.into_trial(book, id) is some(route) and not route.walks().is_empty() {
       <button on.click={welcome.plan_into_trial(id)}>"Plan introductions"</button>
     }
