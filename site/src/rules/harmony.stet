@@ -23,6 +23,10 @@ pub spec fn has_no_quarrel(bonds: Bonds, walk: [DogId]) -> Bool {
 // A pair that wouldn't be at ease on some walk. Its bond says why.
 pub data Flag { key pair: Pair, bond: Bond }
 
+pub spec fn is_listed(bonds: Bonds, listed: [Flag], a: DogId, b: DogId) -> Bool {
+  listed.has(Flag { pair: Pair(a, b), bond: bonds.between(a, b) })
+}
+
 fn flag_for(bonds: Bonds, walk: [DogId], pair: Pair) -> Flag? {
   match bonds.of(pair) {
     :friends => none
@@ -56,6 +60,19 @@ pub fn flags(bonds: Bonds, walk: [DogId]) -> List<Flag> {
   pairs_among(walk)
     .filter_map(pair => flag_for(bonds, walk, pair))
     .sorted_by(flag => -gravity(flag.bond))
+}
+
+// The walk's flagged pairs that have one of these dogs in them.
+pub fn flags_with(bonds: Bonds, walk: [DogId], dogs: [DogId]) -> List<Flag> {
+  claim every a in walk {
+    every b in walk {
+      a == b
+        or is_listed(bonds, result, a, b)
+          == ((dogs.has(a) or dogs.has(b)) and not are_at_ease(bonds, walk, a, b))
+    }
+  }
+
+  flags(bonds, walk).filter(flag => dogs.has(flag.pair.first) or dogs.has(flag.pair.second))
 }
 
 // Every pair whose calm dog has been removed from the book, whether or not they share a pack.
@@ -93,6 +110,13 @@ pub proof fn removing_a_calmer_flags_its_pairs(
 pub fn objections(bonds: Bonds, pack: [DogId], id: DogId) -> List<Flag> {
   require not pack.has(id)
   claim result.is_empty() == every member in pack { are_at_ease(bonds, pack, member, id) }
+  claim every member in pack {
+    is_listed(bonds, result, member, id) == not are_at_ease(bonds, pack, member, id)
+  }
+
+  claim every flag in result {
+    flag.pair.has(id) and pack.has(flag.pair.other_than(id)) and flag.bond == bonds.of(flag.pair)
+  }
 
   pack
     .filter_map(member => flag_for(bonds, pack, Pair(member, id)))

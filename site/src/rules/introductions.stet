@@ -1,7 +1,7 @@
 // Plans the small walks that lead a newcomer into a pack.
 import ./bonds { Bonds, Pair }
 import ./dog { DogId }
-import ./harmony { Flag, are_at_ease }
+import ./harmony { Flag, are_at_ease, is_listed }
 
 const small_walk = 3
 const largest_walk = 4
@@ -30,7 +30,7 @@ pub fn joined_pack(bonds: Bonds, pack: [DogId], newcomer: DogId) -> List<DogId> 
   harmony.with_calmers(bonds, if pack.has(newcomer) { copy pack } else { pack + [newcomer] })
 }
 
-// All the reasons on a dog's card. Its own come first, and then those of any calm dogs that it needs.
+// The reasons on a dog's card: its own, and then those of any calm dogs that it needs from outside.
 pub fn reasons_against(bonds: Bonds, pack: [DogId], id: DogId) -> List<Flag> {
   require not pack.has(id)
   spec coming = joined_pack(bonds, pack, id)
@@ -48,20 +48,25 @@ pub fn reasons_against(bonds: Bonds, pack: [DogId], id: DogId) -> List<Flag> {
 
   claim every calmer in coming {
     calmer == id or pack.has(calmer) or every other in coming {
-      calmer == other or is_listed(bonds, result, calmer, other)
-        == (needs_a_calmer(bonds, pack, id) and not are_at_ease(bonds, coming, calmer, other))
+      calmer == other
+        or is_listed(bonds, result, calmer, other)
+          == (needs_a_calmer(bonds, pack, id) and not are_at_ease(bonds, coming, calmer, other))
     }
   }
 
-  harmony.objections(bonds, pack, id)
-}
+  own = harmony.objections(bonds, pack, id)
+  prove own.any(flag => flag.bond is :calmed_by(_)) == needs_a_calmer(bonds, pack, id)
+  if not own.any(flag => flag.bond is :calmed_by(_)) { return own }
 
-spec fn is_listed(bonds: Bonds, flags: [Flag], a: DogId, b: DogId) -> Bool {
-  flags.has(Flag { pair: Pair(a, b), bond: bonds.between(a, b) })
+  group = joined_pack(bonds, pack, id)
+  calmers = group.filter(dog => dog != id and not pack.has(dog))
+  own + harmony.flags_with(bonds, group, calmers)
 }
 
 spec fn needs_a_calmer(bonds: Bonds, pack: [DogId], id: DogId) -> Bool {
-  any member in pack { bonds.between(member, id) is :calmed_by(calmer) and not pack.has(calmer) }
+  any member in pack {
+    bonds.between(member, id) is :calmed_by(calmer) and not pack.has(calmer)
+  }
 }
 
 spec fn has_obstacle(bonds: Bonds, group: [DogId]) -> Bool {
