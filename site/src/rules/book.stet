@@ -131,8 +131,14 @@ pub fn Book.join_trial(edit self, joining: [DogId]) {
     }
   }
 
+  // A group that's at ease, and has the whole trial pack in it, is never turned away.
+  claim if is_harmonious(@bonds, joining) and every id in old @trial { joining.has(id) } {
+    succeeds == joining.all(id => @dogs.has(id))
+  }
+
   if not joining.all(id => @dogs.has(id)) { fail Refusal.unknown_dog }
   larger = Set.of(@trial.keys() + joining)
+  prove every id: DogId { larger.keys().has(id) == (@trial.has(id) or joining.has(id)) }
   if not harmony.are_welcome(@bonds, larger.keys(), joining) { fail Refusal.not_at_ease }
   @trial = larger
 }
@@ -177,7 +183,17 @@ pub fn Book.admit(edit self, name: Name, newcomer: DogId) {
 
 // Does the same for the trial pack.
 pub fn Book.admit_to_trial(edit self, newcomer: DogId) {
-  @join_trial(introductions.joined_pack(@bonds, @trial.keys(), newcomer))
+  spec coming = introductions.joined_pack(old @bonds, (old @trial).keys(), newcomer)
+  claim succeeds == (@dogs.has(newcomer) and is_harmonious(@bonds, coming))
+  claim if succeeds {
+    every id: DogId { @trial.has(id) == coming.has(id) }
+  }
+
+  claim identical(@packs, old @packs) and identical(@bonds, old @bonds)
+
+  group = introductions.joined_pack(@bonds, @trial.keys(), newcomer)
+  prove every id in group { id == newcomer or @dogs.has(id) }
+  @join_trial(group)
 }
 
 pub fn Book.disband(edit self, name: Name) { @packs.retain((other, _) => other != name) }

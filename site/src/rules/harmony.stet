@@ -145,13 +145,23 @@ pub fn with_calmers(bonds: Bonds, dogs: [DogId]) -> List<DogId> {
     }
   }
 
+  claim every i in dogs.size..result.size { is_needed_by(bonds, result[..i], result[i]) }
+
   var group: List<DogId> = copy dogs
   while missing_calmer(bonds, group) is some(calmer) { group.push(calmer) }
 
   group
 }
 
+pub spec fn is_needed_by(bonds: Bonds, dogs: [DogId], calmer: DogId) -> Bool {
+  any a in dogs {
+    any b in dogs { bonds.between(a, b) == :calmed_by(calmer) }
+  }
+}
+
 fn missing_calmer(bonds: Bonds, walk: [DogId]) -> DogId? {
+  claim if result is some(calmer) { is_needed_by(bonds, walk, calmer) }
+
   for a in walk {
     for b in walk {
       if bonds.between(a, b) is :calmed_by(calmer) and not walk.has(calmer) { return calmer }

@@ -27,6 +27,13 @@ pub fn joined_pack(bonds: Bonds, pack: [DogId], newcomer: DogId) -> List<DogId> 
     }
   }
 
+  // Nobody else comes.
+  claim every i in 0..result.size {
+    result[i] == newcomer
+      or pack.has(result[i])
+      or harmony.is_needed_by(bonds, result[..i], result[i])
+  }
+
   harmony.with_calmers(bonds, if pack.has(newcomer) { copy pack } else { pack + [newcomer] })
 }
 
@@ -120,6 +127,14 @@ pub fn plan(bonds: Bonds, group: [DogId], others: [DogId]) -> Plan {
     }
   }
 
+  // The pairs that are introduced are just the group's own strangers.
+  claim if result is :walks(walks) {
+    every pair: Pair {
+      walks.any(walk => walk.meeting == pair)
+        == (harmony.pairs_among(group).has(pair) and bonds.of(pair) is :strangers)
+    }
+  }
+
   // After the last walk, everyone in the group has met.
   claim if result is :walks(walks) {
     every a in group {
@@ -146,6 +161,40 @@ pub fn plan(bonds: Bonds, group: [DogId], others: [DogId]) -> Plan {
   }
 
   :walks(planned)
+}
+
+// If each pair that a plan introduces gets along, the pack is at ease with its newcomer.
+pub proof fn walks_that_go_well_end_at_ease(
+  before: Bonds,
+  after: Bonds,
+  pack: [DogId],
+  newcomer: DogId,
+  others: [DogId],
+) {
+  require plan(before, joined_pack(before, pack, newcomer), others) is :walks(walks)
+    and every pair: Pair {
+      after.of(pair)
+        == if walks.any(walk => walk.meeting == pair) { :friends } else { before.of(pair) }
+    }
+
+  claim harmony.is_harmonious(after, joined_pack(after, pack, newcomer))
+
+  planned = joined_pack(before, pack, newcomer)
+  joined = joined_pack(after, pack, newcomer)
+  prove harmony.is_harmonious(after, planned)
+  needs_no_outsider(after, planned, joined, joined.size)
+}
+
+// Starting from dogs of a group that's at ease, each calm dog that's needed is in that group too.
+proof fn needs_no_outsider(bonds: Bonds, group: [DogId], dogs: [DogId], count: Int) {
+  require harmony.is_harmonious(bonds, group) and 0 <= count <= dogs.size
+  require every i in 0..dogs.size {
+    group.has(dogs[i]) or harmony.is_needed_by(bonds, dogs[..i], dogs[i])
+  }
+
+  claim every id in dogs[..count] { group.has(id) }
+
+  if count > 0 { needs_no_outsider(bonds, group, dogs, count - 1) }
 }
 
 fn obstacles_in(bonds: Bonds, group: [DogId]) -> List<Flag> {

@@ -21,6 +21,16 @@ pub fn all_for(book: Book, newcomer: DogId) -> List<Route> {
 
 // There's no route into a trial pack that's empty, or that has the dog already.
 pub fn into_trial(book: Book, newcomer: DogId) -> Route? {
+  claim (result is none) == (book.trial.is_empty() or book.trial.has(newcomer))
+
+  // It introduces only dogs that would end up in the trial pack.
+  spec coming = introductions.joined_pack(book.bonds, book.trial.keys(), newcomer)
+  claim if result is some(route) {
+    route.group == coming and every walk in route.walks() {
+      coming.has(walk.meeting.first) and coming.has(walk.meeting.second)
+    }
+  }
+
   if book.trial.is_empty() or book.trial.has(newcomer) { return none }
   route_into(book, :trial, book.trial.keys(), newcomer)
 }
