@@ -181,7 +181,6 @@ pub proof fn walks_that_go_well_end_at_ease(
 
   planned = joined_pack(before, pack, newcomer)
   joined = joined_pack(after, pack, newcomer)
-  prove harmony.is_harmonious(after, planned)
   needs_no_outsider(after, planned, joined, joined.size)
 }
 
