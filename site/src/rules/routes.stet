@@ -31,6 +31,11 @@ pub fn into_trial(book: Book, newcomer: DogId) -> Route? {
     }
   }
 
+  // Every rule for plans holds for it.
+  claim if result is some(route) {
+    route.plan == introductions.plan(book.bonds, coming, book.dogs.keys())
+  }
+
   if book.trial.is_empty() or book.trial.has(newcomer) { return none }
   route_into(book, :trial, book.trial.keys(), newcomer)
 }
