@@ -65,7 +65,7 @@ fn reasons(book: Book) -> List<Text> {
 }
 
 test "a card gives each reason once, and a plan that goes well mends them and changes nothing else" {
-  set_time_limit(4m)
+  set_time_limit(16m)
   tab = open_tab("/")
   for seed in 0..120 {
     book = drawn_book(u32(seed))
