@@ -25,6 +25,16 @@ pub type Book {
   claim every id in @trial { @dogs.has(id) }
   claim every id, _ in @dogs { Int(id) < @next_id }
 
+  // A name picks out one dog, or one pack. Removals can leave a pack with one dog, but not with
+  // none.
+  claim every a, first in @dogs {
+    every b, second in @dogs { a == b or not is_same_name(first.name, second.name) }
+  }
+  claim every a, _ in @packs {
+    every b, _ in @packs { a == b or not is_same_name(a, b) }
+  }
+  claim every _, pack in @packs { not pack.is_empty() }
+
 pub Book is Json
 
 fn knows_all(dogs: Map<DogId, Dog>, pair: Pair, bond: Bond) -> Bool {
@@ -106,7 +116,9 @@ fn packs_without(packs: Packs, id: DogId) -> Packs {
 
 spec fn are_left_from(kept: Packs, packs: Packs, gone: DogId) -> Bool {
   every name, rest in kept {
-    packs.has(name) and every id in rest { id != gone and packs[name].has(id) }
+    packs.has(name)
+      and not rest.is_empty()
+      and every id in rest { id != gone and packs[name].has(id) }
   }
 }
 
@@ -159,20 +171,20 @@ pub fn Book.try_pack(edit self, name: Name) {
   if @packs.get(name) is some(pack) { @trial = pack }
 }
 
-// Saves the trial pack, in place of any pack that has the same name.
-pub fn Book.establish_trial(edit self, name: Name) {
-  @establish(@pack_named(name) else name, @trial.keys())
-}
+pub fn Book.establish_trial(edit self, name: Name) { @establish(name, @trial.keys()) }
 
+// Saves a pack, in place of any that has the same name.
 pub fn Book.establish(edit self, name: Name, dogs: [DogId]) {
   claim if succeeds {
-    is_harmonious(@bonds, dogs) and @packs.get(name) == Set.of(dogs)
+    is_harmonious(@bonds, dogs)
+      and @packs.get((old self).pack_named(name) else name) == Set.of(dogs)
   }
 
   if dogs.size < 2 { fail Refusal.too_few_dogs }
   if not dogs.all(id => @dogs.has(id)) { fail Refusal.unknown_dog }
   if not harmony.flags(@bonds, dogs).is_empty() { fail Refusal.not_at_ease }
-  @packs[name] = Set.of(dogs)
+  title = @pack_named(name) else name
+  @packs[title] = Set.of(dogs)
 }
 
 // Adds a newcomer that has met everyone to a pack, along with any calm dogs that are needed.

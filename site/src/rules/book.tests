@@ -76,3 +76,56 @@ test "a book reads back, unless it refers to a dog that it doesn't have" {
   expect json.try_decode<Book>(saved.replace(`"trial":[1`, `"trial":[9`)) is none
   expect json.try_decode<Book>(`{}`) is none
 }
+
+test "a book isn't read if two dogs or two packs share a name, or a pack has no dogs" {
+  var book = trio()
+  book.change_dog(cleo, Dog { name: "Ñoqui" })
+  book.establish("Noon", [bo, cleo])
+  saved = json.encode(book)
+  expect json.try_decode<Book>(saved) == book
+  (sound, unsound) = each(
+    (`"Bo"`, `"Ada"`),
+    (`"Bo"`, `" ADA "`),
+    (`"Ada"`, "\"n\u{303}oqui\""),
+    (`"Bo"`, `" "`),
+    (`"Noon"`, `"Morning"`),
+    (`"Noon"`, `"morning"`),
+    (`"Noon"`, `" "`),
+    (`"Noon":[2,3]`, `"Noon":[]`),
+    (`"Noon":[2,3]`, `"Noon":[2,9]`),
+    (`"next_id":4`, `"next_id":3`),
+  )
+  expect json.try_decode<Book>(saved.replace(sound, unsound)) is none
+}
+
+test "a book reads back with a flagged pack, a pack of one, or names that differ by an accent" {
+  var book = trio()
+  book.change_dog(bo, Dog { name: "Adá" })
+  book.establish("Ada", [bo, cleo])
+  book.remove_dog(cleo)
+  expect book.packs["Ada"].keys() == [bo]
+  expect json.try_decode<Book>(json.encode(book)) == book
+}
+
+test "establishing a pack can't give a second one its name" {
+  var book = trio()
+  book.establish("MORNING", [bo, cleo])
+  expect book.packs.keys() == ["Morning"] and book.packs["Morning"].keys() == [bo, cleo]
+}
+
+test "a book that the first release saved still opens" {
+  saved = `{"dogs":[[1,{"name":"Ada","breed":"mixed","coat":"golden","note":""}],`
+    + `[2,{"name":"Bo","breed":"mixed","coat":"golden","note":""}],`
+    + `[3,{"name":"Cleo","breed":"mixed","coat":"golden","note":""}],`
+    + `[4,{"name":"Dot","breed":"pug","coat":"black","note":"Shy"}]],`
+    + `"bonds":{"recorded":[[{"first":1,"second":2},{"calmed_by":3}],`
+    + `[{"first":1,"second":3},"friends"],[{"first":2,"second":3},"friends"],`
+    + `[{"first":1,"second":4},"quarrel"]]},`
+    + `"packs":{"Morning":[1,2,3]},"trial":[2,3],"next_id":5}`
+
+  var book = trio()
+  dot = book.add_dog(Dog { name: "Dot", breed: :pug, coat: :black, note: "Shy" })
+  book.record(Pair(ada, dot), :quarrel)
+  book.leave_trial(ada)
+  expect json.try_decode<Book>(saved) == book
+}

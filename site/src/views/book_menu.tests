@@ -1,4 +1,6 @@
+import json
 import test_tabs { BrowserTab, css, open_tab }
+import ../rules/sample { sample_book }
 import ./reading { members_of, trial_pack }
 
 with test_tabs
@@ -48,4 +50,22 @@ test "a saved book that can't be read is reported" {
   tab.store(:unsent, "book", "scribbles")
   tab.reload()
   expect tab.is_visible("Your saved book couldn't be read, so these are sample dogs.")
+}
+
+test "a book that the page couldn't have made is neither restored nor opened, and isn't erased" {
+  (sound, unsound) = each(
+    (`"Luna"`, `"Tango"`),
+    (`"Parque Lezama"`, `"parque centenario"`),
+    (`"packs":{`, `"packs":{"Nobody":[],`),
+  )
+  text = json.encode(sample_book()).replace(sound, unsound)
+  tab = open_tab("/")
+  choose_backup(tab, text)
+  expect tab.is_visible("That file isn't a backup from this page, so nothing was changed.")
+
+  tab.store(:unsent, "book", text)
+  tab.reload()
+  expect tab.is_visible("Your saved book couldn't be read, so these are sample dogs.")
+  tab.click("Follow Frida")
+  expect tab.stored(:unsent, "book.unread") == text
 }
