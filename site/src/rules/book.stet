@@ -1,9 +1,9 @@
 // All that the walker has written down: her dogs, their bonds, her packs and the one on trial.
 import json { Json }
-import unicode
+import unicode { name_key }
 import ./bonds { Bond, Bonds, Pair }
 import ./dog { Dog, DogId, Name }
-import ./harmony { is_harmonious }
+import ./harmony { Flag, is_harmonious }
 import ./introductions
 
 pub type Packs = Map<Name, Set<DogId>>
@@ -28,14 +28,49 @@ pub type Book {
   // A name picks out one dog, or one pack. Removals can leave a pack with one dog, but not with
   // none.
   claim every a, first in @dogs {
-    every b, second in @dogs { a == b or not is_same_name(first.name, second.name) }
+    every b, second in @dogs { a == b or name_key(first.name) != name_key(second.name) }
   }
   claim every a, _ in @packs {
-    every b, _ in @packs { a == b or not is_same_name(a, b) }
+    every b, _ in @packs { a == b or name_key(a) != name_key(b) }
   }
   claim every _, pack in @packs { not pack.is_empty() }
 
 pub Book is Json
+
+// A book as it's saved, or as someone may have edited it.
+data Pages { dogs: Map<DogId, Dog>, bonds: Bonds, packs: Packs, trial: Set<DogId>, next_id: Int }
+
+// Testing the claims as they're written would compare every two names, each time that a book is
+// read.
+pub Book is StandIn {
+  fn stand_in(self) -> Pages {
+    Pages { dogs: @dogs, bonds: @bonds, packs: @packs, trial: @trial, next_id: @next_id }
+  }
+
+  fn from_stand_in(take pages: Pages) -> Book? {
+    Pages { dogs, bonds, packs, trial, next_id } = take pages
+    is_sound = bonds.recorded.all((pair, bond) => knows_all(dogs, pair, bond))
+      and packs.all((_, pack) => not pack.is_empty() and pack.all(id => dogs.has(id)))
+      and trial.all(id => dogs.has(id))
+      and dogs.all((id, _) => Int(id) < next_id)
+      and are_all_different(dogs.values().map(dog => dog.name))
+      and are_all_different(packs.keys())
+    if is_sound { Book { dogs, bonds, packs, trial, next_id } } else { none }
+  }
+}
+
+pub proof fn no_sound_book_is_turned_away(book: Book) {
+  claim Book.from_stand_in(book.stand_in()) is some(opened) and identical(opened, book)
+
+  (ids, names) = (book.dogs.keys(), book.dogs.values().map(dog => dog.name))
+  prove every i in 0..ids.size { names[i] == book.dogs[ids[i]].name }
+  prove every i in 0..ids.size {
+    every j in 0..i { name_key(names[i]) != name_key(names[j]) }
+  }
+
+  prove are_all_different(names)
+  prove are_all_different(book.packs.keys())
+}
 
 fn knows_all(dogs: Map<DogId, Dog>, pair: Pair, bond: Bond) -> Bool {
   if bond is :calmed_by(calmer) and not dogs.has(calmer) { return false }
@@ -56,7 +91,24 @@ pub fn Book.pack_named(self, name: Str) -> Name? {
   @packs.keys().first_where(other => is_same_name(other, name))
 }
 
-fn is_same_name(a: Str, b: Str) -> Bool { unicode.name_key(a) == unicode.name_key(b) }
+fn is_same_name(a: Str, b: Str) -> Bool { name_key(a) == name_key(b) }
+
+fn are_all_different(names: [Name]) -> Bool {
+  claim result == every i in 0..names.size {
+    every j in 0..i { name_key(names[i]) != name_key(names[j]) }
+  }
+
+  var seen = Set<Text>()
+  for done, name in names {
+    invariant every key in seen {
+      any i in 0..done { name_key(names[i]) == key }
+    }
+
+    if not seen.add(name_key(name)) { return false }
+  }
+
+  true
+}
 
 // The dogs that aren't in any established pack.
 pub fn Book.newcomers(self) -> List<DogId> {
@@ -94,6 +146,11 @@ pub fn Book.remove_dog(edit self, id: DogId) {
     }
   }
 
+  // The other dogs stay in the book, in their packs and on trial.
+  claim every other: DogId { other == id or @dogs.get(other) == (old @dogs).get(other) }
+  claim are_left_from(@packs, old @packs, id)
+  claim is_left_from(@trial, old @trial, id)
+
   dog = @dogs.get(id) else return
   @bonds.forget(id, dog.name)
   @packs = packs_without(@packs, id)
@@ -107,6 +164,10 @@ fn packs_without(packs: Packs, id: DogId) -> Packs {
 
   var kept = Packs()
   for name, pack in packs {
+    invariant every title, rest in kept {
+      packs.has(title) and not rest.is_empty() and is_left_from(rest, packs[title], id)
+    }
+
     rest = pack.filter(member => member != id)
     if not rest.is_empty() { kept[name] = rest }
   }
@@ -115,11 +176,17 @@ fn packs_without(packs: Packs, id: DogId) -> Packs {
 }
 
 spec fn are_left_from(kept: Packs, packs: Packs, gone: DogId) -> Bool {
-  every name, rest in kept {
-    packs.has(name)
-      and not rest.is_empty()
-      and every id in rest { id != gone and packs[name].has(id) }
+  are_all_old = every name, rest in kept {
+    packs.has(name) and not rest.is_empty() and is_left_from(rest, packs[name], gone)
   }
+
+  are_all_old and every name, pack in packs {
+    kept.has(name) or every id in pack { id == gone }
+  }
+}
+
+spec fn is_left_from(rest: Set<DogId>, pack: Set<DogId>, gone: DogId) -> Bool {
+  every id: DogId { rest.has(id) == (pack.has(id) and id != gone) }
 }
 
 pub fn Book.record(edit self, pair: Pair, bond: Bond) {
@@ -155,14 +222,39 @@ pub fn Book.join_trial(edit self, joining: [DogId]) {
   @trial = larger
 }
 
-pub fn Book.leave_trial(edit self, id: DogId) { @trial.retain(member => member != id) }
+pub fn Book.leave_trial(edit self, id: DogId) {
+  claim is_left_from(@trial, old @trial, id)
+  claim identical(self, Book { ..old self, trial: @trial })
+
+  // Every pair that relied on it is flagged, and no other pair's flag comes or goes.
+  claim every a in @trial {
+    every b in @trial {
+      a == b
+        or @is_flagged(a, b)
+          == ((old self).is_flagged(a, b) or @bonds.between(a, b) == :calmed_by(id))
+    }
+  }
+
+  @trial.retain(member => member != id)
+  prove every dog: DogId {
+    @trial.keys().has(dog) == ((old @trial).keys().has(dog) and dog != id)
+  }
+
+  prove every dog in @trial { @trial.keys().has(dog) }
+}
+
+pub fn Book.trial_flags(self) -> List<Flag> { harmony.flags(@bonds, @trial.keys()) }
+
+spec fn Book.is_flagged(self, a: DogId, b: DogId) -> Bool {
+  harmony.is_listed(@bonds, @trial_flags(), a, b)
+}
 
 pub fn Book.clear_trial(edit self) { @trial.clear() }
 
 pub fn Book.fill_trial(edit self) {
   claim if succeeds { is_harmonious(@bonds, @trial.keys()) }
 
-  if not harmony.flags(@bonds, @trial.keys()).is_empty() { fail Refusal.not_at_ease }
+  if not @trial_flags().is_empty() { fail Refusal.not_at_ease }
   @join_trial(harmony.filled(@bonds, @trial.keys(), @dogs.keys()))
 }
 

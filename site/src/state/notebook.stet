@@ -5,7 +5,6 @@ import extra/undo
 import widgets/toasts
 import ../rules/book { Book, Refusal }
 import ../rules/dog { DogId }
-import ../rules/harmony
 import ../rules/sample { sample_book }
 import ../rules/wording
 
@@ -17,7 +16,7 @@ live saved = storage.slot("book", sample_book(), area: :unsent, on.outside_chang
 pub live book = @saved.value
 pub live is_unreadable = @saved.is_unreadable
 pub live trial = @book.trial.keys()
-pub live trial_flags = harmony.flags(@book.bonds, @trial)
+pub live trial_flags = @book.trial_flags()
 pub live can_undo = @history.can_undo()
 pub live can_redo = @history.can_redo()
 
