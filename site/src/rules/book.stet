@@ -3,7 +3,7 @@ import json { Json }
 import unicode { name_key }
 import ./bonds { Bond, Bonds, Pair }
 import ./dog { Dog, DogId, Name }
-import ./harmony { Flag, is_harmonious }
+import ./harmony { Flag, are_at_ease, is_harmonious }
 import ./introductions
 
 pub type Packs = Map<Name, Set<DogId>>
@@ -204,11 +204,20 @@ pub fn Book.join_trial(edit self, joining: [DogId]) {
     identical(self, old self)
   } else {
     every id in joining {
-      @trial.has(id) and every other in @trial {
-        id == other or harmony.are_at_ease(@bonds, @trial.keys(), id, other)
-      }
+      @trial.has(id)
+        and every other in @trial { id == other or are_at_ease(@bonds, @trial.keys(), id, other) }
     }
   }
+
+  // Nothing else is a reason to refuse. The old members stay, and nobody else comes.
+  spec coming = (old @trial).keys() + joining
+  claim succeeds == every id in joining {
+    @dogs.has(id)
+      and every other in coming { id == other or are_at_ease(@bonds, coming, id, other) }
+  }
+
+  claim if succeeds { has_just(@trial, coming) }
+  claim identical(self, Book { ..old self, trial: @trial })
 
   // A group that's at ease, and has the whole trial pack in it, is never turned away.
   claim if is_harmonious(@bonds, joining) and every id in old @trial { joining.has(id) } {
@@ -220,6 +229,38 @@ pub fn Book.join_trial(edit self, joining: [DogId]) {
   prove every id: DogId { larger.keys().has(id) == (@trial.has(id) or joining.has(id)) }
   if not harmony.are_welcome(@bonds, larger.keys(), joining) { fail Refusal.not_at_ease }
   @trial = larger
+}
+
+spec fn has_just(pack: Set<DogId>, dogs: [DogId]) -> Bool {
+  every id: DogId { pack.has(id) == dogs.has(id) }
+}
+
+// The dogs that a companion would be joining. An empty trial pack starts from the centered dog.
+pub fn Book.party(self, center: DogId?) -> List<DogId> {
+  claim every id: DogId {
+    result.has(id) == (@trial.has(id) or (@trial.is_empty() and center == id))
+  }
+
+  if @trial.is_empty() and center is some(id) { [id] } else { @trial.keys() }
+}
+
+// Adds a companion to the trial pack.
+pub fn Book.follow(edit self, center: DogId?, id: DogId) {
+  spec party = (old self).party(center)
+  claim if not party.has(id) {
+    succeeds
+      == (@dogs.has(id)
+        and every member in party { @dogs.has(member) and are_at_ease(@bonds, party, member, id) })
+  }
+
+  claim if fails { identical(self, old self) } else { has_just(@trial, party + [id]) }
+  claim identical(self, Book { ..old self, trial: @trial })
+
+  if @trial.is_empty() and center is some(first) {
+    @join_trial([first, id])
+  } else {
+    @join_trial([id])
+  }
 }
 
 pub fn Book.leave_trial(edit self, id: DogId) {

@@ -25,14 +25,9 @@ fn packs_of(book: Book, id: DogId) -> Text {
   }
 }
 
-// The dogs that a companion would be joining. An empty trial pack starts from the centered dog.
-pub fn party(book: Book, center: DogId?) -> List<DogId> {
-  if book.trial.is_empty() and center is some(id) { [id] } else { book.trial.keys() }
-}
-
 // How each dog stands with the trial pack.
 pub fn for_trial(book: Book, center: DogId?) -> Map<DogId, Tag> {
-  pack = party(book, center)
+  pack = book.party(center)
   if pack.is_empty() { return for_overview(book) }
   flags = harmony.flags(book.bonds, pack)
   Map.of(book.dogs.keys(), id => (id, trial_tag(book, pack, flags, id)))

@@ -1,6 +1,5 @@
 // What the walker is looking at.
 import ../rules/dog { DogId }
-import ../rules/tags
 import ./notebook
 import ./welcome
 
@@ -35,14 +34,14 @@ pub fn center_on(id: DogId?) { @chosen = id }
 
 // Adds a companion to the trial pack, and moves on to it.
 pub fn follow(id: DogId) {
-  joining = tags.party(notebook.book, @center).filter(dog => not notebook.trial.has(dog)) + [id]
-  notebook.attempt(book => book.join_trial(joining))
+  centered = @center
+  notebook.attempt(book => book.follow(centered, id))
   center_on(id)
 }
 
 // Adds every dog that fits. An empty trial pack is built round the centered dog.
 pub fn fill_trial() {
-  party = tags.party(notebook.book, @center)
+  party = notebook.book.party(@center)
   notebook.attempt(book => {
     book.join_trial(party)
     book.fill_trial()
