@@ -55,6 +55,7 @@ pub fn flags(bonds: Bonds, walk: [DogId]) -> List<Flag> {
     walk.has(flag.pair.first) and walk.has(flag.pair.second) and flag.bond == bonds.of(flag.pair)
   }
 
+  claim every flag in result { flag.pair.first != flag.pair.second }
   claim result.is_empty() == is_harmonious(bonds, walk)
 
   pairs_among(walk)
@@ -117,6 +118,8 @@ pub fn objections(bonds: Bonds, pack: [DogId], id: DogId) -> List<Flag> {
   claim every flag in result {
     flag.pair.has(id) and pack.has(flag.pair.other_than(id)) and flag.bond == bonds.of(flag.pair)
   }
+
+  claim every flag in result { gravity(flag.bond) <= gravity(result[0].bond) }
 
   pack
     .filter_map(member => flag_for(bonds, pack, Pair(member, id)))
@@ -183,6 +186,18 @@ pub fn fit(bonds: Bonds, pack: [DogId], id: DogId) -> Fit {
   claim (result is :welcome)
     == (not pack.has(id) and every member in pack { are_at_ease(bonds, pack, member, id) })
   claim if result is :needs(calmers) { is_harmonious(bonds, pack + [id] + calmers) }
+  claim if result is :needs(calmers) { pack + [id] + calmers == with_calmers(bonds, pack + [id]) }
+
+  // The reason that's given is a true one, and is a quarrel if there is one.
+  claim if result is :unsuitable(flag) {
+    any member in pack {
+      flag == Flag { pair: Pair(member, id), bond: bonds.between(member, id) }
+        and not are_at_ease(bonds, pack, member, id)
+    }
+  }
+
+  claim (result is :unsuitable(flag) and flag.bond is :quarrel)
+    == (not pack.has(id) and any member in pack { bonds.between(member, id) is :quarrel })
 
   if pack.has(id) { return :member }
   [gravest, ..] = objections(bonds, pack, id) else return :welcome

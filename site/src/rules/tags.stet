@@ -27,13 +27,36 @@ fn packs_of(book: Book, id: DogId) -> Text {
 
 // How each dog stands with the trial pack.
 pub fn for_trial(book: Book, center: DogId?) -> Map<DogId, Tag> {
+  spec party = book.party(center)
+  claim party.is_empty() or every id, _ in book.dogs {
+    result.get(id) is some(tag) and tag.standing == standing_with(book, party, id)
+  }
+
   pack = book.party(center)
   if pack.is_empty() { return for_overview(book) }
   flags = harmony.flags(book.bonds, pack)
   Map.of(book.dogs.keys(), id => (id, trial_tag(book, pack, flags, id)))
 }
 
+spec fn standing_with(book: Book, pack: [DogId], id: DogId) -> Standing {
+  is_at_ease = every member in pack {
+    member == id or harmony.are_at_ease(book.bonds, pack, member, id)
+  }
+
+  if pack.has(id) and not is_at_ease { return :flagged }
+  if pack.has(id) {
+    return if book.trial.has(id) { :member } else { :neutral }
+  }
+
+  if is_at_ease { return :welcome }
+  if pack.any(member => book.bonds.between(member, id) is :quarrel) { :quarreling } else { :faded }
+}
+
 fn trial_tag(book: Book, pack: [DogId], flags: [harmony.Flag], id: DogId) -> Tag {
+  proved require harmony.flags(book.bonds, pack) returns _
+    and flags == harmony.flags(book.bonds, pack)
+  claim result.standing == standing_with(book, pack, id)
+
   if flags.first_where(flag => flag.pair.has(id)) is some(flag) {
     return Tag { standing: :flagged, caption: wording.reason(book, flag, id) }
   }
