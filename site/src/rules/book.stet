@@ -292,11 +292,32 @@ spec fn Book.is_flagged(self, a: DogId, b: DogId) -> Bool {
 
 pub fn Book.clear_trial(edit self) { @trial.clear() }
 
-pub fn Book.fill_trial(edit self) {
-  claim if succeeds { is_harmonious(@bonds, @trial.keys()) }
+// Adds every dog that fits. An empty trial pack is built round the centered dog.
+pub fn Book.fill_trial(edit self, center: DogId? = none) {
+  spec start = (old self).party(center)
+  claim succeeds == (old self).can_walk(start)
 
-  if not @trial_flags().is_empty() { fail Refusal.not_at_ease }
-  @join_trial(harmony.filled(@bonds, @trial.keys(), @dogs.keys()))
+  // The old members stay, the pack is at ease, and no dog is left out that could have come.
+  claim if succeeds {
+    is_harmonious(@bonds, @trial.keys()) and every id in start { @trial.has(id) }
+  }
+
+  claim if succeeds {
+    every id, _ in @dogs { not harmony.is_welcome(@bonds, @trial.keys(), id) }
+  }
+
+  claim identical(self, if fails { old self } else { Book { ..old self, trial: @trial } })
+
+  party = @party(center)
+  if not harmony.flags(@bonds, party).is_empty() { fail Refusal.not_at_ease }
+  fuller = harmony.filled(@bonds, party, @dogs.keys())
+  @join_trial(fuller)
+  prove every id: DogId { @trial.keys().has(id) == fuller.has(id) }
+  prove every id, _ in @dogs { not harmony.is_welcome(@bonds, fuller, id) }
+}
+
+spec fn Book.can_walk(self, dogs: [DogId]) -> Bool {
+  is_harmonious(@bonds, dogs) and every id in dogs { @dogs.has(id) }
 }
 
 // Makes an established pack the trial pack, flags and all, so that it can be mended.
@@ -304,20 +325,37 @@ pub fn Book.try_pack(edit self, name: Name) {
   if @packs.get(name) is some(pack) { @trial = pack }
 }
 
-pub fn Book.establish_trial(edit self, name: Name) { @establish(name, @trial.keys()) }
+pub fn Book.establish_trial(edit self, name: Name) {
+  claim succeeds == (@trial.size >= 2 and is_harmonious(@bonds, @trial.keys()))
+  claim if succeeds { are_saved_in(@packs, old @packs, name, @trial.keys()) }
+  claim identical(self, if fails { old self } else { Book { ..old self, packs: @packs } })
+
+  @establish(name, @trial.keys())
+}
 
 // Saves a pack, in place of any that has the same name.
 pub fn Book.establish(edit self, name: Name, dogs: [DogId]) {
-  claim if succeeds {
-    is_harmonious(@bonds, dogs)
-      and @packs.get((old self).pack_named(name) else name) == Set.of(dogs)
-  }
+  claim succeeds == (dogs.size >= 2 and @can_walk(dogs))
+  claim if succeeds { are_saved_in(@packs, old @packs, name, dogs) }
+  claim identical(self, if fails { old self } else { Book { ..old self, packs: @packs } })
 
   if dogs.size < 2 { fail Refusal.too_few_dogs }
   if not dogs.all(id => @dogs.has(id)) { fail Refusal.unknown_dog }
   if not harmony.flags(@bonds, dogs).is_empty() { fail Refusal.not_at_ease }
   title = @pack_named(name) else name
   @packs[title] = Set.of(dogs)
+}
+
+// The pack with this name has just these dogs, and keeps its old spelling. No other pack changes.
+spec fn are_saved_in(packs: Packs, before: Packs, name: Name, dogs: [DogId]) -> Bool {
+  is_new = every title, _ in before { name_key(title) != name_key(name) }
+  every title: Name {
+    if (before.has(title) and name_key(title) == name_key(name)) or (is_new and title == name) {
+      packs.has(title) and has_just(packs[title], dogs)
+    } else {
+      identical(packs.get(title), before.get(title))
+    }
+  }
 }
 
 // Adds a newcomer that has met everyone to a pack, along with any calm dogs that are needed.

@@ -14,6 +14,10 @@ pub spec fn is_harmonious(bonds: Bonds, walk: [DogId]) -> Bool {
   }
 }
 
+pub spec fn is_welcome(bonds: Bonds, pack: [DogId], id: DogId) -> Bool {
+  not pack.has(id) and every member in pack { are_at_ease(bonds, pack, member, id) }
+}
+
 pub spec fn has_no_quarrel(bonds: Bonds, walk: [DogId]) -> Bool {
   every a in walk {
     every b in walk { bonds.between(a, b) is not :quarrel }
@@ -127,6 +131,8 @@ pub fn objections(bonds: Bonds, pack: [DogId], id: DogId) -> List<Flag> {
 }
 
 pub fn can_join(bonds: Bonds, pack: [DogId], id: DogId) -> Bool {
+  claim result == is_welcome(bonds, pack, id)
+
   not pack.has(id) and objections(bonds, pack, id).is_empty()
 }
 
@@ -183,8 +189,7 @@ pub type Fit =
 
 pub fn fit(bonds: Bonds, pack: [DogId], id: DogId) -> Fit {
   claim (result is :member) == pack.has(id)
-  claim (result is :welcome)
-    == (not pack.has(id) and every member in pack { are_at_ease(bonds, pack, member, id) })
+  claim (result is :welcome) == is_welcome(bonds, pack, id)
   claim if result is :needs(calmers) { is_harmonious(bonds, pack + [id] + calmers) }
   claim if result is :needs(calmers) { pack + [id] + calmers == with_calmers(bonds, pack + [id]) }
 
@@ -215,7 +220,8 @@ pub fn filled(bonds: Bonds, pack: [DogId], candidates: [DogId]) -> List<DogId> {
   require flags(bonds, pack).is_empty()
   claim is_harmonious(bonds, result) and has_no_quarrel(bonds, result)
   claim result.size >= pack.size and result[..pack.size] == pack
-  claim every id in candidates { not can_join(bonds, result, id) }
+  claim every id in result { pack.has(id) or candidates.has(id) }
+  claim every id in candidates { not is_welcome(bonds, result, id) }
 
   var walk: List<DogId> = copy pack
   loop {

@@ -39,11 +39,7 @@ pub fn follow(id: DogId) {
   center_on(id)
 }
 
-// Adds every dog that fits. An empty trial pack is built round the centered dog.
 pub fn fill_trial() {
-  party = notebook.book.party(@center)
-  notebook.attempt(book => {
-    book.join_trial(party)
-    book.fill_trial()
-  })
+  centered = @center
+  notebook.attempt(book => book.fill_trial(centered))
 }
