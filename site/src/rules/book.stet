@@ -4,7 +4,7 @@ import unicode { name_key }
 import ./bonds { Bond, Bonds, Pair }
 import ./dog { Dog, DogId, Name }
 import ./harmony { Flag, are_at_ease, is_harmonious }
-import ./introductions
+import ./introductions { joined_pack }
 
 pub type Packs = Map<Name, Set<DogId>>
 pub type Refusal = name_taken | unknown_dog | unknown_pack | too_few_dogs | not_at_ease
@@ -360,21 +360,41 @@ spec fn are_saved_in(packs: Packs, before: Packs, name: Name, dogs: [DogId]) -> 
 
 // Adds a newcomer that has met everyone to a pack, along with any calm dogs that are needed.
 pub fn Book.admit(edit self, name: Name, newcomer: DogId) {
+  claim (old @packs).has(name) or fails
+  claim if (old @packs).get(name) is some(members) and not members.has(newcomer) {
+    succeeds
+      == (@dogs.has(newcomer)
+        and is_harmonious(@bonds, joined_pack(@bonds, members.keys(), newcomer)))
+  }
+
+  claim if succeeds and (old @packs).get(name) is some(members) {
+    @packs.has(name) and has_just(@packs[name], joined_pack(@bonds, members.keys(), newcomer))
+  }
+
+  // No other pack changes, and nor does anything else.
+  claim every other: Name {
+    other == name or identical(@packs.get(other), (old @packs).get(other))
+  }
+
+  claim identical(self, if fails { old self } else { Book { ..old self, packs: @packs } })
+
   pack = @packs.get(name) else fail Refusal.unknown_pack
-  @establish(name, introductions.joined_pack(@bonds, pack.keys(), newcomer))
+  group = joined_pack(@bonds, pack.keys(), newcomer)
+  prove every id in group { id == newcomer or @dogs.has(id) }
+  @establish(name, group)
 }
 
 // Does the same for the trial pack.
 pub fn Book.admit_to_trial(edit self, newcomer: DogId) {
-  spec coming = introductions.joined_pack(old @bonds, (old @trial).keys(), newcomer)
+  spec coming = joined_pack(old @bonds, (old @trial).keys(), newcomer)
   claim succeeds == (@dogs.has(newcomer) and is_harmonious(@bonds, coming))
   claim if succeeds {
     every id: DogId { @trial.has(id) == coming.has(id) }
   }
 
-  claim identical(@packs, old @packs) and identical(@bonds, old @bonds)
+  claim identical(self, if fails { old self } else { Book { ..old self, trial: @trial } })
 
-  group = introductions.joined_pack(@bonds, @trial.keys(), newcomer)
+  group = joined_pack(@bonds, @trial.keys(), newcomer)
   prove every id in group { id == newcomer or @dogs.has(id) }
   @join_trial(group)
 }

@@ -129,3 +129,19 @@ test "a book that the first release saved still opens" {
   book.leave_trial(ada)
   expect json.try_decode<Book>(saved) == book
 }
+
+test "a newcomer joins a pack of one with its calm dog, once they've all met" {
+  var book = trio()
+  dot = book.add_dog(Dog { name: "Dot" })
+  book.record(Pair(ada, dot), :friends)
+  book.establish("Noon", [ada, dot])
+  book.remove_dog(dot)
+  book.record(Pair(ada, cleo), :strangers)
+  expect book.admit("Noon", bo) fails :not_at_ease
+
+  book.record(Pair(ada, cleo), :friends)
+  expect book.admit("Night", bo) fails :unknown_pack
+  expect book.admit("Noon", dot) fails :unknown_dog
+  book.admit("Noon", bo)
+  expect book.packs["Noon"].keys() == [ada, bo, cleo]
+}

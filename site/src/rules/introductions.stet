@@ -21,11 +21,7 @@ pub type Plan =
 // Who walks together in the end: the pack, the newcomer, and any calm dogs that they need.
 pub fn joined_pack(bonds: Bonds, pack: [DogId], newcomer: DogId) -> List<DogId> {
   claim result.has(newcomer) and every id in pack { result.has(id) }
-  claim every a in result {
-    every b in result {
-      if bonds.between(a, b) is :calmed_by(calmer) { result.has(calmer) }
-    }
-  }
+  claim has_its_calmers(bonds, result)
 
   // Nobody else comes.
   claim every i in 0..result.size {
@@ -35,6 +31,30 @@ pub fn joined_pack(bonds: Bonds, pack: [DogId], newcomer: DogId) -> List<DogId> 
   }
 
   harmony.with_calmers(bonds, if pack.has(newcomer) { copy pack } else { pack + [newcomer] })
+}
+
+spec fn has_its_calmers(bonds: Bonds, group: [DogId]) -> Bool {
+  every a in group {
+    every b in group {
+      if bonds.between(a, b) is :calmed_by(calmer) { group.has(calmer) }
+    }
+  }
+}
+
+// Any group in which the pack and the newcomer have their calm dogs has all of the joined pack.
+pub proof fn no_calm_dog_could_be_spared(
+  bonds: Bonds,
+  pack: [DogId],
+  newcomer: DogId,
+  group: [DogId],
+) {
+  require has_its_calmers(bonds, group)
+    and group.has(newcomer)
+    and every id in pack { group.has(id) }
+  claim every id in joined_pack(bonds, pack, newcomer) { group.has(id) }
+
+  joined = joined_pack(bonds, pack, newcomer)
+  needs_no_outsider(bonds, group, joined, joined.size)
 }
 
 // The reasons on a dog's card: its own, and then those of any calm dogs that it needs from outside.
@@ -184,9 +204,10 @@ pub proof fn walks_that_go_well_end_at_ease(
   needs_no_outsider(after, planned, joined, joined.size)
 }
 
-// Starting from dogs of a group that's at ease, each calm dog that's needed is in that group too.
+// Starting from dogs of a group that has its calm dogs, each one that's needed is in that group
+// too.
 proof fn needs_no_outsider(bonds: Bonds, group: [DogId], dogs: [DogId], count: Int) {
-  require harmony.is_harmonious(bonds, group) and 0 <= count <= dogs.size
+  require has_its_calmers(bonds, group) and 0 <= count <= dogs.size
   require every i in 0..dogs.size {
     group.has(dogs[i]) or harmony.is_needed_by(bonds, dogs[..i], dogs[i])
   }
