@@ -135,6 +135,21 @@ pub fn plan(bonds: Bonds, group: [DogId], others: [DogId]) -> Plan {
   // There's always a plan, unless two of the group quarrel or have lost their calm dog.
   claim (result is :blocked(_)) == has_obstacle(bonds, group)
 
+  // A blocked plan lists just those pairs.
+  claim if result is :blocked(listed) {
+    every flag: Flag {
+      listed.has(flag)
+        == (group.has(flag.pair.first)
+          and group.has(flag.pair.second)
+          and flag.bond == bonds.of(flag.pair)
+          and flag.bond is :quarrel | :lost_calmer(_))
+    }
+  }
+
+  // No walk is left just when the group is at ease, which is when a newcomer is admitted.
+  claim (result is :walks([])) == harmony.is_harmonious(bonds, group)
+    or not has_its_calmers(bonds, group)
+
   // Two dogs that quarrel never share a walk, and no pair walks without its calm dog.
   claim if result is :walks(walks) {
     every walk in walks { is_safe(bonds, walk.dogs) }
@@ -199,9 +214,15 @@ pub proof fn walks_that_go_well_end_at_ease(
 
   claim harmony.is_harmonious(after, joined_pack(after, pack, newcomer))
 
+  // The dogs that then join are the ones that the plan named.
+  claim every id: DogId {
+    joined_pack(after, pack, newcomer).has(id) == joined_pack(before, pack, newcomer).has(id)
+  }
+
   planned = joined_pack(before, pack, newcomer)
   joined = joined_pack(after, pack, newcomer)
   needs_no_outsider(after, planned, joined, joined.size)
+  needs_no_outsider(before, joined, planned, planned.size)
 }
 
 // Starting from dogs of a group that has its calm dogs, each one that's needed is in that group
