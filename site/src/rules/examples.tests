@@ -54,3 +54,24 @@ pub fn drawn_book(seed: u32) -> Book {
   for pair in pairs { book.record(pair, bonds.of(pair)) }
   book
 }
+
+pub fn pairs_of(dogs: [DogId]) -> List<Pair> {
+  var pairs = List<Pair>()
+  for i, a in dogs {
+    for b in dogs[..i] { pairs.push(Pair(a, b)) }
+  }
+
+  pairs
+}
+
+// A plain model of who walks in the end: the pack, Fig, and any calm dogs that they need.
+pub fn all_coming(book: Book, pack: Set<DogId>) -> List<DogId> {
+  var coming = Set.of(pack.keys() + [fig])
+  for _ in everyone {
+    for pair in pairs_of(coming.keys()) {
+      if book.bonds.of(pair) is :calmed_by(calmer) { coming.add(calmer) }
+    }
+  }
+
+  coming.keys()
+}

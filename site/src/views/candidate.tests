@@ -4,7 +4,7 @@ import test_tabs { BrowserTab, css, open_tab }
 import ../rules/bonds { Pair }
 import ../rules/book { Book }
 import ../rules/dog { DogId }
-import ../rules/examples { drawn_book, everyone, fig }
+import ../rules/examples { all_coming, drawn_book, fig, pairs_of }
 import ../rules/harmony { Flag }
 import ../rules/wording
 import ./reading { flags_in, trial_pack }
@@ -15,27 +15,6 @@ fn show_figs_card(tab: BrowserTab, book: Book) {
   tab.store(:unsent, "book", json.encode(book))
   tab.reload()
   for step in ["Friendships", "Center Fig", "Build a pack"] { tab.click(step) }
-}
-
-fn pairs_of(dogs: [DogId]) -> List<Pair> {
-  var pairs = List<Pair>()
-  for i, a in dogs {
-    for b in dogs[..i] { pairs.push(Pair(a, b)) }
-  }
-
-  pairs
-}
-
-// The trial pack, Fig, and any calm dogs that they need.
-fn all_coming(book: Book) -> List<DogId> {
-  var coming = Set.of(book.trial.keys() + [fig])
-  for _ in everyone {
-    for pair in pairs_of(coming.keys()) {
-      if book.bonds.of(pair) is :calmed_by(calmer) { coming.add(calmer) }
-    }
-  }
-
-  coming.keys()
 }
 
 fn is_at_ease(book: Book, pair: Pair, walk: [DogId]) -> Bool {
@@ -50,7 +29,7 @@ fn has_card(book: Book) -> Bool {
 }
 
 fn reasons(book: Book) -> List<Text> {
-  (trial, coming) = (book.trial.keys(), all_coming(book))
+  (trial, coming) = (book.trial.keys(), all_coming(book, book.trial))
   var uneasy = trial.map(id => Pair(id, fig)).filter(pair => not is_at_ease(book, pair, trial))
   if uneasy.any(pair => book.bonds.of(pair) is :calmed_by(_)) {
     calmers = coming.filter(id => id != fig and not trial.has(id))
@@ -70,7 +49,7 @@ test "a card gives each reason once, and a plan that goes well mends them and ch
   for seed in 0..120 {
     book = drawn_book(u32(seed))
     show_figs_card(tab, book)
-    coming = all_coming(book)
+    coming = all_coming(book, book.trial)
     strangers = pairs_of(coming).filter(pair => book.bonds.of(pair) is :strangers)
     is_blocked = pairs_of(coming).any(pair => book.bonds.of(pair) is :quarrel | :lost_calmer(_))
     is_offered = has_card(book) and not is_blocked and not strangers.is_empty()
