@@ -112,10 +112,25 @@ fn are_all_different(names: [Name]) -> Bool {
 
 // The dogs that aren't in any established pack.
 pub fn Book.newcomers(self) -> List<DogId> {
+  claim every id: DogId {
+    result.has(id) == (@dogs.has(id) and every _, pack in @packs { not pack.has(id) })
+  }
+
   @dogs.keys().filter(id => not @packs.any((_, pack) => pack.has(id)))
 }
 
 pub fn Book.add_dog(edit self, dog: Dog) -> DogId {
+  claim fails == any _, other in old @dogs { name_key(other.name) == name_key(dog.name) }
+  claim if succeeds { Int(result) == old @next_id and @dogs.get(result) == dog }
+  claim every id: DogId {
+    Int(id) == old @next_id or @dogs.get(id) == (old @dogs).get(id)
+  }
+
+  claim identical(
+    self,
+    if fails { old self } else { Book { ..old self, dogs: @dogs, next_id: @next_id } },
+  )
+
   // A new dog is a stranger to everyone.
   claim if succeeds {
     every other: DogId { @bonds.between(result, other) is :strangers }
@@ -129,6 +144,15 @@ pub fn Book.add_dog(edit self, dog: Dog) -> DogId {
 }
 
 pub fn Book.change_dog(edit self, id: DogId, dog: Dog) {
+  claim succeeds
+    == ((old @dogs).has(id) and every other_id, other in old @dogs {
+      other_id == id or name_key(other.name) != name_key(dog.name)
+    })
+
+  claim if succeeds { @dogs.get(id) == dog }
+  claim every other: DogId { other == id or @dogs.get(other) == (old @dogs).get(other) }
+  claim identical(self, if fails { old self } else { Book { ..old self, dogs: @dogs } })
+
   if not @dogs.has(id) { fail Refusal.unknown_dog }
   if @dog_named(dog.name) is some(other) and other != id { fail Refusal.name_taken }
   @dogs[id] = dog
@@ -191,6 +215,11 @@ spec fn is_left_from(rest: Set<DogId>, pack: Set<DogId>, gone: DogId) -> Bool {
 
 pub fn Book.record(edit self, pair: Pair, bond: Bond) {
   require bond.suits(pair)
+  claim succeeds == every id: DogId {
+    if pair.has(id) or bond == :calmed_by(id) { @dogs.has(id) }
+  }
+
+  claim identical(self, if fails { old self } else { Book { ..old self, bonds: @bonds } })
   claim if succeeds { @bonds.of(pair) == bond }
   claim every other: Pair { other == pair or @bonds.of(other) == (old @bonds).of(other) }
 
@@ -290,7 +319,11 @@ spec fn Book.is_flagged(self, a: DogId, b: DogId) -> Bool {
   harmony.is_listed(@bonds, @trial_flags(), a, b)
 }
 
-pub fn Book.clear_trial(edit self) { @trial.clear() }
+pub fn Book.clear_trial(edit self) {
+  claim @trial.is_empty() and identical(self, Book { ..old self, trial: @trial })
+
+  @trial.clear()
+}
 
 // Adds every dog that fits. An empty trial pack is built round the centered dog.
 pub fn Book.fill_trial(edit self, center: DogId? = none) {
@@ -322,6 +355,8 @@ spec fn Book.can_walk(self, dogs: [DogId]) -> Bool {
 
 // Makes an established pack the trial pack, flags and all, so that it can be mended.
 pub fn Book.try_pack(edit self, name: Name) {
+  claim identical(self, Book { ..old self, trial: @packs.get(name) else old @trial })
+
   if @packs.get(name) is some(pack) { @trial = pack }
 }
 
@@ -399,4 +434,11 @@ pub fn Book.admit_to_trial(edit self, newcomer: DogId) {
   @join_trial(group)
 }
 
-pub fn Book.disband(edit self, name: Name) { @packs.retain((other, _) => other != name) }
+pub fn Book.disband(edit self, name: Name) {
+  claim not @packs.has(name) and identical(self, Book { ..old self, packs: @packs })
+  claim every other: Name {
+    other == name or identical(@packs.get(other), (old @packs).get(other))
+  }
+
+  @packs.retain((other, _) => other != name)
+}
