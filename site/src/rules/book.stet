@@ -16,6 +16,9 @@ pub type Book {
   pub readonly packs: Packs,
   pub readonly trial: Set<DogId>,
   next_id: Int,
+
+  // Every book gives out the same ids, and this tells it from the one that it replaced.
+  pub readonly edition: Int,
 }
   // Nothing refers to a dog that isn't in the book, and no id is used twice.
   claim every pair, bond in @bonds.recorded { knows_all(@dogs, pair, bond) }
@@ -38,24 +41,38 @@ pub type Book {
 pub Book is Json
 
 // A book as it's saved, or as someone may have edited it.
-data Pages { dogs: Map<DogId, Dog>, bonds: Bonds, packs: Packs, trial: Set<DogId>, next_id: Int }
+data Pages {
+  dogs: Map<DogId, Dog>,
+  bonds: Bonds,
+  packs: Packs,
+  trial: Set<DogId>,
+  next_id: Int,
+  edition: Int = 0,
+}
 
 // Testing the claims as they're written would compare every two names, each time that a book is
 // read.
 pub Book is StandIn {
   fn stand_in(self) -> Pages {
-    Pages { dogs: @dogs, bonds: @bonds, packs: @packs, trial: @trial, next_id: @next_id }
+    Pages {
+      dogs: @dogs,
+      bonds: @bonds,
+      packs: @packs,
+      trial: @trial,
+      next_id: @next_id,
+      edition: @edition,
+    }
   }
 
   fn from_stand_in(take pages: Pages) -> Book? {
-    Pages { dogs, bonds, packs, trial, next_id } = take pages
+    Pages { dogs, bonds, packs, trial, next_id, edition } = take pages
     is_sound = bonds.recorded.all((pair, bond) => knows_all(dogs, pair, bond))
       and packs.all((_, pack) => not pack.is_empty() and pack.all(id => dogs.has(id)))
       and trial.all(id => dogs.has(id))
       and dogs.all((id, _) => Int(id) < next_id)
       and are_all_different(dogs.values().map(dog => dog.name))
       and are_all_different(packs.keys())
-    if is_sound { Book { dogs, bonds, packs, trial, next_id } } else { none }
+    if is_sound { Book { dogs, bonds, packs, trial, next_id, edition } } else { none }
   }
 }
 
@@ -78,8 +95,10 @@ fn knows_all(dogs: Map<DogId, Dog>, pair: Pair, bond: Bond) -> Bool {
 }
 
 pub fn Book.new() -> Book {
-  Book { dogs: Map(), bonds: Bonds(), packs: Map(), trial: Set(), next_id: 1 }
+  Book { dogs: Map(), bonds: Bonds(), packs: Map(), trial: Set(), next_id: 1, edition: 0 }
 }
+
+pub fn Book.with_edition(self, edition: Int) -> Book { Book { ..self, edition } }
 
 pub fn Book.name_of(self, id: DogId) -> Text { @dogs[id].name }
 
@@ -174,6 +193,7 @@ pub fn Book.remove_dog(edit self, id: DogId) {
   claim every other: DogId { other == id or @dogs.get(other) == (old @dogs).get(other) }
   claim are_left_from(@packs, old @packs, id)
   claim is_left_from(@trial, old @trial, id)
+  claim @next_id == old @next_id and @edition == old @edition
 
   dog = @dogs.get(id) else return
   @bonds.forget(id, dog.name)

@@ -14,6 +14,7 @@ var history = undo.History<Book>.new(max_steps: 200)
 live saved = storage.slot("book", sample_book(), area: :unsent, on.outside_change: @history.clear())
 
 pub live book = @saved.value
+pub live edition = @book.edition
 pub live is_unreadable = @saved.is_unreadable
 pub live trial = @book.trial.keys()
 pub live trial_flags = @book.trial_flags()
@@ -42,6 +43,12 @@ pub fn attempt(make_change: pure fn(edit Book) fails Refusal) -> ignorable Bool 
   }
 
   true
+}
+
+// The edition is random, since a count would repeat itself after Undo.
+pub fn replace_with(replacement: Book) {
+  fresh = replacement.with_edition(Random.below(1 << 48))
+  attempt(newest => newest = copy fresh)
 }
 
 pub fn step_back() {

@@ -40,8 +40,13 @@ pub fn plan_into_trial(id: DogId) {
   focus.show(:introductions)
 }
 
-// Another book gives the same ids to other dogs.
-pub fn forget_trial_plans() { @trial_hopefuls.clear() }
+// Another book gives the same ids to other dogs, whether it comes from this tab, another, or Undo.
+task forget_the_last_book {
+  restart on notebook.edition
+
+  @trial_hopefuls.clear()
+  @chosen_packs.clear()
+}
 
 // If adding a dog is undone, the next new dog gets its id.
 task forget_departed_dogs {

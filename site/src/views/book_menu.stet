@@ -10,7 +10,6 @@ import ../rules/book { Book }
 import ../rules/sample { sample_book }
 import ../state/focus
 import ../state/notebook
-import ../state/welcome
 
 live original = sample_book()
 
@@ -80,7 +79,6 @@ action replace_book(replacement: Book, description: Text) {
     }
   }
 
-  notebook.attempt(book => book = copy replacement)
-  welcome.forget_trial_plans()
+  notebook.replace_with(replacement)
   focus.center_on(notebook.trial.last())
 }

@@ -1,5 +1,5 @@
-// Ways to read the page back, which the page tests share.
-import test_tabs { BrowserTab, css }
+// Ways to work the page and read it back, which the page tests share.
+import test_tabs { BrowserTab, css, open_tab }
 
 pub fn trial_pack(tab: BrowserTab) -> List<Text> { tab.texts(css(".members li")) }
 
@@ -24,3 +24,19 @@ pub fn members_of(tab: BrowserTab, pack: Str) -> List<Text> {
 pub fn walks(tab: BrowserTab) -> List<Text> { tab.texts(css(".walks b")) }
 
 pub fn company(tab: BrowserTab) -> List<Text> { tab.texts(css(".walks small")) }
+
+pub fn plans(tab: BrowserTab) -> List<Text> { tab.texts(css(".routes b")) }
+
+pub fn chosen(tab: BrowserTab) -> List<Text> { tab.texts(css(".routes [aria-pressed=true] b")) }
+
+pub fn open_after(steps: [Str]) -> BrowserTab {
+  tab = open_tab("/")
+  for step in steps { tab.click(step) }
+  tab
+}
+
+pub fn add_dog(tab: BrowserTab, name: Str) {
+  tab.click("New dog")
+  tab.type("Name", name)
+  for step in ["Add to the web", "Build a pack"] { tab.click(step) }
+}

@@ -1,22 +1,14 @@
 // The plan into the trial pack, from the press of Plan introductions to the dog's joining.
 import test_tabs { BrowserTab, css, open_tab }
-import ./reading { centered, company, flags_in, members_of, trial_pack, walks }
+import ./reading {
+  add_dog, centered, chosen, company, flags_in, members_of, open_after, plans, trial_pack, walks,
+}
 
 with test_tabs
-
-fn open_after(steps: [Str]) -> BrowserTab {
-  tab = open_tab("/")
-  for step in steps { tab.click(step) }
-  tab
-}
 
 fn plan_for_borges() -> BrowserTab {
   open_after(["Clear", "Center Mora", "Follow Canela", "Center Borges", "Plan introductions"])
 }
-
-fn plans(tab: BrowserTab) -> List<Text> { tab.texts(css(".routes b")) }
-
-fn chosen(tab: BrowserTab) -> List<Text> { tab.texts(css(".routes [aria-pressed=true] b")) }
 
 fn badges(tab: BrowserTab) -> List<Text> { tab.texts(css(".routes .badge")) }
 
@@ -69,12 +61,6 @@ test "a calm dog from outside is introduced too, and joins with the dog" {
   expect tab.is_visible("Negra would join too, to keep the peace.")
   for step in ["They got along", "They got along", "Welcome Chispa to the pack"] { tab.click(step) }
   expect trial_pack(tab) == ["Luna", "Truco", "Chispa", "Negra"] and flags_in(tab, ".trial") == []
-}
-
-fn add_dog(tab: BrowserTab, name: Str) {
-  tab.click("New dog")
-  tab.type("Name", name)
-  for step in ["Add to the web", "Build a pack"] { tab.click(step) }
 }
 
 test "there's a plan into the trial pack in a book with no established pack" {

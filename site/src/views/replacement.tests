@@ -1,0 +1,58 @@
+// What's meant for one dog mustn't pass to another that has its id, in this book or the next.
+import test_tabs { BrowserTab, css, open_tab }
+import ./reading { centered, chosen, open_after, plans }
+
+with test_tabs
+
+fn load_sample(tab: BrowserTab) {
+  for step in ["Your book", "Load the sample dogs", "Replace"] { tab.click(step) }
+}
+
+test "Undo or Redo across a replaced book leaves its plans behind" {
+  tab = open_after(["Follow Frida"])
+  load_sample(tab)
+  crossing = each("Undo", "Redo")
+  if crossing == "Redo" { tab.click("Undo") }
+  for step in ["Center Mora", "Plan introductions"] { tab.click(step) }
+  expect chosen(tab) == ["Trial pack"]
+  tab.click(crossing)
+  expect centered(tab) == ["Mora"] and chosen(tab) == ["Parque Lezama"] and plans(tab).size == 3
+}
+
+test "another tab's replacement leaves the plans behind, even if its dogs look the same" {
+  tab = open_after(["Center Mora", "Plan introductions"])
+  for _ in 0..2 {
+    expect chosen(tab) == ["Trial pack"]
+    load_sample(open_tab("/"))
+    expect centered(tab) == ["Mora"] and chosen(tab) == ["Parque Lezama"] and plans(tab).size == 3
+    for step in ["Build a pack", "Plan introductions"] { tab.click(step) }
+  }
+}
+
+test "a chosen pack doesn't pass to the next book either" {
+  tab = open_after(["Introductions"])
+  tab.click(css(".routes b", text: "Bosques de Palermo"))
+  load_sample(tab)
+  tab.click("Center Mora")
+  expect chosen(tab) == ["Parque Lezama"]
+}
+
+test "a plan stays with its dog when another tab renames it, and undoes that" {
+  tab = open_after(["Center Mora", "Plan introductions"])
+  other = open_after(["Friendships", "Center Mora", "Edit Mora"])
+  other.type("Name", "Morita")
+  other.click("Save changes")
+  expect centered(tab) == ["Morita"] and chosen(tab) == ["Trial pack"]
+  other.click("Undo")
+  expect centered(tab) == ["Mora"] and chosen(tab) == ["Trial pack"]
+}
+
+test "a restored backup is another book, even if it was taken from this one" {
+  tab = open_after(["Center Mora", "Plan introductions"])
+  other = open_after(["Your book", "Download a backup", "Your book"])
+  other.add_file("backup.json", "application/json", other.downloads()[0].body)
+  other.type(css("input[type=file]"), "backup.json")
+  expect chosen(tab) == ["Trial pack"]
+  other.click("Replace")
+  expect chosen(tab) == ["Parque Lezama"] and plans(tab).size == 3
+}
