@@ -100,6 +100,13 @@ pub fn Book.new() -> Book {
 
 pub fn Book.with_edition(self, edition: Int) -> Book { Book { ..self, edition } }
 
+// Turns to another version of the book, for Undo or Redo. The ids that were given out stay used.
+pub fn Book.turn_to(edit self, version: Book) {
+  claim identical(self, Book { ..version, next_id: @next_id }) and @next_id >= old @next_id
+
+  self = Book { ..version, next_id: max(@next_id, version.next_id) }
+}
+
 pub fn Book.name_of(self, id: DogId) -> Text { @dogs[id].name }
 
 pub fn Book.dog_named(self, name: Str) -> DogId? {

@@ -53,10 +53,12 @@ pub fn replace_with(replacement: Book) {
 
 pub fn step_back() {
   var restored = copy @book
-  if @history.undo(edit restored) { @saved.set(restored) }
+  if @history.undo(edit restored) { turn_to(restored) }
 }
 
 pub fn step_forward() {
   var restored = copy @book
-  if @history.redo(edit restored) { @saved.set(restored) }
+  if @history.redo(edit restored) { turn_to(restored) }
 }
+
+fn turn_to(version: Book) { @saved.change(newest => newest.turn_to(version)) }

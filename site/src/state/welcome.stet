@@ -48,13 +48,6 @@ task forget_the_last_book {
   @chosen_packs.clear()
 }
 
-// If adding a dog is undone, the next new dog gets its id.
-task forget_departed_dogs {
-  restart on notebook.everyone
-
-  @trial_hopefuls.retain(id => notebook.book.dogs.has(id))
-}
-
 pub fn record_outcome(pack: Destination, meeting: Pair, outcome: Bond) {
   // A walk that went badly shouldn't silently switch the plan to another pack.
   choose(pack)

@@ -1,6 +1,6 @@
 // What's meant for one dog mustn't pass to another that has its id, in this book or the next.
 import test_tabs { BrowserTab, css, open_tab }
-import ./reading { centered, chosen, open_after, plans }
+import ./reading { add_dog, centered, chosen, open_after, plans }
 
 with test_tabs
 
@@ -54,5 +54,19 @@ test "a restored backup is another book, even if it was taken from this one" {
   other.type(css("input[type=file]"), "backup.json")
   expect chosen(tab) == ["Trial pack"]
   other.click("Replace")
+  expect chosen(tab) == ["Parque Lezama"] and plans(tab).size == 3
+}
+
+test "a sleeping tab doesn't pass an undone dog's plan to the next new dog" {
+  // Its storage is its own, so the sleeping tab hears only what's copied across.
+  other = open_tab("/", browser: "other")
+  tab = open_tab("/")
+  add_dog(other, "Ada")
+  tab.store(:unsent, "book", other.stored(:unsent, "book"))
+  for step in ["Center Ada", "Plan introductions"] { tab.click(step) }
+  other.click("Undo")
+  add_dog(other, "Bo")
+  tab.store(:unsent, "book", other.stored(:unsent, "book"))
+  tab.click("Center Bo")
   expect chosen(tab) == ["Parque Lezama"] and plans(tab).size == 3
 }

@@ -126,7 +126,7 @@ test "the Introductions tab stays with a dog that has a plan into the trial pack
   expect centered(tab) == ["Mora"]
 }
 
-test "a dog doesn't inherit the plan of an undone dog that had its id" {
+test "a new dog doesn't inherit the plan of an undone one" {
   tab = open_tab("/")
   add_dog(tab, "Ada")
   for step in ["Plan introductions", "Undo"] { tab.click(step) }
