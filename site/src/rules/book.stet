@@ -7,7 +7,7 @@ import ./harmony { Flag, are_at_ease, is_harmonious }
 import ./introductions { joined_pack }
 
 pub type Packs = Map<Name, Set<DogId>>
-pub type Refusal = name_taken | unknown_dog | unknown_pack | too_few_dogs | not_at_ease
+pub type Refusal = name_taken | unknown_dog | unknown_pack | too_few_dogs | not_at_ease | book_replaced
 
 // A pack is at ease when it's saved, but a later quarrel or removal can leave it flagged.
 pub type Book {
@@ -99,6 +99,11 @@ pub fn Book.new() -> Book {
 }
 
 pub fn Book.with_edition(self, edition: Int) -> Book { Book { ..self, edition } }
+
+// Ids that were read from one edition mean other dogs in the next.
+pub fn Book.check_edition(self, edition: Int) {
+  if @edition != edition { fail Refusal.book_replaced }
+}
 
 // Turns to another version of the book, for Undo or Redo. The ids that were given out stay used.
 pub fn Book.turn_to(edit self, version: Book) {

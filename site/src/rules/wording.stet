@@ -68,4 +68,5 @@ pub table refusal(why: Refusal) -> Str {
   :unknown_pack => "That pack has been disbanded."
   :too_few_dogs => "A pack needs at least two dogs."
   :not_at_ease  => "Those dogs can't walk together."
+  :book_replaced => "Your book has been replaced, so nothing was changed."
 }

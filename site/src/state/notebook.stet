@@ -30,7 +30,11 @@ pub live everyone: List<DogId> = {
 
 pub fn change<R: Owned>(make_change: pure fn(edit Book) -> R fails Refusal) -> R fails Refusal {
   // The newest saved book may be ahead of the one on the screen.
-  (before, answer) = @saved.change(newest => (copy newest, make_change(edit newest)))
+  shown = @edition
+  (before, answer) = @saved.change(newest => {
+    newest.check_edition(shown)
+    (copy newest, make_change(edit newest))
+  })
   if @book != before { @history.record(before) }
   answer
 }

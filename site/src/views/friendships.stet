@@ -18,7 +18,7 @@ import ./threads { strand_of }
 pub view FriendshipsPanel() {
   <LostCalmers/>
   if focus.center is some(id) {
-    <Profile id={id} key={id}/>
+    <Profile id={id} key={(notebook.edition, id)}/>
     <ChoiceKey/>
     <ul class="bonds bare" aria-label="Bonds" key={id}>
       for other in notebook.everyone {
@@ -49,6 +49,7 @@ view LostCalmers() {
 action remove(id: DogId) {
   skip if running
 
+  edition = notebook.edition
   name = notebook.book.name_of(id)
   reliant = notebook.book.bonds.relying_on(id).size
   var detail = "{name} will leave the web and every pack."
@@ -62,7 +63,10 @@ action remove(id: DogId) {
     accept: "Remove",
     is_destructive: true,
   ) {
-    notebook.attempt(book => book.remove_dog(id))
+    notebook.attempt(book => {
+      book.check_edition(edition)
+      book.remove_dog(id)
+    })
   }
 }
 

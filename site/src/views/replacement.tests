@@ -70,3 +70,33 @@ test "a sleeping tab doesn't pass an undone dog's plan to the next new dog" {
   tab.click("Center Bo")
   expect chosen(tab) == ["Parque Lezama"] and plans(tab).size == 3
 }
+
+test "a removal that was asked about before the book was replaced removes nobody" {
+  tab = open_after(["Friendships", "Center Tango", "Remove Tango"])
+  other = open_after(["Start your own book", "Replace"])
+  add_dog(other, "Ada")
+  tab.click("Remove")
+  expect other.texts(css(".knot b")) == ["Ada"]
+}
+
+test "a dog's form closes when another tab replaces the book" {
+  tab = open_after(["Friendships", "Edit Luna"])
+  expect tab.is_visible("Save changes")
+  load_sample(open_tab("/"))
+  expect not tab.is_visible("Save changes")
+}
+
+test "a press doesn't change a replacement that this tab hasn't heard of yet" {
+  other = open_tab("/", browser: "other")
+  load_sample(other)
+  theirs = other.stored(:unsent, "book")
+  tab = open_after(["Friendships"])
+  tab.store(:unsent, "book", theirs, is_heard: false)
+  tab.click("Friends with Lobo")
+  expect tab.stored(:unsent, "book") == theirs
+  expect tab.is_visible("Your book has been replaced, so nothing was changed.")
+
+  // The tab has caught up, so the next press counts.
+  tab.click("Friends with Lobo")
+  expect tab.attribute("Friends with Lobo", "aria-pressed") == "true"
+}
