@@ -55,12 +55,15 @@ pub fn replace_with(replacement: Book) {
   attempt(newest => newest = copy fresh)
 }
 
+// Reading again clears the history if there's a change that this tab hasn't heard of yet.
 pub fn step_back() {
+  @saved.read_again()
   var restored = copy @book
   if @history.undo(edit restored) { turn_to(restored) }
 }
 
 pub fn step_forward() {
+  @saved.read_again()
   var restored = copy @book
   if @history.redo(edit restored) { turn_to(restored) }
 }

@@ -46,3 +46,16 @@ test "a change that this tab hasn't heard of yet is respected, and isn't undone"
 
   expect trial_pack(tab) == ["Tango", "Luna", "Pampa"]
 }
+
+test "neither Undo nor Redo erases a change that this tab hasn't heard of yet" {
+  tab = open_tab("/")
+  tab.click("Follow Frida")
+  press = each("Undo", "Redo", "Follow Canela")
+  if press == "Redo" { tab.click("Undo") }
+  var theirs = sample_book()
+  theirs.join_trial([theirs.dog_named("Pampa") else panic("no Pampa")])
+  tab.store(:unsent, "book", json.encode(theirs), is_heard: false)
+  tab.click(press)
+  if press == "Follow Canela" { tab.click("Undo") }
+  expect trial_pack(tab) == ["Tango", "Luna", "Pampa"] and tab.is_disabled("Undo")
+}
