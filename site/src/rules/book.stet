@@ -7,7 +7,14 @@ import ./harmony { Flag, are_at_ease, is_harmonious }
 import ./introductions { joined_pack }
 
 pub type Packs = Map<Name, Set<DogId>>
-pub type Refusal = name_taken | unknown_dog | unknown_pack | too_few_dogs | not_at_ease | book_replaced
+
+pub type Refusal =
+  | name_taken
+  | unknown_dog
+  | unknown_pack
+  | too_few_dogs
+  | not_at_ease
+  | book_replaced
 
 // A pack is at ease when it's saved, but a later quarrel or removal can leave it flagged.
 pub type Book {

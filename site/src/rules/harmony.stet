@@ -147,6 +147,7 @@ pub fn are_welcome(bonds: Bonds, walk: [DogId], dogs: [DogId]) -> Bool {
 
 // These dogs, followed by the calm dogs that they need, and by any that those need in turn.
 pub fn with_calmers(bonds: Bonds, dogs: [DogId]) -> List<DogId> {
+  claim terminates
   claim result.size >= dogs.size and result[..dogs.size] == dogs
   claim every a in result {
     every b in result {
@@ -157,7 +158,11 @@ pub fn with_calmers(bonds: Bonds, dogs: [DogId]) -> List<DogId> {
   claim every i in dogs.size..result.size { is_needed_by(bonds, result[..i], result[i]) }
 
   var group: List<DogId> = copy dogs
-  while missing_calmer(bonds, group) is some(calmer) { group.push(calmer) }
+  while missing_calmer(bonds, group) is some(calmer) {
+    decreases bonds.recorded.values().count(bond => bond is :calmed_by(id) and not group.has(id))
+
+    group.push(calmer)
+  }
 
   group
 }
@@ -169,7 +174,7 @@ pub spec fn is_needed_by(bonds: Bonds, dogs: [DogId], calmer: DogId) -> Bool {
 }
 
 fn missing_calmer(bonds: Bonds, walk: [DogId]) -> DogId? {
-  claim if result is some(calmer) { is_needed_by(bonds, walk, calmer) }
+  claim if result is some(calmer) { is_needed_by(bonds, walk, calmer) and not walk.has(calmer) }
 
   for a in walk {
     for b in walk {
@@ -218,6 +223,7 @@ pub fn fit(bonds: Bonds, pack: [DogId], id: DogId) -> Fit {
 // that leaves room for the most others, which usually gives the largest pack, but not always.
 pub fn filled(bonds: Bonds, pack: [DogId], candidates: [DogId]) -> List<DogId> {
   require flags(bonds, pack).is_empty()
+  claim terminates
   claim is_harmonious(bonds, result) and has_no_quarrel(bonds, result)
   claim result.size >= pack.size and result[..pack.size] == pack
   claim every id in result { pack.has(id) or candidates.has(id) }
@@ -225,6 +231,8 @@ pub fn filled(bonds: Bonds, pack: [DogId], candidates: [DogId]) -> List<DogId> {
 
   var walk: List<DogId> = copy pack
   loop {
+    decreases candidates.count(id => not walk.has(id))
+
     welcome = candidates.filter(id => can_join(bonds, walk, id))
     best = welcome.max_by(id => room_left(bonds, walk, id, welcome)) else return walk
     walk.push(best)

@@ -132,6 +132,8 @@ spec fn Walk.has_one_new_pair(self, bonds: Bonds, taken: [Walk]) -> Bool {
 
 // Plans a walk for each pair of strangers in the group. `others` may come along for company.
 pub fn plan(bonds: Bonds, group: [DogId], others: [DogId]) -> Plan {
+  claim terminates
+
   // There's always a plan, unless two of the group quarrel or have lost their calm dog.
   claim (result is :blocked(_)) == has_obstacle(bonds, group)
 
@@ -160,6 +162,11 @@ pub fn plan(bonds: Bonds, group: [DogId], others: [DogId]) -> Plan {
     every i in 0..walks.size {
       walks[i].dogs.size <= 4 and walks[i].has_one_new_pair(bonds, walks[..i])
     }
+  }
+
+  // Only the last two may have four dogs.
+  claim if result is :walks(walks) {
+    every i in 0..walks.size - 2 { walks[i].dogs.size <= 3 }
   }
 
   // The pairs that are introduced are just the group's own strangers.

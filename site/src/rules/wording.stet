@@ -63,10 +63,10 @@ pub fn arrival(book: Book, pack: Destination, newcomer: DogId) -> Text {
 }
 
 pub table refusal(why: Refusal) -> Str {
-  :name_taken   => "Another dog has that name. Add an initial to tell them apart."
-  :unknown_dog  => "That dog is no longer in your book."
-  :unknown_pack => "That pack has been disbanded."
-  :too_few_dogs => "A pack needs at least two dogs."
-  :not_at_ease  => "Those dogs can't walk together."
+  :name_taken    => "Another dog has that name. Add an initial to tell them apart."
+  :unknown_dog   => "That dog is no longer in your book."
+  :unknown_pack  => "That pack has been disbanded."
+  :too_few_dogs  => "A pack needs at least two dogs."
+  :not_at_ease   => "Those dogs can't walk together."
   :book_replaced => "Your book has been replaced, so nothing was changed."
 }

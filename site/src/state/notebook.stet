@@ -35,6 +35,7 @@ pub fn change<R: Owned>(make_change: pure fn(edit Book) -> R fails Refusal) -> R
     newest.check_edition(shown)
     (copy newest, make_change(edit newest))
   })
+
   if @book != before { @history.record(before) }
   answer
 }
