@@ -109,3 +109,10 @@ test "a stranger to the trial pack can be taken straight to its introductions" {
   expect tab.texts(css(".routes [aria-pressed=true] b")) == ["Trial pack"]
   expect walks(tab)[0] == "Borges meets Tango" and company(tab)[0] == "With Frida for company"
 }
+
+test "either dog that came for company can be recorded as the one that's needed" {
+  tab = open_introductions()
+  calmer = each("Borges", "Canela")
+  for step in ["They got along", "Only with {calmer}", "Friendships"] { tab.click(step) }
+  expect caption(tab, "Truco") == "Only with {calmer}"
+}

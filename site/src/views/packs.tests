@@ -1,5 +1,5 @@
-import test_tabs { css, open_tab }
-import ./reading { centered, members_of, trial_pack }
+import test_tabs { css, open_tab, role }
+import ./reading { centered, flags_in, members_of, trial_pack }
 
 with test_tabs
 
@@ -40,4 +40,16 @@ test "disbanding a pack keeps its dogs, and can be undone" {
   expect tab.count(css(".knot")) == 16
   tab.click("Undo")
   expect members_of(tab, "Parque Centenario") == ["Negra, Fernet, Alfajor, Pampa and Chispa"]
+}
+
+test "an established pack is flagged when a pair in it needs a calm dog from outside, or hasn't met" {
+  tab = open_tab("/")
+  for step in ["Friendships", "Has never met Milanesa", "Needs a calm dog with Frida"] {
+    tab.click(step)
+  }
+
+  tab.click(role(:menuitemradio, "Canela"))
+  tab.click("Build a pack")
+  expect flags_in(tab, ".packs")
+    == ["Luna and Milanesa have never met.", "Luna and Frida behave only when Canela comes too."]
 }

@@ -54,6 +54,7 @@ test "leaving the calm dog home flags every pair that relied on it" {
     "Rocco and Milanesa behave only when Tango comes too.",
   ]
   expect standing(tab, "flagged") == ["Luna", "Rocco", "Milanesa"]
+  expect tab.texts(css(".members .flagged")) == ["Luna", "Rocco", "Milanesa"]
   expect tab.count(css(".threads .flagged")) == 2
   expect tab.is_visible("Not ready to walk: 2 pairs are flagged.")
   expect tab.is_disabled("Fill it for me")
