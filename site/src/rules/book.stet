@@ -85,15 +85,6 @@ pub Book is StandIn {
 
 pub proof fn no_sound_book_is_turned_away(book: Book) {
   claim Book.from_stand_in(book.stand_in()) is some(opened) and identical(opened, book)
-
-  (ids, names) = (book.dogs.keys(), book.dogs.values().map(dog => dog.name))
-  prove every i in 0..ids.size { names[i] == book.dogs[ids[i]].name }
-  prove every i in 0..ids.size {
-    every j in 0..i { name_key(names[i]) != name_key(names[j]) }
-  }
-
-  prove are_all_different(names)
-  prove are_all_different(book.packs.keys())
 }
 
 fn knows_all(dogs: Map<DogId, Dog>, pair: Pair, bond: Bond) -> Bool {
