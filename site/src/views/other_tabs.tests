@@ -1,5 +1,9 @@
 // What the walker has written down in one tab mustn't be lost through another that hasn't shown it.
+import json
 import test_tabs { BrowserTab, open_tab }
+import ../rules/bonds { Pair }
+import ../rules/book { Book }
+import ../rules/dog { Dog, DogId }
 import ./reading { caption, members_of, open_after, walks }
 
 with test_tabs
@@ -34,4 +38,58 @@ test "Save pack doesn't replace a pack that this tab hasn't heard of" {
   // The tab has caught up, so the next press counts.
   tab.click("Replace pack")
   expect members_of(tab, "Dawn") == ["Tango and Luna"]
+}
+
+fn saved_book(tab: BrowserTab) -> Book {
+  json.decode<Book>(tab.stored(:unsent, "book") else panic("the book was saved"))
+}
+
+// Saves more dogs, a bond, a pack and another trial pack, without telling the tab.
+fn add_work_unheard(tab: BrowserTab) -> Book {
+  var book = saved_book(tab)
+  (ada, bo) = (book.add_dog(Dog { name: "Ada" }), book.add_dog(Dog { name: "Bo" }))
+  for id in book.dogs.keys() {
+    if id != ada { book.record(Pair(ada, id), :friends) }
+  }
+
+  book.establish("Dawn", [ada, bo])
+  book.join_trial([ada])
+  tab.store(:unsent, "book", json.encode(book), is_heard: false)
+  book
+}
+
+// The last step of each takes something out of the book, or writes over it.
+const overwriting: List<List<Text>> = [
+  ["Clear"],
+  ["Leave Luna home"],
+  ["Try Parque Lezama"],
+  ["Disband Parque Lezama"],
+  ["Save pack"],
+  ["Friendships", "Friends with Lobo"],
+  ["Friendships", "Has never met Luna"],
+  ["Friendships", "Edit Frida", "Pug", "Save changes"],
+  ["Friendships", "Remove Frida", "Remove"],
+  ["Introductions", "Only with Canela"],
+  ["Start your own book", "Replace"],
+  ["Start your own book", "Replace", "Your book", "Load the sample dogs"],
+]
+
+test "no press writes over a book that this tab hasn't shown" {
+  set_time_limit(3m)
+  steps = overwriting[each(0..overwriting.size)]
+  tab = open_after(["Follow Frida"])
+  tab.type("Name of the pack", "Dawn")
+  for step in steps[..steps.size - 1] { tab.click(step) }
+  theirs = add_work_unheard(tab)
+  tab.click(steps[steps.size - 1])
+  expect saved_book(tab) == theirs
+}
+
+test "a dog can still be added to a book that this tab hasn't shown" {
+  tab = open_after(["Follow Frida", "New dog"])
+  tab.type("Name", "Cleo")
+  var expected = add_work_unheard(tab)
+  _ = expected.add_dog(Dog { name: "Cleo" })
+  tab.click("Add to the web")
+  expect saved_book(tab) == expected
 }
