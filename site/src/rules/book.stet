@@ -15,6 +15,7 @@ pub type Refusal =
   | too_few_dogs
   | not_at_ease
   | book_replaced
+  | book_changed
 
 // A pack is at ease when it's saved, but a later quarrel or removal can leave it flagged.
 pub type Book {
@@ -101,6 +102,31 @@ pub fn Book.with_edition(self, edition: Int) -> Book { Book { ..self, edition } 
 // Ids that were read from one edition mean other dogs in the next.
 pub fn Book.check_edition(self, edition: Int) {
   if @edition != edition { fail Refusal.book_replaced }
+}
+
+// Takes a change that the walker made while looking at `shown`. If another tab has saved since then,
+// she can only add dogs to the book or its trial pack.
+pub fn Book.accept(edit self, changed: Book, shown: Book) {
+  claim identical(self, if fails { old self } else { changed })
+  claim if old self == shown { succeeds }
+
+  // Nothing that she hasn't seen is lost.
+  claim if old self != shown {
+    @bonds == old @bonds
+      and @packs == old @packs
+      and every id in old @trial { @trial.has(id) }
+      and every id, dog in old @dogs { @dogs.get(id) == dog }
+  }
+
+  if self != shown and not changed.only_adds_dogs_to(self) { fail Refusal.book_changed }
+  self = changed
+}
+
+fn Book.only_adds_dogs_to(self, before: Book) -> Bool {
+  self != before
+    and self == Book { ..before, dogs: @dogs, trial: @trial, next_id: @next_id }
+    and before.dogs.all((id, dog) => @dogs.get(id) == dog)
+    and before.trial.all(id => @trial.has(id))
 }
 
 // Turns to another version of the book, for Undo or Redo. The ids that were given out stay used.

@@ -69,4 +69,5 @@ pub table refusal(why: Refusal) -> Str {
   :too_few_dogs  => "A pack needs at least two dogs."
   :not_at_ease   => "Those dogs can't walk together."
   :book_replaced => "Your book has been replaced, so nothing was changed."
+  :book_changed  => "Another tab has changed your book. Take a look, and then try again."
 }

@@ -30,10 +30,13 @@ pub live everyone: List<DogId> = {
 
 pub fn change<R: Owned>(make_change: pure fn(edit Book) -> R fails Refusal) -> R fails Refusal {
   // The newest saved book may be ahead of the one on the screen.
-  shown = @edition
+  shown = copy @book
   (before, answer) = @saved.change(newest => {
-    newest.check_edition(shown)
-    (copy newest, make_change(edit newest))
+    newest.check_edition(shown.edition)
+    var changed = copy newest
+    outcome = (copy newest, make_change(edit changed))
+    newest.accept(changed, shown)
+    outcome
   })
 
   if @book != before { @history.record(before) }
