@@ -1,6 +1,6 @@
 // What the walker has written down in one tab mustn't be lost through another that hasn't shown it.
 import json
-import test_tabs { BrowserTab, open_tab }
+import test_tabs { BrowserTab, css, open_tab }
 import ../rules/bonds { Pair }
 import ../rules/book { Book }
 import ../rules/dog { Dog, DogId }
@@ -92,4 +92,14 @@ test "a dog can still be added to a book that this tab hasn't shown" {
   _ = expected.add_dog(Dog { name: "Cleo" })
   tab.click("Add to the web")
   expect saved_book(tab) == expected
+}
+
+test "a pack isn't called disbanded when that was refused" {
+  said = "Parque Lezama was disbanded. Undo brings it back."
+  tab = open_tab("/")
+  sleep_through(tab, open_elsewhere(["Your book", "Load the sample dogs", "Replace"]))
+  tab.click("Disband Parque Lezama")
+  expect tab.count(css(".packs article")) == 3 and not tab.is_visible(said)
+  tab.click("Disband Parque Lezama")
+  expect tab.count(css(".packs article")) == 2 and tab.is_visible(said)
 }
