@@ -4,7 +4,7 @@ import test_tabs { BrowserTab, css, open_tab }
 import ../rules/bonds { Pair }
 import ../rules/book { Book }
 import ../rules/dog { Dog, DogId }
-import ./reading { caption, members_of, open_after, walks }
+import ./reading { caption, members_of, messages, open_after, walks }
 
 with test_tabs
 
@@ -74,7 +74,7 @@ const overwriting: List<List<Text>> = [
   ["Start your own book", "Replace", "Your book", "Load the sample dogs"],
 ]
 
-test "no press writes over a book that this tab hasn't shown" {
+test "no press writes over a book that this tab hasn't shown, or says that it did" {
   set_time_limit(3m)
   steps = overwriting[each(0..overwriting.size)]
   tab = open_after(["Follow Frida"])
@@ -83,6 +83,7 @@ test "no press writes over a book that this tab hasn't shown" {
   theirs = add_work_unheard(tab)
   tab.click(steps[steps.size - 1])
   expect saved_book(tab) == theirs
+  expect messages(tab) == ["Another tab has changed your book. Take a look, and then try again."]
 }
 
 test "a dog can still be added to a book that this tab hasn't shown" {

@@ -29,6 +29,11 @@ pub fn plans(tab: BrowserTab) -> List<Text> { tab.texts(css(".routes b")) }
 
 pub fn chosen(tab: BrowserTab) -> List<Text> { tab.texts(css(".routes [aria-pressed=true] b")) }
 
+// The toasts, and any problem in an open form.
+pub fn messages(tab: BrowserTab) -> List<Text> {
+  tab.texts(css("[data-kind], dialog .danger")).map(text => "{text.replace("×", "").trim()}")
+}
+
 pub fn open_after(steps: [Str]) -> BrowserTab {
   tab = open_tab("/")
   for step in steps { tab.click(step) }
