@@ -26,8 +26,9 @@ fn try_out(name: Name) {
 }
 
 fn disband(name: Name) {
-  notebook.attempt(book => book.disband(name))
-  toasts.show("{name} was disbanded. Undo brings it back.")
+  if notebook.attempt(book => book.disband(name)) {
+    toasts.show("{name} was disbanded. Undo brings it back.")
+  }
 }
 
 view Pack(name: Name, dogs: [DogId]) {
