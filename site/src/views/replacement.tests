@@ -79,6 +79,14 @@ test "a removal that was asked about before the book was replaced removes nobody
   expect other.texts(css(".knot b")) == ["Ada"]
 }
 
+test "a replacement that was asked about one book doesn't erase the next" {
+  tab = open_after(["Start your own book"])
+  other = open_after(["Start your own book", "Replace"])
+  add_dog(other, "Ada")
+  tab.click("Replace")
+  expect other.texts(css(".knot b")) == ["Ada"]
+}
+
 test "a dog's form closes when another tab replaces the book" {
   tab = open_after(["Friendships", "Edit Luna"])
   expect tab.is_visible("Save changes")
