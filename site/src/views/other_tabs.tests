@@ -44,8 +44,8 @@ fn saved_book(tab: BrowserTab) -> Book {
   json.decode<Book>(tab.stored(:unsent, "book") else panic("the book was saved"))
 }
 
-// Saves more dogs, a bond, a pack and another trial pack, without telling the tab.
-fn add_work_unheard(tab: BrowserTab) -> Book {
+// Saves more dogs, bonds, a pack and a larger trial pack, as another tab would.
+fn add_work(tab: BrowserTab, is_heard: Bool = false) -> Book {
   var book = saved_book(tab)
   (ada, bo) = (book.add_dog(Dog { name: "Ada" }), book.add_dog(Dog { name: "Bo" }))
   for id in book.dogs.keys() {
@@ -54,7 +54,7 @@ fn add_work_unheard(tab: BrowserTab) -> Book {
 
   book.establish("Dawn", [ada, bo])
   book.join_trial([ada])
-  tab.store(:unsent, "book", json.encode(book), is_heard: false)
+  tab.store(:unsent, "book", json.encode(book), is_heard: is_heard)
   book
 }
 
@@ -80,7 +80,7 @@ test "no press writes over a book that this tab hasn't shown, or says that it di
   tab = open_after(["Follow Frida"])
   tab.type("Name of the pack", "Dawn")
   for step in steps[..steps.size - 1] { tab.click(step) }
-  theirs = add_work_unheard(tab)
+  theirs = add_work(tab)
   tab.click(steps[steps.size - 1])
   expect saved_book(tab) == theirs
   expect messages(tab) == ["Another tab has changed your book. Take a look, and then try again."]
@@ -89,7 +89,7 @@ test "no press writes over a book that this tab hasn't shown, or says that it di
 test "a dog can still be added to a book that this tab hasn't shown" {
   tab = open_after(["Follow Frida", "New dog"])
   tab.type("Name", "Cleo")
-  var expected = add_work_unheard(tab)
+  var expected = add_work(tab)
   _ = expected.add_dog(Dog { name: "Cleo" })
   tab.click("Add to the web")
   expect saved_book(tab) == expected
@@ -103,4 +103,30 @@ test "a pack isn't called disbanded when that was refused" {
   expect tab.count(css(".packs article")) == 3 and not tab.is_visible(said)
   tab.click("Disband Parque Lezama")
   expect tab.count(css(".packs article")) == 2 and tab.is_visible(said)
+}
+
+test "a yes counts only for the book that the question was about" {
+  tab = open_after(["Follow Frida", "Friendships", "Your book", "Download a backup"])
+  (opener, yes) = each(
+    ("Start an empty book", "Replace"),
+    ("Load the sample dogs", "Replace"),
+    ("Restore a backup", "Replace"),
+    ("Remove Frida", "Remove"),
+  )
+
+  ask(tab, opener)
+  theirs = add_work(tab, is_heard: true)
+  tab.click(yes)
+  expect saved_book(tab) == theirs
+
+  ask(tab, opener)
+  tab.click(yes)
+  expect saved_book(tab).dogs.size < theirs.dogs.size
+}
+
+fn ask(tab: BrowserTab, opener: Str) {
+  if opener != "Remove Frida" { tab.click("Your book") }
+  if opener != "Restore a backup" { return tab.click(opener) }
+  tab.add_file("backup.json", "application/json", tab.downloads()[0].body)
+  tab.type(css("input[type=file]"), "backup.json")
 }
