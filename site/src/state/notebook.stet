@@ -28,9 +28,8 @@ pub live everyone: List<DogId> = {
   ids
 }
 
-pub fn change<R: Owned>(make_change: pure fn(edit Book) -> R fails Refusal) -> R fails Refusal {
-  // The newest saved book may be ahead of the one on the screen.
-  shown = copy @book
+// `shown` is the book that the walker saw when she decided, and the saved one may be ahead of it.
+pub fn change<R: Owned>(shown: Book, make_change: pure fn(edit Book) -> R fails Refusal) -> R fails Refusal {
   (before, answer) = @saved.change(newest => {
     newest.check_edition(shown.edition)
     var changed = copy newest
@@ -45,7 +44,12 @@ pub fn change<R: Owned>(make_change: pure fn(edit Book) -> R fails Refusal) -> R
 
 // For a change that's offered only when it's allowed, though another tab may have got there first.
 pub fn attempt(make_change: pure fn(edit Book) fails Refusal) -> ignorable Bool {
-  change(make_change) catch why {
+  attempt_on(@book, make_change)
+}
+
+// After a question, pass the book that it was about.
+pub fn attempt_on(shown: Book, make_change: pure fn(edit Book) fails Refusal) -> ignorable Bool {
+  change(shown, make_change) catch why {
     toasts.show(wording.refusal(why), kind: :warning)
     return false
   }
@@ -54,9 +58,9 @@ pub fn attempt(make_change: pure fn(edit Book) fails Refusal) -> ignorable Bool 
 }
 
 // The edition is random, since a count would repeat itself after Undo.
-pub fn replace_with(replacement: Book) {
+pub fn replace_with(shown: Book, replacement: Book) {
   fresh = replacement.with_edition(Random.below(1 << 48))
-  attempt(newest => newest = copy fresh)
+  attempt_on(shown, newest => newest = copy fresh)
 }
 
 // Reading again clears the history if there's a change that this tab hasn't heard of yet.

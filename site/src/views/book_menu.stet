@@ -71,7 +71,8 @@ action replace_book(replacement: Book, description: Text) {
   skip if running
 
   menus.close_popover()
-  if not notebook.book.dogs.is_empty() {
+  shown = copy notebook.book
+  if not shown.dogs.is_empty() {
     question = "Replace this book with {description}?"
     detail = "All its dogs, friendships and packs will go."
     if not await dialog.confirm(question, detail: detail, accept: "Replace", is_destructive: true) {
@@ -79,6 +80,6 @@ action replace_book(replacement: Book, description: Text) {
     }
   }
 
-  notebook.replace_with(replacement)
+  notebook.replace_with(shown, replacement)
   focus.center_on(notebook.trial.last())
 }

@@ -70,8 +70,11 @@ pub view DogForm(id: DogId?, on.close) {
 }
 
 fn save(id: DogId?, dog: Dog) {
-  if id is some(known) { return notebook.change(book => book.change_dog(known, dog)) }
-  focus.center_on(notebook.change(book => book.add_dog(dog)))
+  if id is some(known) {
+    return notebook.change(notebook.book, book => book.change_dog(known, dog))
+  }
+
+  focus.center_on(notebook.change(notebook.book, book => book.add_dog(dog)))
   focus.show(:friendships)
 }
 

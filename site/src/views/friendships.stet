@@ -49,9 +49,9 @@ view LostCalmers() {
 action remove(id: DogId) {
   skip if running
 
-  edition = notebook.edition
-  name = notebook.book.name_of(id)
-  reliant = notebook.book.bonds.relying_on(id).size
+  shown = copy notebook.book
+  name = shown.name_of(id)
+  reliant = shown.bonds.relying_on(id).size
   var detail = "{name} will leave the web and every pack."
   if reliant > 0 {
     detail += " {reliant.with_noun("pair relies", "pairs rely")} on {name}, and will be flagged."
@@ -63,10 +63,7 @@ action remove(id: DogId) {
     accept: "Remove",
     is_destructive: true,
   ) {
-    notebook.attempt(book => {
-      book.check_edition(edition)
-      book.remove_dog(id)
-    })
+    notebook.attempt_on(shown, book => book.remove_dog(id))
   }
 }
 
