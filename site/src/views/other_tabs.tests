@@ -130,3 +130,10 @@ fn ask(tab: BrowserTab, opener: Str) {
   tab.add_file("backup.json", "application/json", tab.downloads()[0].body)
   tab.type(css("input[type=file]"), "backup.json")
 }
+
+test "a backup has the work that this tab hasn't heard of" {
+  tab = open_after(["Follow Frida", "Your book"])
+  theirs = add_work(tab)
+  tab.click("Download a backup")
+  expect json.decode<Book>(tab.downloads()[0].text()) == theirs
+}
