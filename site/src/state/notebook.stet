@@ -63,16 +63,20 @@ pub fn replace_with(shown: Book, replacement: Book) {
   attempt_on(shown, newest => newest = copy fresh)
 }
 
+// The saved book, with any change that this tab hasn't heard of yet.
+pub fn read_newest() -> Book {
+  @saved.read_again()
+  @book
+}
+
 // Reading again clears the history if there's a change that this tab hasn't heard of yet.
 pub fn step_back() {
-  @saved.read_again()
-  var restored = copy @book
+  var restored = read_newest()
   if @history.undo(edit restored) { turn_to(restored) }
 }
 
 pub fn step_forward() {
-  @saved.read_again()
-  var restored = copy @book
+  var restored = read_newest()
   if @history.redo(edit restored) { turn_to(restored) }
 }
 

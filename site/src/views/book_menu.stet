@@ -53,7 +53,7 @@ pub view SampleNotice() {
 }
 
 fn download() {
-  Files.download(File([json.encode(notebook.book)], "who-walks-with-whom.json"))
+  Files.download(File([json.encode(notebook.read_newest())], "who-walks-with-whom.json"))
   menus.close_popover()
 }
 
