@@ -1,5 +1,5 @@
 import test_tabs { css, open_tab, role }
-import ./reading { centered, standing }
+import ./reading { centered, open_after, standing }
 
 with test_tabs
 
@@ -37,4 +37,14 @@ test "a renamed dog keeps its bonds, and a canceled edit is forgotten" {
   tab.click("Save changes")
   expect centered(tab) == ["Lunita"] and tab.count(css(".threads .spoke")) == 10
   expect tab.is_visible("Herds the others at every crossing.") and tab.is_visible("Border collie")
+}
+
+test "renaming a dog keeps a note that another tab wrote while the form was open" {
+  tab = open_after(["Friendships", "Edit Luna"])
+  other = open_after(["Friendships", "Edit Luna"])
+  other.type("Note", "Allergic to chicken")
+  other.click("Save changes")
+  tab.type("Name", "Lunita")
+  tab.click("Save changes")
+  expect centered(other) == ["Lunita"] and other.texts(css(".note")) == ["Allergic to chicken"]
 }
