@@ -1,4 +1,4 @@
-import test_tabs { css, open_tab, role }
+import test_tabs { BrowserTab, css, open_tab, role }
 import ./reading { centered, open_after, standing }
 
 with test_tabs
@@ -47,4 +47,41 @@ test "renaming a dog keeps a note that another tab wrote while the form was open
   tab.type("Name", "Lunita")
   tab.click("Save changes")
   expect centered(other) == ["Lunita"] and other.texts(css(".note")) == ["Allergic to chicken"]
+}
+
+fn set_field(tab: BrowserTab, field: Int, value: Str) {
+  match field {
+    0 => tab.type("Name", value)
+    3 => tab.type("Note", value)
+    else => tab.click(value)
+  }
+}
+
+fn profile(tab: BrowserTab) -> List<Text> {
+  coat = Coat.from_name(tab.attribute(css(".profile .portrait"), "data-coat") else "")
+  [
+    tab.texts(css(".profile h2"))[0],
+    tab.texts(css(".profile small"))[0],
+    "{coat?.label else ""}",
+    tab.texts(css(".note"))[0],
+  ]
+}
+
+test "two open forms each keep their change, and the second is refused if they disagree" {
+  set_time_limit(3m)
+  mine = ["Lunita", "Pug", "White", "Shy"]
+  theirs = ["Lulu", "Husky", "Red", "Bold"]
+  (my_field, their_field) = (each(0..4), each(0..4))
+  tab = open_after(["Friendships", "Edit Luna"])
+  other = open_after(["Friendships", "Edit Luna"])
+  var expected = profile(other)
+
+  set_field(other, their_field, theirs[their_field])
+  set_field(tab, my_field, mine[my_field])
+  for form in [other, tab] { form.click("Save changes") }
+
+  expected[my_field] = mine[my_field]
+  expected[their_field] = theirs[their_field]
+  expect profile(other) == expected
+  expect tab.is_visible(css("dialog .danger")) == (my_field == their_field)
 }
