@@ -16,6 +16,7 @@ pub type Refusal =
   | not_at_ease
   | book_replaced
   | book_changed
+  | dog_changed
 
 // A pack is at ease when it's saved, but a later quarrel or removal can leave it flagged.
 pub type Book {
@@ -211,6 +212,15 @@ pub fn Book.change_dog(edit self, id: DogId, dog: Dog) {
   if not @dogs.has(id) { fail Refusal.unknown_dog }
   if @dog_named(dog.name) is some(other) and other != id { fail Refusal.name_taken }
   @dogs[id] = dog
+}
+
+// Saves what was changed in a dog's form, and keeps what has changed since it was opened.
+pub fn Book.revise_dog(edit self, id: DogId, opened: Dog, typed: Dog) {
+  claim if succeeds { @dogs.get(id) == (old @dogs)[id].merged(opened, typed) }
+
+  saved = @dogs.get(id) else fail Refusal.unknown_dog
+  revised = saved.merged(opened, typed) else fail Refusal.dog_changed
+  @change_dog(id, revised)
 }
 
 pub fn Book.remove_dog(edit self, id: DogId) {

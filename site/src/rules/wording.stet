@@ -70,4 +70,5 @@ pub table refusal(why: Refusal) -> Str {
   :not_at_ease   => "Those dogs can't walk together."
   :book_replaced => "Your book has been replaced, so nothing was changed."
   :book_changed  => "Another tab has changed your book. Take a look, and then try again."
+  :dog_changed   => "Another tab has changed the same detail. Cancel to see what it says now."
 }

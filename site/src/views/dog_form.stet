@@ -17,11 +17,11 @@ pub view AddDogButton(label: Str, ...button) {
 
 // Without an id, it adds a new dog.
 pub view DogForm(id: DogId?, on.close) {
-  live saved: Dog? = if id is some(known) { notebook.book.dogs.get(known) } else { none }
-  var name: Text = @saved?.name else ""
-  var breed = @saved?.breed else Breed.mixed
-  var coat = @saved?.coat else Coat.golden
-  var note = @saved?.note else ""
+  var opened: Dog? = if id is some(known) { notebook.book.dogs.get(known) } else { none }
+  var name: Text = @opened?.name else ""
+  var breed = @opened?.breed else Breed.mixed
+  var coat = @opened?.coat else Coat.golden
+  var note = @opened?.note else ""
   var problem = ""
 
   fn submit() {
@@ -30,12 +30,8 @@ pub view DogForm(id: DogId?, on.close) {
       return
     }
 
-    save(id, Dog {
-      name: valid_name,
-      breed: @breed,
-      coat: @coat,
-      note: unicode.trim(@note),
-    }) catch why {
+    typed = Dog { name: valid_name, breed: @breed, coat: @coat, note: unicode.trim(@note) }
+    save(id, @opened, typed) catch why {
       @problem = wording.refusal(why)
       return
     }
@@ -43,7 +39,7 @@ pub view DogForm(id: DogId?, on.close) {
     on.close()
   }
 
-  title = if @saved is some(dog) { "Edit {dog.name}" } else { "A new dog" }
+  title = if @opened is some(dog) { "Edit {dog.name}" } else { "A new dog" }
 
   <dialog.AlertDialog aria-label={title} on.close={on.close()}>
     <form class="stack" on.submit={submit()}>
@@ -69,12 +65,13 @@ pub view DogForm(id: DogId?, on.close) {
   </dialog.AlertDialog>
 }
 
-fn save(id: DogId?, dog: Dog) {
+fn save(id: DogId?, opened: Dog?, typed: Dog) {
   if id is some(known) {
-    return notebook.change(notebook.book, book => book.change_dog(known, dog))
+    before = opened else panic("only a dog in the book can be edited")
+    return notebook.change(notebook.book, book => book.revise_dog(known, before, typed))
   }
 
-  focus.center_on(notebook.change(notebook.book, book => book.add_dog(dog)))
+  focus.center_on(notebook.change(notebook.book, book => book.add_dog(typed)))
   focus.show(:friendships)
 }
 

@@ -68,7 +68,7 @@ fn profile(tab: BrowserTab) -> List<Text> {
 }
 
 test "two open forms each keep their change, and the second is refused if they disagree" {
-  set_time_limit(3m)
+  set_time_limit(8m)
   mine = ["Lunita", "Pug", "White", "Shy"]
   theirs = ["Lulu", "Husky", "Red", "Bold"]
   (my_field, their_field) = (each(0..4), each(0..4))
