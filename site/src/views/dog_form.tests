@@ -1,5 +1,5 @@
 import test_tabs { BrowserTab, css, open_tab, role }
-import ./reading { centered, open_after, standing }
+import ./reading { add_dog, centered, open_after, standing }
 
 with test_tabs
 
@@ -84,4 +84,12 @@ test "two open forms each keep their change, and the second is refused if they d
   expected[their_field] = theirs[their_field]
   expect profile(other) == expected
   expect tab.is_visible(css("dialog .danger")) == (my_field == their_field)
+}
+
+test "the first dog's form keeps what's typed when another tab adds a dog" {
+  tab = open_after(["Start your own book", "Replace", "Add your first dog"])
+  tab.type("Name", "Ada")
+  add_dog(open_tab("/"), "Bo")
+  tab.click("Add to the web")
+  expect tab.texts(css(".knot b")) == ["Bo", "Ada"]
 }
