@@ -1,4 +1,7 @@
+import json
 import test_tabs { BrowserTab, css, open_tab, role }
+import ../rules/book { Book }
+import ../rules/sample { sample_book }
 import ./reading { add_dog, centered, open_after, standing }
 
 with test_tabs
@@ -92,4 +95,16 @@ test "the first dog's form keeps what's typed when another tab adds a dog" {
   add_dog(open_tab("/"), "Bo")
   tab.click("Add to the web")
   expect tab.texts(css(".knot b")) == ["Bo", "Ada"]
+}
+
+test "a new dog's form stays open whatever becomes of the book" {
+  (starts_empty, opener) = each((true, "Add your first dog"), (true, "New dog"), (false, "New dog"))
+  (before, after) = if starts_empty { (Book(), sample_book()) } else { (sample_book(), Book()) }
+  tab = open_tab("/")
+  tab.store(:unsent, "book", json.encode(before))
+  tab.click(opener)
+  tab.type("Name", "Ada")
+  tab.store(:unsent, "book", json.encode(after.with_edition(each(0, 1))))
+  tab.click("Add to the web")
+  expect centered(tab) == ["Ada"] and tab.count(css(".knot")) == after.dogs.size + 1
 }
