@@ -8,7 +8,7 @@ import widgets/tooltips
 import ./state/focus { Mode }
 import ./state/notebook
 import ./views/book_menu { SampleNotice }
-import ./views/dog_form { AddDogButton }
+import ./views/dog_form { AddDogButton, NewDogForm }
 import ./views/friendships { FriendshipsPanel }
 import ./views/introductions { IntroductionsPanel }
 import ./views/street { Street }
@@ -45,6 +45,7 @@ view Page() {
         <Sidebar/>
       }
     </main>
+    <NewDogForm/>
     <dialog.ConfirmDialog/>
     <toasts.ToastList/>
     <tooltips.Tooltips/>

@@ -8,10 +8,14 @@ import ../state/focus
 import ../state/notebook
 import ./portrait { Likeness }
 
-pub view AddDogButton(label: Str, ...button) {
-  var is_adding = false
+var is_adding = false
 
+pub view AddDogButton(label: Str, ...button) {
   <button on.click={@is_adding = true} ...><Icon name={icons.plus}/>{label}</button>
+}
+
+// It's drawn apart from its buttons, since another tab's change can take one of those away.
+pub view NewDogForm() {
   if @is_adding { <DogForm id={none} on.close={@is_adding = false}/> }
 }
 
