@@ -69,3 +69,21 @@ test "a book that the page couldn't have made is neither restored nor opened, an
   tab.click("Follow Frida")
   expect tab.stored(:unsent, "book.unread") == text
 }
+
+test "the page asks before it's left with a change that couldn't be saved, and only then" {
+  tab = open_tab("/")
+  tab.set_storage_full(true)
+  tab.click("Follow Frida")
+  is_saved_later = each(false, true)
+  if is_saved_later {
+    tab.set_storage_full(false)
+    tab.click("Follow Rocco")
+  }
+
+  tab.reload()
+  if is_saved_later {
+    expect tab.browser_messages() == [] and trial_pack(tab) == ["Tango", "Luna", "Frida", "Rocco"]
+  } else {
+    expect tab.browser_messages() == ["Leave site?"]
+  }
+}
