@@ -1,5 +1,6 @@
 // The walker's book, which is kept in the browser.
 import locale
+import router
 import storage
 import extra/undo
 import widgets/toasts
@@ -26,6 +27,13 @@ pub live everyone: List<DogId> = {
   var ids = @book.dogs.keys()
   locale.sort_by(edit ids, id => @book.name_of(id))
   ids
+}
+
+// Until a save succeeds, the changes are only in this tab.
+task guard_unsaved_changes {
+  run while @saved.has_failed
+
+  await router.ask_before_leaving("Your latest changes couldn't be saved. Leave anyway?")
 }
 
 // `shown` is the book that the walker saw when she decided, and the saved one may be ahead of it.
