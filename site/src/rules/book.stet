@@ -105,8 +105,8 @@ pub fn Book.check_edition(self, edition: Int) {
   if @edition != edition { fail Refusal.book_replaced }
 }
 
-// Takes a change that the walker made while looking at `shown`. If another tab has saved since then,
-// she can only add dogs to the book or its trial pack.
+// Takes a change that the walker made while looking at `shown`. If another tab has saved since
+// then, she can only add dogs to the book or its trial pack.
 pub fn Book.accept(edit self, changed: Book, shown: Book) {
   claim identical(self, if fails { old self } else { changed })
   claim if old self == shown { succeeds }

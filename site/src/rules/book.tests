@@ -145,3 +145,11 @@ test "a newcomer joins a pack of one with its calm dog, once they've all met" {
   book.admit("Noon", bo)
   expect book.packs["Noon"].keys() == [ada, bo, cleo]
 }
+
+test "a book that has run out of ids refuses a new dog" {
+  saved = json.encode(trio()).replace(`"next_id":4`, "\"next_id\":{Int.max_value() - 1}")
+  var book = json.decode<Book>(saved)
+  _ = book.add_dog(Dog { name: "Dot" })
+  expect book.add_dog(Dog { name: "Elmo" }) fails _
+  expect json.decode<Book>(json.encode(book)).dogs.size == 4
+}
