@@ -176,6 +176,7 @@ pub fn Book.newcomers(self) -> List<DogId> {
 }
 
 pub fn Book.add_dog(edit self, dog: Dog) -> DogId {
+  claim never panics
   claim fails == any _, other in old @dogs { name_key(other.name) == name_key(dog.name) }
   claim if succeeds { Int(result) == old @next_id and @dogs.get(result) == dog }
   claim every id: DogId {
