@@ -17,6 +17,7 @@ pub type Refusal =
   | book_replaced
   | book_changed
   | dog_changed
+  | no_ids_left
 
 // A pack is at ease when it's saved, but a later quarrel or removal can leave it flagged.
 pub type Book {
@@ -177,7 +178,9 @@ pub fn Book.newcomers(self) -> List<DogId> {
 
 pub fn Book.add_dog(edit self, dog: Dog) -> DogId {
   claim never panics
-  claim fails == any _, other in old @dogs { name_key(other.name) == name_key(dog.name) }
+  claim fails
+    == (old @next_id == Int.max_value()
+      or any _, other in old @dogs { name_key(other.name) == name_key(dog.name) })
   claim if succeeds { Int(result) == old @next_id and @dogs.get(result) == dog }
   claim every id: DogId {
     Int(id) == old @next_id or @dogs.get(id) == (old @dogs).get(id)
@@ -195,7 +198,7 @@ pub fn Book.add_dog(edit self, dog: Dog) -> DogId {
 
   if @dog_named(dog.name) is not none { fail Refusal.name_taken }
   id = DogId(@next_id)
-  @next_id += 1
+  @next_id = @next_id.checked_add(1) else fail Refusal.no_ids_left
   @dogs[id] = dog
   id
 }

@@ -150,6 +150,6 @@ test "a book that has run out of ids refuses a new dog" {
   saved = json.encode(trio()).replace(`"next_id":4`, "\"next_id\":{Int.max_value() - 1}")
   var book = json.decode<Book>(saved)
   _ = book.add_dog(Dog { name: "Dot" })
-  expect book.add_dog(Dog { name: "Elmo" }) fails _
+  expect book.add_dog(Dog { name: "Elmo" }) fails :no_ids_left
   expect json.decode<Book>(json.encode(book)).dogs.size == 4
 }

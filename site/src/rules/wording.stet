@@ -71,4 +71,5 @@ pub table refusal(why: Refusal) -> Str {
   :book_replaced => "Your book has been replaced, so nothing was changed."
   :book_changed  => "Another tab has changed your book. Take a look, and then try again."
   :dog_changed   => "Another tab has changed the same detail. Cancel to see what it says now."
+  :no_ids_left   => "This book can't take any more dogs."
 }
