@@ -61,3 +61,17 @@ test "each walk that goes well leaves the rest of the plan, until the pack is at
 
   expect harmony.flags(bonds, group) == []
 }
+
+// It's large enough to run out of time if each walk goes through every bond for every dog.
+test "planning is quick in a book of a thousand dogs" {
+  dogs = List.filled_by(1000, number => DogId(number))
+  var bonds = Bonds()
+  for i, dog in dogs {
+    for friend in dogs[max(0, i - 27)..i] { bonds.record(Pair(dog, friend), :friends) }
+  }
+
+  newcomer = DogId(1000)
+  for pack in dogs.chunks(20) {
+    expect plan(bonds, pack + [newcomer], dogs) is :walks(walks) and walks.size == 20
+  }
+}
