@@ -126,7 +126,9 @@ pub fn Book.accept(edit self, changed: Book, shown: Book) {
 
 fn Book.only_adds_dogs_to(self, before: Book) -> Bool {
   self != before
-    and self == Book { ..before, dogs: @dogs, trial: @trial, next_id: @next_id }
+    and @edition == before.edition
+    and @bonds == before.bonds
+    and @packs == before.packs
     and before.dogs.all((id, dog) => @dogs.get(id) == dog)
     and before.trial.all(id => @trial.has(id))
 }
