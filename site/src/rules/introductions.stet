@@ -187,10 +187,13 @@ pub fn plan(bonds: Bonds, group: [DogId], others: [DogId]) -> Plan {
   obstacles = obstacles_in(bonds, group)
   if not obstacles.is_empty() { return :blocked(obstacles) }
 
-  meetings = meetings_in(bonds, group)
+  scores = difficulties(bonds)
+  meetings = meetings_in(bonds, group, scores)
+  insiders = group.sorted_by(id => difficulty(scores, id))
+  outsiders = others.sorted_by(id => difficulty(scores, id))
   planned = List.filled_by(meetings.size, i => {
     room = if meetings.size - i <= larger_walks { largest_walk } else { small_walk }
-    walk_for(meetings[i], bonds, meetings[..i], group, others, room)
+    walk_for(meetings[i], bonds, meetings[..i], insiders, outsiders, room)
   })
 
   proof have_met(bonds, planned, meetings)
@@ -257,7 +260,7 @@ fn obstacles_in(bonds: Bonds, group: [DogId]) -> List<Flag> {
 }
 
 // Every pair of strangers in the group, once, with the easiest meeting first.
-fn meetings_in(bonds: Bonds, group: [DogId]) -> List<Pair> {
+fn meetings_in(bonds: Bonds, group: [DogId], scores: Difficulties) -> List<Pair> {
   claim every pair: Pair {
     result.has(pair) == (harmony.pairs_among(group).has(pair) and bonds.of(pair) is :strangers)
   }
@@ -267,18 +270,31 @@ fn meetings_in(bonds: Bonds, group: [DogId]) -> List<Pair> {
   }
 
   strangers = Set.of(harmony.pairs_among(group).filter(pair => bonds.of(pair) is :strangers))
-  strangers.keys().sorted_by(pair => difficulty(bonds, pair.first) + difficulty(bonds, pair.second))
+  strangers.keys()
+    .sorted_by(pair => difficulty(scores, pair.first) + difficulty(scores, pair.second))
 }
+
+// How hard each dog is to meet. One that has only friends isn't listed.
+type Difficulties = Map<DogId, Int>
+
+fn difficulty(scores: Difficulties, id: DogId) -> Int { scores.get(id) else 0 }
 
 // A dog is easier to meet for each pair that it calms, and harder for each dog that it's uneasy
 // with. Friendships don't count, so a walk that goes well doesn't reshuffle the rest of the plan.
-fn difficulty(bonds: Bonds, id: DogId) -> Int {
-  uneasy = bonds.recorded.count((pair, bond) => pair.has(id) and bond is not :friends)
-  calmed = bonds.recorded.count((_, bond) => bond is :calmed_by(calmer) and calmer == id)
-  uneasy - 2 * calmed
+fn difficulties(bonds: Bonds) -> Difficulties {
+  var scores = Difficulties()
+  for pair, bond in bonds.recorded {
+    if bond is :friends { continue }
+    scores.get_or_insert(pair.first, 0) += 1
+    scores.get_or_insert(pair.second, 0) += 1
+    if bond is :calmed_by(calmer) { scores.get_or_insert(calmer, 0) -= 2 }
+  }
+
+  scores
 }
 
-// The walk for one meeting, once the pairs in `met` have been introduced.
+// The walk for one meeting, once the pairs in `met` have been introduced. `group` and `others` have
+// their easiest dogs first.
 fn walk_for(
   meeting: Pair,
   bonds: Bonds,
@@ -307,13 +323,13 @@ spec fn Walk.is_gentle(self, bonds: Bonds, met: [Pair]) -> Bool {
   }
 }
 
-// Adds the easiest of the candidates that know everyone on the walk, while there's room.
+// Adds each candidate in turn that knows everyone on the walk, while there's room.
 fn Walk.invite(edit self, candidates: [DogId], bonds: Bonds, met: [Pair], room: Int) {
   proved require @is_gentle(bonds, met)
   claim @is_gentle(bonds, met) and @meeting == old @meeting
   claim @dogs.size <= max(room, old @dogs.size)
 
-  for id in candidates.sorted_by(candidate => difficulty(bonds, candidate)) {
+  for id in candidates {
     if @dogs.size >= room { return }
     if @dogs.has(id) { continue }
     if harmony.objections(bonds, @dogs, id).all(flag => met.has(flag.pair)) { @dogs.push(id) }
