@@ -90,6 +90,10 @@ pub proof fn no_sound_book_is_turned_away(book: Book) {
   claim Book.from_stand_in(book.stand_in()) is some(opened) and identical(opened, book)
 }
 
+pub proof fn no_book_is_mended_on_its_way_in(pages: Pages) {
+  claim if Book.from_stand_in(pages) is some(opened) { identical(opened.stand_in(), pages) }
+}
+
 fn knows_all(dogs: Map<DogId, Dog>, pair: Pair, bond: Bond) -> Bool {
   if bond is :calmed_by(calmer) and not dogs.has(calmer) { return false }
   dogs.has(pair.first) and dogs.has(pair.second)
@@ -99,10 +103,17 @@ pub fn Book.new() -> Book {
   Book { dogs: Map(), bonds: Bonds(), packs: Map(), trial: Set(), next_id: 1, edition: 0 }
 }
 
-pub fn Book.with_edition(self, edition: Int) -> Book { Book { ..self, edition } }
+pub fn Book.with_edition(self, edition: Int) -> Book {
+  // A backup loses nothing as it's restored.
+  claim result.edition == edition and identical(self, Book { ..result, edition: @edition })
+
+  Book { ..self, edition }
+}
 
 // Ids that were read from one edition mean other dogs in the next.
 pub fn Book.check_edition(self, edition: Int) {
+  claim succeeds == (@edition == edition)
+
   if @edition != edition { fail Refusal.book_replaced }
 }
 
@@ -385,7 +396,18 @@ pub fn Book.leave_trial(edit self, id: DogId) {
   prove every dog in @trial { @trial.keys().has(dog) }
 }
 
-pub fn Book.trial_flags(self) -> List<Flag> { harmony.flags(@bonds, @trial.keys()) }
+pub fn Book.trial_flags(self) -> List<Flag> {
+  // The trial pack is never shown as at ease when it isn't.
+  claim result.is_empty() == is_harmonious(@bonds, @trial.keys())
+  claim every a in @trial {
+    every b in @trial {
+      a == b
+        or harmony.is_listed(@bonds, result, a, b) == not are_at_ease(@bonds, @trial.keys(), a, b)
+    }
+  }
+
+  harmony.flags(@bonds, @trial.keys())
+}
 
 spec fn Book.is_flagged(self, a: DogId, b: DogId) -> Bool {
   harmony.is_listed(@bonds, @trial_flags(), a, b)

@@ -12,7 +12,12 @@ const larger_walks = 2
 // `meeting` is the pair of strangers, and any others among `dogs` are there for company.
 pub data Walk { key meeting: Pair, dogs: List<DogId> }
 
-pub fn Walk.company(self) -> List<DogId> { @dogs.filter(id => not @meeting.has(id)) }
+pub fn Walk.company(self) -> List<DogId> {
+  // The page names a walk's dogs by this, so a calm dog that it left out would stay home.
+  claim every id: DogId { result.has(id) == (@dogs.has(id) and not @meeting.has(id)) }
+
+  @dogs.filter(id => not @meeting.has(id))
+}
 
 pub type Plan =
   | walks(List<Walk>)

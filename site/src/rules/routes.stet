@@ -106,6 +106,8 @@ pub fn pick(routes: [Route], wanted: Destination?) -> Route? {
 }
 
 pub fn Route.walks(self) -> List<Walk> {
+  claim @plan == :walks(result) or (@plan is :blocked(_) and result.is_empty())
+
   if @plan is :walks(walks) { walks } else { [] }
 }
 

@@ -37,7 +37,8 @@ task guard_unsaved_changes {
 }
 
 // `shown` is the book that the walker saw when she decided, and the saved one may be ahead of it.
-pub fn change<R: Owned>(shown: Book, make_change: pure fn(edit Book) -> R fails Refusal) -> R fails Refusal {
+pub fn change<R: Owned>(shown: Book, make_change: pure fn(edit Book) -> R fails Refusal) -> R
+    fails Refusal {
   (before, answer) = @saved.change(newest => {
     newest.check_edition(shown.edition)
     var changed = copy newest

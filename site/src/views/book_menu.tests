@@ -1,7 +1,10 @@
 import json
 import test_tabs { BrowserTab, css, open_tab }
+import ../rules/bonds { Pair }
+import ../rules/dog { Dog }
+import ../rules/examples { ada, bo, cleo, drawn_book, fig }
 import ../rules/sample { sample_book }
-import ./reading { members_of, trial_pack }
+import ./reading { members_of, saved_book, trial_pack }
 
 with test_tabs
 
@@ -86,4 +89,22 @@ test "the page asks before it's left with a change that couldn't be saved, and o
   } else {
     expect tab.browser_messages() == ["Leave site?"]
   }
+}
+
+test "a backup carries every dog, bond and pack to another browser" {
+  var book = drawn_book(u32(each(0..3)))
+  book.change_dog(ada, Dog { name: "Ñoqui \"🐕\"", breed: :pug, coat: :black, note: "Shy" })
+  book.record(Pair(ada, bo), :quarrel)
+  book.record(Pair(ada, cleo), :calmed_by(fig))
+  book.remove_dog(fig)
+  tab = open_tab("/")
+  tab.store(:unsent, "book", json.encode(book))
+  for step in ["Your book", "Download a backup"] { tab.click(step) }
+
+  phone = open_tab("/", browser: "phone")
+  choose_backup(phone, tab.downloads()[0].body)
+  phone.click("Replace")
+  restored = saved_book(phone)
+  expect restored.dogs == book.dogs and restored.bonds == book.bonds
+  expect restored.packs == book.packs and restored.trial == book.trial
 }

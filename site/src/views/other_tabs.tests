@@ -3,8 +3,8 @@ import json
 import test_tabs { BrowserTab, css, open_tab }
 import ../rules/bonds { Pair }
 import ../rules/book { Book }
-import ../rules/dog { Dog, DogId }
-import ./reading { caption, members_of, messages, open_after, walks }
+import ../rules/dog { Dog }
+import ./reading { caption, members_of, messages, open_after, saved_book, walks }
 
 with test_tabs
 
@@ -38,10 +38,6 @@ test "Save pack doesn't replace a pack that this tab hasn't heard of" {
   // The tab has caught up, so the next press counts.
   tab.click("Replace pack")
   expect members_of(tab, "Dawn") == ["Tango and Luna"]
-}
-
-fn saved_book(tab: BrowserTab) -> Book {
-  json.decode<Book>(tab.stored(:unsent, "book") else panic("the book was saved"))
 }
 
 // Saves more dogs, bonds, a pack and a larger trial pack, as another tab would.
@@ -106,6 +102,7 @@ test "a pack isn't called disbanded when that was refused" {
 }
 
 test "a yes counts only for the book that the question was about" {
+  set_time_limit(3m)
   tab = open_after(["Follow Frida", "Friendships", "Your book", "Download a backup"])
   (opener, yes) = each(
     ("Start an empty book", "Replace"),

@@ -1,5 +1,7 @@
 // Ways to work the page and read it back, which the page tests share.
+import json
 import test_tabs { BrowserTab, css, open_tab }
+import ../rules/book { Book }
 
 pub fn trial_pack(tab: BrowserTab) -> List<Text> { tab.texts(css(".members li")) }
 
@@ -32,6 +34,10 @@ pub fn chosen(tab: BrowserTab) -> List<Text> { tab.texts(css(".routes [aria-pres
 // The toasts, and any problem in an open form.
 pub fn messages(tab: BrowserTab) -> List<Text> {
   tab.texts(css("[data-kind], dialog .danger")).map(text => "{text.replace("×", "").trim()}")
+}
+
+pub fn saved_book(tab: BrowserTab) -> Book {
+  json.decode<Book>(tab.stored(:unsent, "book") else panic("the book was saved"))
 }
 
 pub fn open_after(steps: [Str]) -> BrowserTab {
