@@ -312,6 +312,9 @@ pub fn Book.record(edit self, pair: Pair, bond: Bond) {
 
 // Adds all of these dogs to the trial pack, or none if that would raise a flag.
 pub fn Book.join_trial(edit self, joining: [DogId]) {
+  // No dog is ever added to a walk with a quarrel in it.
+  claim if succeeds { harmony.has_no_quarrel(@bonds, @trial.keys()) }
+
   claim if fails {
     identical(self, old self)
   } else {

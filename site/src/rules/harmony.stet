@@ -198,6 +198,9 @@ pub fn fit(bonds: Bonds, pack: [DogId], id: DogId) -> Fit {
   claim if result is :needs(calmers) { is_harmonious(bonds, pack + [id] + calmers) }
   claim if result is :needs(calmers) { pack + [id] + calmers == with_calmers(bonds, pack + [id]) }
 
+  // No dog is invited onto a walk with a quarrel in it.
+  claim if result is :welcome | :needs(_) { has_no_quarrel(bonds, pack + [id]) }
+
   // The reason that's given is a true one, and is a quarrel if there is one.
   claim if result is :unsuitable(flag) {
     any member in pack {

@@ -32,6 +32,11 @@ pub fn for_trial(book: Book, center: DogId?) -> Map<DogId, Tag> {
     result.get(id) is some(tag) and tag.standing == standing_with(book, party, id)
   }
 
+  // A + never suggests a walk with a quarrel in it.
+  claim every id, tag in result {
+    if tag.standing is :welcome { harmony.has_no_quarrel(book.bonds, party + [id]) }
+  }
+
   pack = book.party(center)
   if pack.is_empty() { return for_overview(book) }
   flags = harmony.flags(book.bonds, pack)
