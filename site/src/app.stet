@@ -62,6 +62,8 @@ view EmptyBook() {
 }
 
 live hint: Text = match focus.mode {
+  :pack if not notebook.book.trial_quarrels().is_empty() =>
+    "Leave a quarreling dog home before you add any others."
   :pack if focus.center is not none or not notebook.trial.is_empty() =>
     "Follow a dog with a + to add it to the pack. Choose a faded one to see why it can't come."
   :friendships if focus.center is not none =>

@@ -3,7 +3,7 @@ import json { Json }
 import unicode { name_key }
 import ./bonds { Bond, Bonds, Pair }
 import ./dog { Dog, DogId, Name }
-import ./harmony { Flag, are_at_ease, is_harmonious }
+import ./harmony { Flag, are_at_ease, has_no_quarrel, is_harmonious }
 import ./introductions { joined_pack }
 
 pub type Packs = Map<Name, Set<DogId>>
@@ -310,10 +310,10 @@ pub fn Book.record(edit self, pair: Pair, bond: Bond) {
   @bonds.record(pair, bond)
 }
 
-// Adds all of these dogs to the trial pack, or none if that would raise a flag.
+// Adds all of these dogs to the trial pack, or none if that would raise a flag or it has a quarrel.
 pub fn Book.join_trial(edit self, joining: [DogId]) {
   // No dog is ever added to a walk with a quarrel in it.
-  claim if succeeds { harmony.has_no_quarrel(@bonds, @trial.keys()) }
+  claim if succeeds { has_no_quarrel(@bonds, @trial.keys()) }
 
   claim if fails {
     identical(self, old self)
@@ -326,10 +326,11 @@ pub fn Book.join_trial(edit self, joining: [DogId]) {
 
   // Nothing else is a reason to refuse. The old members stay, and nobody else comes.
   spec coming = (old @trial).keys() + joining
-  claim succeeds == every id in joining {
-    @dogs.has(id)
-      and every other in coming { id == other or are_at_ease(@bonds, coming, id, other) }
-  }
+  claim succeeds
+    == (has_no_quarrel(@bonds, (old @trial).keys()) and every id in joining {
+      @dogs.has(id)
+        and every other in coming { id == other or are_at_ease(@bonds, coming, id, other) }
+    })
 
   claim if succeeds { has_just(@trial, coming) }
   claim identical(self, Book { ..old self, trial: @trial })
@@ -340,6 +341,7 @@ pub fn Book.join_trial(edit self, joining: [DogId]) {
   }
 
   if not joining.all(id => @dogs.has(id)) { fail Refusal.unknown_dog }
+  if not @trial_quarrels().is_empty() { fail Refusal.not_at_ease }
   larger = Set.of(@trial.keys() + joining)
   prove every id: DogId { larger.keys().has(id) == (@trial.has(id) or joining.has(id)) }
   if not harmony.are_welcome(@bonds, larger.keys(), joining) { fail Refusal.not_at_ease }
@@ -365,6 +367,7 @@ pub fn Book.follow(edit self, center: DogId?, id: DogId) {
   claim if not party.has(id) {
     succeeds
       == (@dogs.has(id)
+        and has_no_quarrel(@bonds, party)
         and every member in party { @dogs.has(member) and are_at_ease(@bonds, party, member, id) })
   }
 
@@ -411,6 +414,8 @@ pub fn Book.trial_flags(self) -> List<Flag> {
 
   harmony.flags(@bonds, @trial.keys())
 }
+
+pub fn Book.trial_quarrels(self) -> List<Flag> { harmony.quarrels(@bonds, @trial.keys()) }
 
 spec fn Book.is_flagged(self, a: DogId, b: DogId) -> Bool {
   harmony.is_listed(@bonds, @trial_flags(), a, b)

@@ -80,6 +80,21 @@ pub fn flags_with(bonds: Bonds, walk: [DogId], dogs: [DogId]) -> List<Flag> {
   flags(bonds, walk).filter(flag => dogs.has(flag.pair.first) or dogs.has(flag.pair.second))
 }
 
+// The pairs on the walk that quarrel. While there's one, no dog can join it.
+pub fn quarrels(bonds: Bonds, walk: [DogId]) -> List<Flag> {
+  claim result.is_empty() == has_no_quarrel(bonds, walk)
+  claim every flag: Flag {
+    result.has(flag)
+      == (walk.has(flag.pair.first)
+        and walk.has(flag.pair.second)
+        and flag.bond is :quarrel
+        and bonds.of(flag.pair) is :quarrel)
+  }
+
+  pairs = pairs_among(walk).filter(pair => bonds.of(pair) is :quarrel)
+  pairs.map(pair => Flag { pair, bond: :quarrel })
+}
+
 // Every pair whose calm dog has been removed from the book, whether or not they share a pack.
 pub fn left_without_calmer(bonds: Bonds) -> List<Flag> {
   claim every pair: Pair {
@@ -130,7 +145,19 @@ pub fn objections(bonds: Bonds, pack: [DogId], id: DogId) -> List<Flag> {
     .sorted_by(flag => -gravity(flag.bond))
 }
 
-pub fn can_join(bonds: Bonds, pack: [DogId], id: DogId) -> Bool {
+// The candidates that could be added to the pack, each on its own.
+pub fn joinable(bonds: Bonds, pack: [DogId], candidates: [DogId]) -> List<DogId> {
+  claim every id: DogId {
+    result.has(id)
+      == (candidates.has(id) and is_welcome(bonds, pack, id) and has_no_quarrel(bonds, pack))
+  }
+
+  if not quarrels(bonds, pack).is_empty() { return [] }
+  candidates.filter(id => can_join(bonds, pack, id))
+}
+
+// This takes no account of how the members get along.
+fn can_join(bonds: Bonds, pack: [DogId], id: DogId) -> Bool {
   claim result == is_welcome(bonds, pack, id)
 
   not pack.has(id) and objections(bonds, pack, id).is_empty()
@@ -189,12 +216,21 @@ fn missing_calmer(bonds: Bonds, walk: [DogId]) -> DogId? {
 pub type Fit =
   | member
   | welcome
+  | waits(quarrels: List<Flag>)  // It would be welcome, but these members quarrel.
   | needs(calmers: List<DogId>)  // It can join only along with these dogs.
   | unsuitable(Flag)
 
 pub fn fit(bonds: Bonds, pack: [DogId], id: DogId) -> Fit {
+  fit_given(bonds, pack, quarrels(bonds, pack), id)
+}
+
+// For judging many dogs, with the pack's quarrels found just once.
+pub fn fit_given(bonds: Bonds, pack: [DogId], unsettled: [Flag], id: DogId) -> Fit {
+  proved require quarrels(bonds, pack) returns _ and unsettled == quarrels(bonds, pack)
   claim (result is :member) == pack.has(id)
-  claim (result is :welcome) == is_welcome(bonds, pack, id)
+  claim (result is :welcome) == (is_welcome(bonds, pack, id) and has_no_quarrel(bonds, pack))
+  claim (result is :waits(_)) == (is_welcome(bonds, pack, id) and not has_no_quarrel(bonds, pack))
+  claim if result is :waits(listed) { listed == quarrels(bonds, pack) }
   claim if result is :needs(calmers) { is_harmonious(bonds, pack + [id] + calmers) }
   claim if result is :needs(calmers) { pack + [id] + calmers == with_calmers(bonds, pack + [id]) }
 
@@ -213,7 +249,10 @@ pub fn fit(bonds: Bonds, pack: [DogId], id: DogId) -> Fit {
     == (not pack.has(id) and any member in pack { bonds.between(member, id) is :quarrel })
 
   if pack.has(id) { return :member }
-  [gravest, ..] = objections(bonds, pack, id) else return :welcome
+  [gravest, ..] = objections(bonds, pack, id) else {
+    return if unsettled.is_empty() { :welcome } else { :waits(unsettled) }
+  }
+
   if gravest.bond is :calmed_by(_) {
     group = with_calmers(bonds, pack + [id])
     if flags(bonds, group).is_empty() { return :needs(group[pack.size + 1..]) }

@@ -40,7 +40,8 @@ pub fn for_trial(book: Book, center: DogId?) -> Map<DogId, Tag> {
   pack = book.party(center)
   if pack.is_empty() { return for_overview(book) }
   flags = harmony.flags(book.bonds, pack)
-  Map.of(book.dogs.keys(), id => (id, trial_tag(book, pack, flags, id)))
+  quarrels = harmony.quarrels(book.bonds, pack)
+  Map.of(book.dogs.keys(), id => (id, trial_tag(book, pack, flags, quarrels, id)))
 }
 
 spec fn standing_with(book: Book, pack: [DogId], id: DogId) -> Standing {
@@ -53,23 +54,32 @@ spec fn standing_with(book: Book, pack: [DogId], id: DogId) -> Standing {
     return if book.trial.has(id) { :member } else { :neutral }
   }
 
-  if is_at_ease { return :welcome }
+  if is_at_ease and harmony.has_no_quarrel(book.bonds, pack) { return :welcome }
   if pack.any(member => book.bonds.between(member, id) is :quarrel) { :quarreling } else { :faded }
 }
 
-fn trial_tag(book: Book, pack: [DogId], flags: [harmony.Flag], id: DogId) -> Tag {
+fn trial_tag(
+  book: Book,
+  pack: [DogId],
+  flags: [harmony.Flag],
+  quarrels: [harmony.Flag],
+  id: DogId,
+) -> Tag {
   proved require harmony.flags(book.bonds, pack) returns _
     and flags == harmony.flags(book.bonds, pack)
+  proved require harmony.quarrels(book.bonds, pack) returns _
+    and quarrels == harmony.quarrels(book.bonds, pack)
   claim result.standing == standing_with(book, pack, id)
 
   if flags.first_where(flag => flag.pair.has(id)) is some(flag) {
     return Tag { standing: :flagged, caption: wording.reason(book, flag, id) }
   }
 
-  match harmony.fit(book.bonds, pack, id) {
+  match harmony.fit_given(book.bonds, pack, quarrels, id) {
     :member if book.trial.has(id) => Tag { standing: :member, caption: "In the pack" }
     :member => Tag { caption: "Starts the pack" }
     :welcome => Tag { standing: :welcome, caption: thanks(book, pack, id) }
+    :waits(_) => Tag { standing: :faded, caption: "Settle the quarrel first" }
     :needs(calmers) => Tag { standing: :faded, caption: "Needs {wording.names(book, calmers)} too" }
     :unsuitable(flag) => unsuitable(book, flag, id)
   }

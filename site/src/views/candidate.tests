@@ -7,7 +7,7 @@ import ../rules/dog { DogId }
 import ../rules/examples { all_coming, drawn_book, fig, pairs_of }
 import ../rules/harmony { Flag }
 import ../rules/wording
-import ./reading { flags_in, trial_pack }
+import ./reading { flags_in, standing, trial_pack }
 
 with test_tabs
 
@@ -21,11 +21,20 @@ fn is_at_ease(book: Book, pair: Pair, walk: [DogId]) -> Bool {
   book.bonds.of(pair) is :friends or walk.any(id => book.bonds.of(pair) == :calmed_by(id))
 }
 
+fn quarrels(book: Book) -> List<Pair> {
+  pairs_of(book.trial.keys()).filter(pair => book.bonds.of(pair) is :quarrel)
+}
+
+fn can_come(book: Book) -> Bool {
+  trial = book.trial.keys()
+  quarrels(book).is_empty() and trial.all(id => is_at_ease(book, Pair(id, fig), trial))
+}
+
 // A calm dog that the trial pack is missing, and that can come, gets "Bring Fig along" instead.
 fn has_card(book: Book) -> Bool {
   trial = book.trial.keys()
   is_missed = pairs_of(trial).any(pair => book.bonds.of(pair) == :calmed_by(fig))
-  not (is_missed and trial.all(id => is_at_ease(book, Pair(id, fig), trial)))
+  not (is_missed and can_come(book))
 }
 
 fn reasons(book: Book) -> List<Text> {
@@ -40,6 +49,7 @@ fn reasons(book: Book) -> List<Text> {
     }
   }
 
+  if uneasy.is_empty() { uneasy = quarrels(book) }
   uneasy.map(pair => wording.sentence(book, Flag { pair, bond: book.bonds.of(pair) }))
 }
 
@@ -56,6 +66,12 @@ test "a card gives each reason once, and a plan that goes well mends them and ch
     expect tab.is_visible(css(".candidate")) == has_card(book)
     expect flags_in(tab, ".candidate").sorted() == reasons(book).sorted()
     expect tab.is_visible("Plan introductions") == is_offered
+    expect tab.is_visible("Follow Fig") == can_come(book)
+    if not quarrels(book).is_empty() {
+      expect standing(tab, "welcome") == [] and tab.is_disabled("Fill it for me")
+      expect tab.count(css(".trial > button, .candidate button")) == 0
+    }
+
     if not is_offered { continue }
 
     tab.click("Plan introductions")

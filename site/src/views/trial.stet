@@ -15,8 +15,7 @@ import ./street { Street }
 
 live flags = notebook.trial_flags
 
-live joinable =
-  notebook.everyone.filter(id => harmony.can_join(notebook.book.bonds, notebook.trial, id))
+live joinable = harmony.joinable(notebook.book.bonds, notebook.trial, notebook.everyone)
 
 // The calm dogs that a flagged pair is missing, if they're able to come.
 live missed = @joinable.filter(id => @flags.any(flag => flag.bond == :calmed_by(id)))
@@ -101,7 +100,11 @@ view Candidate(id: DogId) {
       </h3>
       if fit is :welcome { <button on.click={join([id])}>"Add to the pack"</button> }
     </header>
-    <Flags flags={introductions.reasons_against(book.bonds, trial, id)}/>
+    if fit is :waits(quarrels) {
+      <Flags flags={quarrels}/>
+    } else {
+      <Flags flags={introductions.reasons_against(book.bonds, trial, id)}/>
+    }
     if routes.into_trial(book, id) is some(route) and not route.walks().is_empty() {
       <button on.click={welcome.plan_into_trial(id)}>"Plan introductions"</button>
     }
