@@ -31,6 +31,8 @@ pub fn plans(tab: BrowserTab) -> List<Text> { tab.texts(css(".routes b")) }
 
 pub fn chosen(tab: BrowserTab) -> List<Text> { tab.texts(css(".routes [aria-pressed=true] b")) }
 
+pub fn badges(tab: BrowserTab) -> List<Text> { tab.texts(css(".routes .badge")) }
+
 // The toasts, and any problem in an open form.
 pub fn messages(tab: BrowserTab) -> List<Text> {
   tab.texts(css("[data-kind], dialog .danger")).map(text => "{text.replace("×", "").trim()}")
@@ -50,4 +52,8 @@ pub fn add_dog(tab: BrowserTab, name: Str) {
   tab.click("New dog")
   tab.type("Name", name)
   for step in ["Add to the web", "Build a pack"] { tab.click(step) }
+}
+
+pub fn load_sample(tab: BrowserTab) {
+  for step in ["Your book", "Load the sample dogs", "Replace"] { tab.click(step) }
 }

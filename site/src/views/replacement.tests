@@ -1,12 +1,8 @@
 // What's meant for one dog mustn't pass to another that has its id, in this book or the next.
 import test_tabs { BrowserTab, css, open_tab }
-import ./reading { add_dog, centered, chosen, open_after, plans }
+import ./reading { add_dog, centered, chosen, load_sample, open_after, plans }
 
 with test_tabs
-
-fn load_sample(tab: BrowserTab) {
-  for step in ["Your book", "Load the sample dogs", "Replace"] { tab.click(step) }
-}
 
 test "Undo or Redo across a replaced book leaves its plans behind" {
   tab = open_after(["Follow Frida"])

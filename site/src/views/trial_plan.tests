@@ -1,7 +1,8 @@
 // The plan into the trial pack, from the press of Plan introductions to the dog's joining.
 import test_tabs { BrowserTab, css, open_tab }
 import ./reading {
-  add_dog, centered, chosen, company, flags_in, members_of, open_after, plans, trial_pack, walks,
+  add_dog, badges, centered, chosen, company, flags_in, members_of, open_after, plans, trial_pack,
+  walks,
 }
 
 with test_tabs
@@ -9,8 +10,6 @@ with test_tabs
 fn plan_for_borges() -> BrowserTab {
   open_after(["Clear", "Center Mora", "Follow Canela", "Center Borges", "Plan introductions"])
 }
-
-fn badges(tab: BrowserTab) -> List<Text> { tab.texts(css(".routes .badge")) }
 
 test "the plan mends the card's reason, and ends in the trial pack" {
   tab = plan_for_borges()
