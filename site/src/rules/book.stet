@@ -151,6 +151,8 @@ pub fn Book.turn_to(edit self, version: Book) {
   self = Book { ..version, next_id: max(@next_id, version.next_id) }
 }
 
+pub fn Book.has_given_out(self, id: DogId) -> Bool { Int(id) < @next_id }
+
 pub fn Book.name_of(self, id: DogId) -> Text { @dogs[id].name }
 
 pub fn Book.dog_named(self, name: Str) -> DogId? {

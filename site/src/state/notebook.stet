@@ -1,11 +1,13 @@
-// The walker's book, which is kept in the browser.
+// The walker's book and the packs that she has chosen for its dogs, which are kept in the browser.
 import locale
 import router
 import storage
 import extra/undo
 import widgets/toasts
 import ../rules/book { Book, Refusal }
+import ../rules/choices { BookMark, Choice, Choices }
 import ../rules/dog { DogId }
+import ../rules/routes { Destination }
 import ../rules/sample { sample_book }
 import ../rules/wording
 
@@ -13,6 +15,10 @@ var history = undo.History<Book>.new(max_steps: 200)
 
 // Undoing past another tab's change would erase it.
 live saved = storage.slot("book", sample_book(), area: :unsent, on.outside_change: @history.clear())
+
+// These have their own slot, so that choosing is no change to the book.
+live saved_choices = storage.slot("choices", Choices(), area: :unsent)
+live mark = BookMark { edition: @edition, is_stand_in: @is_unreadable }
 
 pub live book = @saved.value
 pub live edition = @book.edition
@@ -31,18 +37,36 @@ pub live everyone: List<DogId> = {
 
 // Until a save succeeds, the changes are only in this tab.
 task guard_unsaved_changes {
-  run while @saved.has_failed
+  run while @saved.has_failed or @saved_choices.has_failed
 
   await router.ask_before_leaving("Your latest changes couldn't be saved. Leave anyway?")
+}
+
+pub fn choice_for(id: DogId) -> Choice? { @saved_choices.value.of(@mark, @book, id) }
+
+pub fn choose(id: DogId, pack: Destination) {
+  (shown_mark, shown) = (@mark, @book)
+  @saved_choices.change(newest => newest.choose(shown_mark, shown, id, pack))
+}
+
+// Every change to the book is saved here, so that the choices keep up with it. Returns the book as
+// it was, and the change's answer.
+fn save<R: Owned, E>(make_change: pure fn(edit Book) -> R fails E) -> (Book, R) fails E {
+  @saved.read_again()
+  from = copy @mark
+  (before, answer) = @saved.change(newest => (copy newest, make_change(edit newest)))
+  (to, after) = (@mark, @book)
+  @saved_choices.change(newest => newest.carry(from, before, to, after))
+  (before, answer)
 }
 
 // `shown` is the book that the walker saw when she decided, and the saved one may be ahead of it.
 pub fn change<R: Owned>(shown: Book, make_change: pure fn(edit Book) -> R fails Refusal) -> R
     fails Refusal {
-  (before, answer) = @saved.change(newest => {
+  (before, answer) = save(newest => {
     newest.check_edition(shown.edition)
     var changed = copy newest
-    outcome = (copy newest, make_change(edit changed))
+    outcome = make_change(edit changed)
     newest.accept(changed, shown)
     outcome
   })
@@ -89,4 +113,4 @@ pub fn step_forward() {
   if @history.redo(edit restored) { turn_to(restored) }
 }
 
-fn turn_to(version: Book) { @saved.change(newest => newest.turn_to(version)) }
+fn turn_to(version: Book) { _ = save(newest => newest.turn_to(version)) }

@@ -1,18 +1,16 @@
 // The introductions that are being planned for the centered dog.
 import widgets/toasts
 import ../rules/bonds { Bond, Pair }
+import ../rules/choices { Choice }
 import ../rules/dog { DogId }
 import ../rules/routes { Destination, Route }
 import ../rules/wording
 import ./focus
 import ./notebook
 
-var chosen_packs = Map<DogId, Destination>()
+live choice: Choice? = if focus.center is some(id) { notebook.choice_for(id) } else { none }
 
-// The dogs for which the walker has asked for a plan into the trial pack.
-var trial_hopefuls = Set<DogId>()
-
-pub live trial_route: Route? = if focus.center is some(id) and @trial_hopefuls.has(id) {
+pub live trial_route: Route? = if focus.center is some(id) and @choice?.has_trial_plan == true {
   routes.into_trial(notebook.book, id)
 } else {
   none
@@ -25,27 +23,16 @@ pub live choices: List<Route> = if focus.mode is :introductions and focus.center
   []
 }
 
-live chosen_pack: Destination? = if focus.center is some(id) { @chosen_packs.get(id) } else { none }
-
-pub live route = routes.pick(@choices, @chosen_pack)
+pub live route = routes.pick(@choices, @choice?.pack)
 
 pub fn choose(pack: Destination) {
-  if focus.center is some(id) { @chosen_packs[id] = pack }
+  if focus.center is some(id) { notebook.choose(id, pack) }
 }
 
 // Turns to the centered dog's introductions into the trial pack.
 pub fn plan_into_trial(id: DogId) {
-  @trial_hopefuls.add(id)
-  @chosen_packs[id] = :trial
+  notebook.choose(id, :trial)
   focus.show(:introductions)
-}
-
-// Another book gives the same ids to other dogs, whether it comes from this tab, another, or Undo.
-task forget_the_last_book {
-  restart on notebook.edition
-
-  @trial_hopefuls.clear()
-  @chosen_packs.clear()
 }
 
 pub fn record_outcome(pack: Destination, meeting: Pair, outcome: Bond) {

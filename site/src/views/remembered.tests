@@ -1,7 +1,11 @@
 // A dog's plan into the trial pack, and the pack that's chosen for it, last as long as its book.
+import json
 import random
 import test_tabs { BrowserTab, css, open_tab }
-import ./reading { badges, chosen, company, load_sample, open_after, plans, walks }
+import ../rules/sample { sample_book }
+import ./reading {
+  add_dog, trial_pack, badges, chosen, company, load_sample, open_after, plans, walks,
+}
 
 with test_tabs
 
@@ -34,6 +38,101 @@ test "a chosen pack is nothing to undo, and lasts until the book is replaced" {
   tab.reload()
   show_plans(tab, "Mora")
   expect chosen(tab) == ["Parque Lezama"] and badges(tab)[2] == "3 small walks"
+}
+
+test "planning and choosing leave another tab's Undo, which doesn't take them back" {
+  other = open_after(["Follow Frida"])
+  tab = open_after(["Center Mora", "Plan introductions"])
+  choose(tab, "Parque Centenario")
+  other.click("Undo")
+  expect trial_pack(other) == ["Tango", "Luna"]
+  expect plans(tab)[0] == "Trial pack" and chosen(tab) == ["Parque Centenario"]
+}
+
+fn has_no_choice(tab: BrowserTab, dog: Str) -> Bool {
+  show_plans(tab, dog)
+  chosen(tab) == ["Parque Lezama"] and plans(tab).size == 3
+}
+
+test "an unreadable book's plans don't pass to the sample, even once that's been changed" {
+  tab = open_after(["Center Mora", "Plan introductions", "They got along", "Build a pack"])
+  tab.store(:unsent, "book", "scribbles", is_heard: false)
+  is_noticed = each(true, false)
+  if is_noticed {
+    tab.reload()
+    expect has_no_choice(tab, "Mora")
+  }
+
+  for step in ["Build a pack", "Follow Frida"] { tab.click(step) }
+  tab.reload()
+  expect trial_pack(tab) == ["Tango", "Luna", "Frida"] and has_no_choice(tab, "Mora")
+}
+
+test "a plan that's made while the sample stands in stays with the sample" {
+  tab = open_tab("/")
+  tab.store(:unsent, "book", "scribbles")
+  for step in ["Center Mora", "Plan introductions"] { tab.click(step) }
+  for friend in ["Tango", "Luna"] {
+    tab.reload()
+    show_plans(tab, "Mora")
+    expect chosen(tab) == ["Trial pack"] and walks(tab)[0] == "Mora meets {friend}"
+    tab.click("They got along")
+  }
+}
+
+test "a plan doesn't pass to the dog with the same id in a book that has no edition" {
+  tab = open_after(["Center Mora", "Plan introductions"])
+  text = json.encode(sample_book()).replace(`,"edition":0`, "").replace(`"Mora"`, `"Nube"`)
+  tab.store(:unsent, "book", text)
+  tab.reload()
+  expect has_no_choice(tab, "Nube")
+}
+
+test "the plan of a dog that was never saved doesn't pass to the next new dog" {
+  tab = open_after(["Follow Frida"])
+  without_ada = tab.stored(:unsent, "book")
+  add_dog(tab, "Ada")
+  tab.click("Plan introductions")
+
+  // This is what's left if there was room for the plan, but not for a larger book.
+  tab.store(:unsent, "book", without_ada, is_heard: false)
+  tab.reload()
+  name = each("Ada", "Bo")
+  add_dog(tab, name)
+  expect has_no_choice(tab, name)
+}
+
+test "a choice in a tab that has missed a replacement does nothing to the new book's" {
+  other = open_tab("/", browser: "other")
+  load_sample(other)
+  for step in ["Center Pipa", "Plan introductions"] { other.click(step) }
+  tab = open_after(["Center Mora"])
+  for key in ["book", "choices"] {
+    tab.store(:unsent, key, other.stored(:unsent, key), is_heard: false)
+  }
+
+  tab.click("Plan introductions")
+  tab.reload()
+  expect has_no_choice(tab, "Mora")
+  show_plans(tab, "Pipa")
+  expect chosen(tab) == ["Trial pack"]
+}
+
+test "a plan that couldn't be saved is saved with the next change, or else the page asks" {
+  tab = open_after(["Center Mora"])
+  tab.set_storage_full(true)
+  tab.click("Plan introductions")
+  expect chosen(tab) == ["Trial pack"]
+  if each(true, false) {
+    tab.set_storage_full(false)
+    for step in ["Build a pack", "Follow Frida"] { tab.click(step) }
+    tab.reload()
+    show_plans(tab, "Mora")
+    expect tab.browser_messages() == [] and chosen(tab) == ["Trial pack"]
+  } else {
+    tab.reload()
+    expect tab.browser_messages() == ["Leave site?"]
+  }
 }
 
 test "each dog has just what was last chosen for it in this book, in either of two tabs" {
