@@ -1,0 +1,73 @@
+// The text of a book that couldn't be read can always be had, exactly as it was saved.
+import json
+import test_tabs { BrowserTab, css, open_tab, wait }
+import ../rules/book { Book }
+import ./reading { trial_pack }
+
+with test_tabs
+
+const warning = "Your saved book couldn't be read, so these are sample dogs."
+const cut_short = `{"dogs":[[1,{"name":"Ñato"}`
+
+fn open_with(text: Str) -> BrowserTab {
+  tab = open_tab("/")
+  tab.store(:unsent, "book", text)
+  tab.reload()
+  tab
+}
+
+fn last_download(tab: BrowserTab) -> Text {
+  // A browser lets only ten downloads begin in a little over a second.
+  wait(2s)
+  (tab.downloads().last() else panic("a file was downloaded")).text()
+}
+
+// Downloads each text that the book button offers.
+fn offered(tab: BrowserTab) -> List<Text> {
+  var texts = List<Text>()
+  tab.click("Your book")
+  for number in 1..=tab.count(css(".unreadable button")) {
+    tab.click("Download unreadable book {number}")
+    texts.push(last_download(tab))
+  }
+
+  tab.press("escape")
+  texts
+}
+
+fn can_back_up(tab: BrowserTab) -> Bool {
+  tab.click("Your book")
+  is_disabled = tab.is_disabled("Download a backup")
+  tab.press("escape")
+  not is_disabled
+}
+
+test "while the sample stands in, the warning gives the text, and there's no backup" {
+  tab = open_with(cut_short)
+  expect tab.is_visible(warning) and trial_pack(tab) == ["Tango", "Luna"]
+  expect not can_back_up(tab)
+  tab.click("Download the unreadable book")
+  expect last_download(tab) == cut_short
+  expect tab.stored_keys(:unsent) == ["book"] and tab.stored(:unsent, "book") == cut_short
+  expect tab.is_disabled("Undo")
+  tab.reload()
+  expect tab.is_visible(warning)
+}
+
+test "after a change, backups work again, and the book button gives each old text" {
+  tab = open_with(cut_short)
+  for step in ["Leave Luna home", "Your book", "Start an empty book", "Replace"] { tab.click(step) }
+  tab.reload()
+  for step in ["Your book", "Download a backup"] { tab.click(step) }
+  expect json.decode<Book>(last_download(tab)).dogs.is_empty()
+  expect offered(tab) == [cut_short]
+
+  tab.store(:unsent, "book", "second")
+  tab.reload()
+  tab.click("Leave Luna home")
+  expect offered(tab) == [cut_short, "second"] and not tab.is_visible(warning)
+
+  other = open_tab("/", browser: "other")
+  other.click("Leave Luna home")
+  expect offered(other) == [] and can_back_up(other)
+}
