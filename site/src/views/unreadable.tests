@@ -1,8 +1,9 @@
 // The text of a book that couldn't be read can always be had, exactly as it was saved.
 import json
+import random
 import test_tabs { BrowserTab, css, open_tab, wait }
 import ../rules/book { Book }
-import ./reading { trial_pack }
+import ./reading { load_sample, trial_pack }
 
 with test_tabs
 
@@ -70,4 +71,35 @@ test "after a change, backups work again, and the book button gives each old tex
   other = open_tab("/", browser: "other")
   other.click("Leave Luna home")
   expect offered(other) == [] and can_back_up(other)
+}
+
+const damaged: List<Text> = [cut_short, "", " null\r\n", "\u{feff}\{}", "a\u{0}🐕\\u00d1"]
+
+test "every text that couldn't be read is offered once and unaltered, whatever is pressed" {
+  set_time_limit(6m)
+  tabs = [open_tab("/"), open_tab("/")]
+  var rng = random.new(each(0..3)), expected = Set<Text>()
+  for _ in 0..16 {
+    tab = tabs[rng.below(2)]
+
+    // The page can't help a text that's overwritten from outside before any save.
+    if not damaged.any(text => tab.stored(:unsent, "book") == text) and rng.below(2) == 0 {
+      text = damaged[rng.below(damaged.size)]
+      for each_tab in tabs { each_tab.store(:unsent, "book", text) }
+      expected.add(text)
+    }
+
+    tab.set_storage_full(rng.below(5) == 0)
+    match rng.below(6) {
+      0 => tab.reload()
+      1 => load_sample(tab)
+      2 => tab.press("ctrl+z")
+      3 => tab.click("Try Parque Lezama")
+      4 => tab.click("Try Parque Centenario")
+      else => tab.press("ctrl+shift+z")
+    }
+
+    tab.set_storage_full(false)
+    expect offered(tabs[rng.below(2)]) == expected.keys()
+  }
 }
