@@ -15,6 +15,7 @@ import ./views/street { Street }
 import ./views/threads { Legend }
 import ./views/toolbar { Toolbar }
 import ./views/trial { TrialPanel }
+import ./views/unreadable { UnreadableWarning }
 import ./views/web { Web }
 
 type Command = undo | redo
@@ -98,11 +99,7 @@ view Sidebar() {
       view label(mode) { {mode.label} }
     </tabs.Tabs>
     <tabs.Panel id="mode" class="panel" key={focus.mode}>
-      if notebook.is_unreadable {
-        <p class="alert warning" role="alert">
-          "Your saved book couldn't be read, so these are sample dogs."
-        </p>
-      }
+      <UnreadableWarning/>
       match focus.mode {
         :pack => <TrialPanel/>
         :friendships => <FriendshipsPanel/>

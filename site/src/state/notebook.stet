@@ -11,10 +11,13 @@ import ../rules/routes { Destination }
 import ../rules/sample { sample_book }
 import ../rules/wording
 
+pub const book_key = "book"
+
 var history = undo.History<Book>.new(max_steps: 200)
 
 // Undoing past another tab's change would erase it.
-live saved = storage.slot("book", sample_book(), area: :unsent, on.outside_change: @history.clear())
+live saved =
+  storage.slot(book_key, sample_book(), area: :unsent, on.outside_change: @history.clear())
 
 // These have their own slot, so that choosing is no change to the book.
 live saved_choices = storage.slot("choices", Choices(), area: :unsent)
@@ -27,6 +30,10 @@ pub live trial = @book.trial.keys()
 pub live trial_flags = @book.trial_flags()
 pub live can_undo = @history.can_undo()
 pub live can_redo = @history.can_redo()
+
+// This lasts until her first change, saved or not. A tab that had read her book before it was
+// damaged goes on showing that.
+pub live is_sample_standing_in = @is_unreadable and @saved.found is none
 
 // All the dogs, in alphabetical order.
 pub live everyone: List<DogId> = {

@@ -10,6 +10,7 @@ import ../rules/book { Book }
 import ../rules/sample { sample_book }
 import ../state/focus
 import ../state/notebook
+import ./unreadable { UnreadableBooks }
 
 live original = sample_book()
 
@@ -23,7 +24,9 @@ pub view BookMenu() {
     view label() { <Icon name={icons.book_open}/> }
     <div class="stack">
       <p class="muted">"Your book of dogs is kept in this browser, and nowhere else."</p>
-      <button on.click={download()}><Icon name={icons.download}/>"Download a backup"</button>
+      <button disabled={notebook.is_sample_standing_in} on.click={download()}>
+        <Icon name={icons.download}/>"Download a backup"
+      </button>
       <uploads.FileButton
         accept=".json"
         multiple={false}
@@ -37,6 +40,7 @@ pub view BookMenu() {
       <button on.click={replace_book(@original, "the sample")}>
         <Icon name={icons.dog}/>"Load the sample dogs"
       </button>
+      <UnreadableBooks/>
     </div>
   </menus.Popover>
 }
@@ -53,7 +57,14 @@ pub view SampleNotice() {
 }
 
 fn download() {
-  Files.download(File([json.encode(notebook.read_newest())], "who-walks-with-whom.json"))
+  // This tab may find out only now that the saved book can't be read.
+  newest = notebook.read_newest()
+  if notebook.is_sample_standing_in {
+    toasts.show("No backup was made, since your saved book couldn't be read.", kind: :warning)
+  } else {
+    Files.download(File([json.encode(newest)], "who-walks-with-whom.json"))
+  }
+
   menus.close_popover()
 }
 

@@ -3,7 +3,7 @@ import json
 import random
 import test_tabs { BrowserTab, css, open_tab, wait }
 import ../rules/book { Book }
-import ./reading { load_sample, trial_pack }
+import ./reading { load_sample, messages, open_after, saved_book, trial_pack }
 
 with test_tabs
 
@@ -71,6 +71,66 @@ test "after a change, backups work again, and the book button gives each old tex
   other = open_tab("/", browser: "other")
   other.click("Leave Luna home")
   expect offered(other) == [] and can_back_up(other)
+}
+
+test "the book button tells many texts apart, and keeps them in order" {
+  set_time_limit(2m)
+  tab = open_tab("/")
+  texts = List.filled_by(12, i => "book {i + 1}")
+  for text in texts {
+    tab.store(:unsent, "book", text)
+    tab.reload()
+    tab.click("Leave Luna home")
+  }
+
+  expect offered(tab) == texts and Set.of(tab.downloads().map(file => file.name)).size == 12
+  tab.click("Your book")
+  expect tab.texts(css(".unreadable small"))[8..10]
+    == ["6 characters: book 9", "7 characters: book 10"]
+}
+
+test "a tab that hasn't heard that the book is unreadable doesn't back up the sample" {
+  tab = open_tab("/")
+  tab.click("Your book")
+  tab.store(:unsent, "book", cut_short, is_heard: false)
+  tab.click("Download a backup")
+  expect tab.downloads().is_empty() and tab.is_visible(warning)
+  expect messages(tab) == ["No backup was made, since your saved book couldn't be read."]
+}
+
+test "a tab that had read the book before it was damaged gives both the book and the text" {
+  tab = open_after(["Follow Frida"])
+  own = saved_book(tab)
+  tab.store(:unsent, "book", cut_short, is_heard: each(true, false))
+  for step in ["Your book", "Download a backup"] { tab.click(step) }
+  expect json.decode<Book>(last_download(tab)) == own
+  expect tab.is_visible("Your saved book couldn't be read, so what you see is only in this tab.")
+  tab.click("Download the unreadable book")
+  expect last_download(tab) == cut_short
+  tab.click("Undo")
+  expect offered(tab) == [cut_short] and trial_pack(tab) == ["Tango", "Luna"]
+}
+
+test "a warning still gives its text when another tab has saved over that unheard" {
+  (tab, other) = (open_with(cut_short), open_tab("/", browser: "other"))
+  other.store(:unsent, "book", cut_short)
+  other.click("Leave Luna home")
+  for key in other.stored_keys(:unsent) {
+    tab.store(:unsent, key, other.stored(:unsent, key), is_heard: false)
+  }
+
+  tab.click("Download the unreadable book")
+  expect last_download(tab) == cut_short
+}
+
+test "a text that's too large to copy isn't saved over, and the unsaved book can be backed up" {
+  set_time_limit(3m)
+  large = "ñ" + "x".repeat(3_000_000)
+  tab = open_with(large)
+  expect tab.bounding_box("Your book").width > 0.0  // This moves the test to a real browser.
+  for step in ["Your book", "Start an empty book", "Replace"] { tab.click(step) }
+  expect tab.stored(:unsent, "book") == large
+  expect offered(tab) == [large] and can_back_up(tab)
 }
 
 const damaged: List<Text> = [cut_short, "", " null\r\n", "\u{feff}\{}", "a\u{0}🐕\\u00d1"]
