@@ -56,13 +56,9 @@ fn has_no_choice(tab: BrowserTab, dog: Str) -> Bool {
 
 test "an unreadable book's plans don't pass to the sample, even once that's been changed" {
   tab = open_after(["Center Mora", "Plan introductions", "They got along", "Build a pack"])
-  tab.store(:unsent, "book", "scribbles", is_heard: false)
-  is_noticed = each(true, false)
-  if is_noticed {
-    tab.reload()
-    expect has_no_choice(tab, "Mora")
-  }
-
+  tab.store(:unsent, "book", "scribbles")
+  tab.reload()
+  expect has_no_choice(tab, "Mora")
   for step in ["Build a pack", "Follow Frida"] { tab.click(step) }
   tab.reload()
   expect trial_pack(tab) == ["Tango", "Luna", "Frida"] and has_no_choice(tab, "Mora")
@@ -78,6 +74,23 @@ test "a plan that's made while the sample stands in stays with the sample" {
     expect chosen(tab) == ["Trial pack"] and walks(tab)[0] == "Mora meets {friend}"
     tab.click("They got along")
   }
+}
+
+test "a tab that still shows a damaged book keeps its plans, and gets none of the sample's" {
+  tab = open_after(["Center Mora", "Plan introductions", "They got along"])
+  tab.store(:unsent, "book", "scribbles")
+  other = open_after(["Center Pipa", "Plan introductions"])
+  if each(false, true) {
+    other.set_storage_full(true)
+    other.click("They got along")
+    other.set_storage_full(false)
+    choose(other, "Trial pack")
+  } else {
+    show_plans(tab, "Mora")
+    expect walks(tab) == ["Mora meets Luna", "Then the whole pack"]
+  }
+
+  expect has_no_choice(tab, "Pipa") and has_no_choice(other, "Mora")
 }
 
 test "a plan doesn't pass to the dog with the same id in a book that has no edition" {
