@@ -15,13 +15,18 @@ pub const book_key = "book"
 
 var history = undo.History<Book>.new(max_steps: 200)
 
-// Undoing past another tab's change would erase it.
-live saved =
-  storage.slot(book_key, sample_book(), area: :unsent, on.outside_change: @history.clear())
+// The sample that stood in has been changed, but there was no room to save it.
+var is_stand_in_unsaved = false
+
+live saved = storage.slot(book_key, sample_book(), area: :unsent, on.outside_change: start_afresh())
 
 // These have their own slot, so that choosing is no change to the book.
 live saved_choices = storage.slot("choices", Choices(), area: :unsent)
-live mark = BookMark { edition: @edition, is_stand_in: @is_unreadable }
+
+live mark = BookMark {
+  edition: @edition,
+  is_stand_in: @is_sample_standing_in or @is_stand_in_unsaved,
+}
 
 pub live book = @saved.value
 pub live edition = @book.edition
@@ -49,6 +54,12 @@ task guard_unsaved_changes {
   await router.ask_before_leaving("Your latest changes couldn't be saved. Leave anyway?")
 }
 
+fn start_afresh() {
+  // Undoing past another tab's change would erase it.
+  @history.clear()
+  @is_stand_in_unsaved = false
+}
+
 pub fn choice_for(id: DogId) -> Choice? { @saved_choices.value.of(@mark, @book, id) }
 
 pub fn choose(id: DogId, pack: Destination) {
@@ -62,6 +73,7 @@ fn save<R: Owned, E>(make_change: pure fn(edit Book) -> R fails E) -> (Book, R) 
   @saved.read_again()
   from = copy @mark
   (before, answer) = @saved.change(newest => (copy newest, make_change(edit newest)))
+  @is_stand_in_unsaved = from.is_stand_in and @is_unreadable
   (to, after) = (@mark, @book)
   @saved_choices.change(newest => newest.carry(from, before, to, after))
   (before, answer)
