@@ -261,6 +261,14 @@ pub fn fit_given(bonds: Bonds, pack: [DogId], unsettled: [Flag], id: DogId) -> F
   :unsuitable(gravest)
 }
 
+// Whether any candidate could join along with calm dogs, though not on its own.
+pub fn can_any_join_together(bonds: Bonds, pack: [DogId], candidates: [DogId]) -> Bool {
+  claim result == any id in candidates { fit(bonds, pack, id) is :needs(_) }
+
+  unsettled = quarrels(bonds, pack)
+  candidates.any(id => fit_given(bonds, pack, unsettled, id) is :needs(_))
+}
+
 // Suggests a fuller walk, by adding candidates until no more can join. Each time it takes the one
 // that leaves room for the most others, which usually gives the largest pack, but not always.
 pub fn filled(bonds: Bonds, pack: [DogId], candidates: [DogId]) -> List<DogId> {

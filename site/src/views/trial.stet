@@ -26,10 +26,12 @@ live summary: Text = {
     "Center a dog, and then follow its companions."
   } else if not @flags.is_empty() {
     "Not ready to walk: {@flags.size.with_noun("pair is", "pairs are")} flagged."
-  } else if @joinable.is_empty() {
-    "{dogs}, at ease. Nobody else fits."
-  } else {
+  } else if not @joinable.is_empty() {
     "{dogs}, at ease. {@joinable.size.with_noun("other", "others")} could come next."
+  } else if harmony.can_any_join_together(notebook.book.bonds, notebook.trial, notebook.everyone) {
+    "{dogs}, at ease. Others can only come together."
+  } else {
+    "{dogs}, at ease. Nobody else fits."
   }
 }
 

@@ -1,4 +1,8 @@
+import json
 import test_tabs { css, open_tab, wait }
+import ../rules/bonds { Pair }
+import ../rules/book { Book }
+import ../rules/dog { Dog }
 import ./reading { caption, centered, flags_in, standing, trial_pack, walks }
 
 with test_tabs
@@ -105,4 +109,28 @@ test "a card lists the dog's own reasons, and then its calm dog's" {
     "Luna and Chispa behave only when Negra comes too.",
     "Negra and Truco have never met.",
   ]
+}
+
+test "the summary says when others can only come together, and just while a card offers that" {
+  var book = Book()
+  ana = book.add_dog(Dog { name: "Ana" })
+  (beto, coco) = (book.add_dog(Dog { name: "Beto" }), book.add_dog(Dog { name: "Coco" }))
+  book.record(Pair(beto, coco), :friends)
+  book.record(Pair(ana, beto), :calmed_by(coco))
+  book.record(Pair(ana, coco), :calmed_by(beto))
+  book.join_trial([ana])
+  tab = open_tab("/")
+  tab.store(:unsent, "book", json.encode(book))
+  expect tab.is_visible("1 dog, at ease. Others can only come together.")
+  expect tab.is_disabled("Fill it for me")
+
+  for step in ["Center Beto", "Friendships", "Quarrels with Coco", "Build a pack"] {
+    tab.click(step)
+  }
+
+  expect caption(tab, "Beto") == "Needs Coco too"
+  expect tab.is_visible("1 dog, at ease. Nobody else fits.")
+
+  for step in ["Undo", "Add Beto and Coco together"] { tab.click(step) }
+  expect tab.is_visible("3 dogs, at ease. Nobody else fits.")
 }
