@@ -207,7 +207,9 @@ pub fn Book.add_dog(edit self, dog: Dog) -> DogId {
   )
 
   // Whatever was kept for an id that had been given out, it isn't this dog's.
-  claim if succeeds { @has_given_out(result) and not (old self).has_given_out(result) }
+  claim if succeeds {
+    @has_given_out(result) and not (old self).has_given_out(result)
+  }
 
   // A new dog is a stranger to everyone.
   claim if succeeds {

@@ -221,6 +221,10 @@ pub type Fit =
   | unsuitable(Flag)
 
 pub fn fit(bonds: Bonds, pack: [DogId], id: DogId) -> Fit {
+  // A card offers to add its dog only in these two cases.
+  claim (result is :welcome) == (is_welcome(bonds, pack, id) and has_no_quarrel(bonds, pack))
+  claim if result is :needs(calmers) { is_harmonious(bonds, pack + [id] + calmers) }
+
   fit_given(bonds, pack, quarrels(bonds, pack), id)
 }
 
