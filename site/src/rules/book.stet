@@ -1,10 +1,12 @@
-// All that the walker has written down: her dogs, their bonds, her packs and the one on trial.
+// All that the walker has written down: her dogs, their bonds and days, her packs and the one on
+// trial.
 import json { Json }
 import unicode { name_key }
 import ./bonds { Bond, Bonds, Pair }
 import ./dog { Dog, DogId, Name }
 import ./harmony { Flag, are_at_ease, has_no_quarrel, is_harmonious }
 import ./introductions { joined_pack }
+import ./week { Day, Limit, Tick, Week }
 
 pub type Packs = Map<Name, Set<DogId>>
 
@@ -25,6 +27,7 @@ pub type Book {
   pub readonly bonds: Bonds,
   pub readonly packs: Packs,
   pub readonly trial: Set<DogId>,
+  pub readonly week: Week,
   next_id: Int,
 
   // Every book gives out the same ids, and this tells it from the one that it replaced.
@@ -36,6 +39,8 @@ pub type Book {
     every id in pack { @dogs.has(id) }
   }
   claim every id in @trial { @dogs.has(id) }
+  claim every tick in @week.ticks { @dogs.has(tick.dog) }
+  claim every id in @week.away { @dogs.has(id) }
   claim every id, _ in @dogs { Int(id) < @next_id }
 
   // A name picks out one dog, or one pack. Removals can leave a pack with one dog, but not with
@@ -56,6 +61,7 @@ data Pages {
   bonds: Bonds,
   packs: Packs,
   trial: Set<DogId>,
+  week: Week = Week {},
   next_id: Int,
   edition: Int = 0,
 }
@@ -69,20 +75,23 @@ pub Book is StandIn {
       bonds: @bonds,
       packs: @packs,
       trial: @trial,
+      week: @week,
       next_id: @next_id,
       edition: @edition,
     }
   }
 
   fn from_stand_in(take pages: Pages) -> Book? {
-    Pages { dogs, bonds, packs, trial, next_id, edition } = take pages
+    Pages { dogs, bonds, packs, trial, week, next_id, edition } = take pages
     is_sound = bonds.recorded.all((pair, bond) => knows_all(dogs, pair, bond))
       and packs.all((_, pack) => not pack.is_empty() and pack.all(id => dogs.has(id)))
       and trial.all(id => dogs.has(id))
+      and week.ticks.all(tick => dogs.has(tick.dog))
+      and week.away.all(id => dogs.has(id))
       and dogs.all((id, _) => Int(id) < next_id)
       and are_all_different(dogs.values().map(dog => dog.name))
       and are_all_different(packs.keys())
-    if is_sound { Book { dogs, bonds, packs, trial, next_id, edition } } else { none }
+    if is_sound { Book { dogs, bonds, packs, trial, week, next_id, edition } } else { none }
   }
 }
 
@@ -100,7 +109,15 @@ fn knows_all(dogs: Map<DogId, Dog>, pair: Pair, bond: Bond) -> Bool {
 }
 
 pub fn Book.new() -> Book {
-  Book { dogs: Map(), bonds: Bonds(), packs: Map(), trial: Set(), next_id: 1, edition: 0 }
+  Book {
+    dogs: Map(),
+    bonds: Bonds(),
+    packs: Map(),
+    trial: Set(),
+    week: Week {},
+    next_id: 1,
+    edition: 0,
+  }
 }
 
 pub fn Book.with_edition(self, edition: Int) -> Book {
@@ -127,6 +144,7 @@ pub fn Book.accept(edit self, changed: Book, shown: Book) {
   claim if old self != shown {
     @bonds == old @bonds
       and @packs == old @packs
+      and @week == old @week
       and every id in old @trial { @trial.has(id) }
       and every id, dog in old @dogs { @dogs.get(id) == dog }
   }
@@ -140,6 +158,7 @@ fn Book.only_adds_dogs_to(self, before: Book) -> Bool {
     and @edition == before.edition
     and @bonds == before.bonds
     and @packs == before.packs
+    and @week == before.week
     and before.dogs.all((id, dog) => @dogs.get(id) == dog)
     and before.trial.all(id => @trial.has(id))
 }
@@ -216,6 +235,11 @@ pub fn Book.add_dog(edit self, dog: Dog) -> DogId {
     every other: DogId { @bonds.between(result, other) is :strangers }
   }
 
+  // It has no days, and isn't away.
+  claim if succeeds {
+    not @week.away.has(result) and every day: Day { not @week.is_ticked(day, result) }
+  }
+
   if @dog_named(dog.name) is not none { fail Refusal.name_taken }
   id = DogId(@next_id)
   @next_id = @next_id.checked_add(1) else fail Refusal.no_ids_left
@@ -265,10 +289,18 @@ pub fn Book.remove_dog(edit self, id: DogId) {
   claim is_left_from(@trial, old @trial, id)
   claim @next_id == old @next_id and @edition == old @edition
 
+  // It takes its own days and mark with it, and nobody else's.
+  claim every tick: Tick {
+    @week.ticks.has(tick) == ((old @week).ticks.has(tick) and tick.dog != id)
+  }
+
+  claim is_left_from(@week.away, (old @week).away, id) and @week.limit == (old @week).limit
+
   dog = @dogs.get(id) else return
   @bonds.forget(id, dog.name)
   @packs = packs_without(@packs, id)
   @trial.retain(member => member != id)
+  @week.forget(id)
   @dogs.retain((other, _) => other != id)
 }
 
@@ -550,4 +582,59 @@ pub fn Book.disband(edit self, name: Name) {
   }
 
   @packs.retain((other, _) => other != name)
+}
+
+// The dogs that are ticked for a day and aren't away, in the order that they were added.
+pub fn Book.coming_on(self, day: Day) -> List<DogId> {
+  claim every id: DogId {
+    result.has(id) == (@week.ticks.has(Tick { day, dog: id }) and not @week.away.has(id))
+  }
+
+  @dogs.keys().filter(id => @week.comes(day, id)).sorted()
+}
+
+pub fn Book.set_ticks(edit self, day: Day, dogs: [DogId], is_ticked: Bool) {
+  claim succeeds == every id in dogs { @dogs.has(id) }
+  claim if succeeds {
+    every tick: Tick {
+      @week.ticks.has(tick)
+        == if tick.day == day and dogs.has(tick.dog) {
+          is_ticked
+        } else {
+          (old @week).ticks.has(tick)
+        }
+    }
+  }
+
+  claim identical(@week, Week { ..old @week, ticks: @week.ticks })
+  claim identical(self, if fails { old self } else { Book { ..old self, week: @week } })
+
+  if not dogs.all(id => @dogs.has(id)) { fail Refusal.unknown_dog }
+  ticks = dogs.map(dog => Tick { day, dog })
+  if is_ticked {
+    @week.ticks.extend(ticks)
+  } else {
+    @week.ticks.retain(tick => not ticks.has(tick))
+  }
+}
+
+pub fn Book.set_away(edit self, id: DogId, is_away: Bool) {
+  claim succeeds == @dogs.has(id)
+  claim if succeeds { @week.away.has(id) == is_away }
+  claim every other: DogId {
+    other == id or @week.away.has(other) == (old @week).away.has(other)
+  }
+
+  // The dog keeps its ticks.
+  claim identical(@week, Week { ..old @week, away: @week.away })
+  claim identical(self, if fails { old self } else { Book { ..old self, week: @week } })
+
+  if not @dogs.has(id) { fail Refusal.unknown_dog }
+  if is_away { @week.away.add(id) } else { @week.away.swap_remove(id) }
+}
+
+pub fn Book.set_limit(edit self, limit: Limit) {
+  claim identical(self, Book { ..old self, week: Week { ..old @week, limit } })
+
+  @week.limit = limit
 }

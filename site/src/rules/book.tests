@@ -128,6 +128,7 @@ test "a book that the first release saved still opens" {
   book.record(Pair(ada, dot), :quarrel)
   book.leave_trial(ada)
   expect json.try_decode<Book>(saved) == book
+  expect book.week.ticks.is_empty() and book.week.away.is_empty() and book.week.limit == 8
 }
 
 test "a newcomer joins a pack of one with its calm dog, once they've all met" {
@@ -152,4 +153,60 @@ test "a book that has run out of ids refuses a new dog" {
   _ = book.add_dog(Dog { name: "Dot" })
   expect book.add_dog(Dog { name: "Elmo" }) fails :no_ids_left
   expect json.decode<Book>(json.encode(book)).dogs.size == 4
+}
+
+// Everyone is ticked for Monday and Bo for Friday, but Cleo is away.
+fn trio_with_days() -> Book {
+  var book = trio()
+  book.set_ticks(:monday, [cleo, bo, ada], true)
+  book.set_ticks(:friday, [bo], true)
+  book.set_away(cleo, true)
+  book.set_limit(3)
+  book
+}
+
+test "an away dog is out of every day, and keeps its ticks" {
+  var book = trio_with_days()
+  expect book.coming_on(:monday) == [ada, bo] and book.coming_on(:sunday) == []
+  book.set_away(cleo, false)
+  book.set_ticks(:monday, [bo], false)
+  expect book.coming_on(:monday) == [ada, cleo] and book.coming_on(:friday) == [bo]
+}
+
+test "a renamed dog keeps its days and mark, and a removed one takes them with it" {
+  var book = trio_with_days()
+  book.change_dog(cleo, Dog { name: "Clio" })
+  expect book.week == trio_with_days().week
+  book.remove_dog(cleo)
+  _ = book.add_dog(Dog { name: "Clio" })
+  expect book.week.ticks.size == 3 and book.week.away.is_empty()
+  expect book.set_ticks(:monday, [ada, cleo], true) fails :unknown_dog
+  expect book.set_away(cleo, true) fails :unknown_dog
+}
+
+test "a book isn't read with a limit out of range, or a tick or mark for a missing dog" {
+  saved = json.encode(trio_with_days())
+  expect json.try_decode<Book>(saved) == trio_with_days()
+  (sound, unsound) = each(
+    (`"limit":3`, `"limit":0`),
+    (`"limit":3`, `"limit":21`),
+    (`"limit":3`, `"limit":2.5`),
+    (`"dog":1`, `"dog":9`),
+    (`"away":[3]`, `"away":[9]`),
+    (`"friday"`, `"someday"`),
+  )
+  expect json.try_decode<Book>(saved.replace(sound, unsound)) is none
+}
+
+test "a change to the week isn't made to a book that the walker hasn't seen" {
+  var theirs = trio()
+  _ = theirs.add_dog(Dog { name: "Dot" })
+  var changed = copy theirs
+  match each(0..3) {
+    0 => changed.set_ticks(:monday, [ada], true)
+    1 => changed.set_away(ada, true)
+    else => changed.set_limit(2)
+  }
+
+  expect theirs.accept(changed, trio()) fails :book_changed
 }

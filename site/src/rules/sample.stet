@@ -3,6 +3,7 @@ import ./bonds { Bond, Pair }
 import ./book { Book }
 import ./dog { Breed, Coat, Dog, DogId }
 import ./harmony
+import ./week { Day }
 
 table Cast | breed: Breed | coat: Coat | note: Str {
   tango    | :retriever   | :golden    | "Eleven years old, and nothing ruffles him."
@@ -28,6 +29,8 @@ const packs: List<(Text, List<Cast>)> = [
   ("Parque Centenario", [:negra, :fernet, :alfajor, :pampa, :chispa]),
   ("Parque Lezama", [:borges, :canela, :truco, :lobo]),
 ]
+
+const workdays: List<Day> = [:monday, :tuesday, :wednesday, :thursday, :friday]
 
 // Packmates are friends too, unless they're among the calmed pairs.
 const friendships: List<(Cast, List<Cast>)> = [
@@ -62,6 +65,7 @@ fn write_sample() -> Book {
     dogs = members.map(who => ids[who])
     for pair in harmony.pairs_among(dogs) { book.record(pair, :friends) }
     book.establish(name, dogs)
+    for day in workdays { book.set_ticks(day, dogs, true) }
   }
 
   for (who, friends) in friendships {
@@ -82,4 +86,10 @@ test "the sample's packs are all at ease, and it has two newcomers" {
   book = sample_book()
   for _, pack in book.packs { expect harmony.flags(book.bonds, pack.keys()) == [] }
   expect book.newcomers().map(id => book.name_of(id)) == ["Mora", "Pipa"]
+}
+
+test "the sample's packs come from Monday to Friday" {
+  book = sample_book()
+  expect Day.all.map(day => book.coming_on(day).size) == [14, 14, 14, 14, 14, 0, 0]
+  expect not book.newcomers().any(id => book.coming_on(:monday).has(id))
 }

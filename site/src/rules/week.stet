@@ -1,0 +1,32 @@
+// Which dogs come on which days, and how many the walker can hold.
+import json { Json }
+import ./dog { DogId }
+
+pub table Day | label: Str {
+  monday      | "Monday"
+  tuesday     | "Tuesday"
+  wednesday   | "Wednesday"
+  thursday    | "Thursday"
+  friday      | "Friday"
+  saturday    | "Saturday"
+  sunday      | "Sunday"
+}
+
+// The most dogs on a walk.
+pub type Limit = Int where 1 <= it <= 20
+
+pub data Tick { day: Day, dog: DogId }
+
+pub data Week { ticks: Set<Tick> = Set(), away: Set<DogId> = Set(), limit: Limit = 8 }
+pub Week is Json
+
+pub fn Week.is_ticked(self, day: Day, dog: DogId) -> Bool { @ticks.has(Tick { day, dog }) }
+
+pub fn Week.comes(self, day: Day, dog: DogId) -> Bool {
+  @is_ticked(day, dog) and not @away.has(dog)
+}
+
+pub fn Week.forget(edit self, id: DogId) {
+  @ticks.retain(tick => tick.dog != id)
+  @away.retain(dog => dog != id)
+}
