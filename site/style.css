@@ -33,6 +33,19 @@ h3 { font-size: 1.15rem }
 .bare { margin: 0; padding: 0; list-style: none }
 .bare > li { margin: 0 }
 
+/* A walk's number. */
+.step {
+  display: grid;
+  flex: none;
+  place-items: center;
+  width: 1.75rem;
+  height: 1.75rem;
+  border-radius: 50%;
+  background: var(--selected);
+  color: var(--primary-text);
+  font-weight: 700;
+}
+
 [data-strand="friends"] { --strand: var(--friendly) }
 [data-strand="calmed"] { --strand: var(--careful) }
 [data-strand="quarrel"], [data-strand="lost"] { --strand: var(--hostile) }

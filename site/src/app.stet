@@ -11,6 +11,7 @@ import ./views/book_menu { SampleNotice }
 import ./views/dog_form { AddDogButton, NewDogForm }
 import ./views/friendships { FriendshipsPanel }
 import ./views/introductions { IntroductionsPanel }
+import ./views/rounds { RoundsPanel }
 import ./views/street { Street }
 import ./views/threads { Legend }
 import ./views/toolbar { Toolbar }
@@ -104,6 +105,7 @@ view Sidebar() {
         :pack => <TrialPanel/>
         :friendships => <FriendshipsPanel/>
         :introductions => <IntroductionsPanel/>
+        :rounds => <RoundsPanel/>
       }
       <SampleNotice/>
     </tabs.Panel>

@@ -501,6 +501,17 @@ pub fn Book.try_pack(edit self, name: Name) {
   if @packs.get(name) is some(pack) { @trial = pack }
 }
 
+// Makes one of a round's walks the trial pack, unless it's no longer at ease.
+pub fn Book.try_walk(edit self, dogs: [DogId]) {
+  claim succeeds == @can_walk(dogs)
+  claim if succeeds { has_just(@trial, dogs) }
+  claim identical(self, if fails { old self } else { Book { ..old self, trial: @trial } })
+
+  if not dogs.all(id => @dogs.has(id)) { fail Refusal.unknown_dog }
+  if not harmony.flags(@bonds, dogs).is_empty() { fail Refusal.not_at_ease }
+  @trial = Set.of(dogs)
+}
+
 pub fn Book.establish_trial(edit self, name: Name) {
   claim succeeds == (@trial.size >= 2 and is_harmonious(@bonds, @trial.keys()))
   claim if succeeds { are_saved_in(@packs, old @packs, name, @trial.keys()) }

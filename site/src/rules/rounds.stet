@@ -1,8 +1,8 @@
 // Splits the dogs that come on a day into walks.
-import ./bonds { Bonds }
+import ./bonds { Bonds, Pair }
 import ./book { Book }
 import ./dog { DogId }
-import ./harmony { has_no_quarrel, is_harmonious }
+import ./harmony { Flag, has_no_quarrel, is_harmonious }
 import ./shortest
 import ./week { Day, Tick }
 
@@ -138,4 +138,38 @@ fn joined(book: Book, walks: [List<DogId>]) -> Walks {
   }
 
   kept
+}
+
+// The pairs of these dogs whose calm dog isn't among them, or has left the book.
+pub fn kept_apart(bonds: Bonds, dogs: [DogId]) -> List<Flag> {
+  claim every flag: Flag {
+    result.has(flag)
+      == (dogs.has(flag.pair.first)
+        and dogs.has(flag.pair.second)
+        and flag.bond == bonds.of(flag.pair)
+        and (flag.bond is :lost_calmer(_)
+          or (flag.bond is :calmed_by(calmer) and not dogs.has(calmer))))
+  }
+
+  pairs = harmony.pairs_among(dogs).filter(pair => match bonds.of(pair) {
+    :lost_calmer(_) => true
+    :calmed_by(calmer) => not dogs.has(calmer)
+    else => false
+  })
+
+  pairs.map(pair => Flag { pair, bond: bonds.of(pair) })
+}
+
+// Each pair on a walk that relies on a calm dog, with that dog.
+pub fn reliances(bonds: Bonds, walk: [DogId]) -> List<(Pair, DogId)> {
+  claim every pair: Pair {
+    every calmer: DogId {
+      result.has((pair, calmer))
+        == (walk.has(pair.first) and walk.has(pair.second) and bonds.of(pair) == :calmed_by(calmer))
+    }
+  }
+
+  harmony.pairs_among(walk).filter_map(pair => {
+    if bonds.of(pair) is :calmed_by(calmer) { (pair, calmer) } else { none }
+  })
 }

@@ -3,7 +3,9 @@ import ./bonds { Bond, Pair }
 import ./book { Book, Refusal }
 import ./dog { DogId }
 import ./harmony { Flag }
+import ./rounds { Round }
 import ./routes { Destination }
+import ./week { Day }
 
 // Gives "Tango", "Tango and Luna" or "Tango, Luna and Rocco".
 pub fn names(book: Book, ids: [DogId]) -> Text {
@@ -60,6 +62,17 @@ pub fn arrival(book: Book, pack: Destination, newcomer: DogId) -> Text {
     :trial => "{book.name_of(newcomer)} has joined the trial pack."
     :established(name) => "{book.name_of(newcomer)} now walks with {name}."
   }
+}
+
+pub fn round_summary(round: Round, day: Day) -> Text {
+  if round.walks.is_empty() { return "Nobody comes on {day.label}." }
+  dogs = round.walks.sum(walk => walk.size).with_noun("dog", "dogs")
+  count = "{dogs} in {round.walks.size.with_noun("walk", "walks")}."
+  if round.is_surely_shortest { count } else { "{count} There may be a shorter round." }
+}
+
+pub fn reliance(book: Book, pair: Pair, calmer: DogId) -> Text {
+  "{names(book, [pair.first, pair.second])} rely on {book.name_of(calmer)}."
 }
 
 pub table refusal(why: Refusal) -> Str {

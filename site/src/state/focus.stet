@@ -1,12 +1,14 @@
 // What the walker is looking at.
 import ../rules/dog { DogId }
 import ./notebook
+import ./round
 import ./welcome
 
 pub table Mode  | label: Str {
   pack          | "Build a pack"
   friendships   | "Friendships"
   introductions | "Introductions"
+  rounds | "Rounds"
 }
 
 pub var mode = Mode.pack
@@ -27,6 +29,7 @@ pub fn switch_to(wanted: Mode) {
     center_on(first)
   }
 
+  if wanted is :rounds { round.open() }
   show(wanted)
 }
 

@@ -1,18 +1,6 @@
 .walks { display: grid; grid-template-columns: minmax(0, 1fr); gap: 0.8rem }
 .walks > li:not(.card) { padding-inline: calc(0.85rem + 1px) }
 
-.step {
-  display: grid;
-  flex: none;
-  place-items: center;
-  width: 1.75rem;
-  height: 1.75rem;
-  border-radius: 50%;
-  background: var(--selected);
-  color: var(--primary-text);
-  font-weight: 700;
-}
-
 .card .step { background: var(--primary); color: var(--primary-foreground) }
 
 .outcomes { display: flex; flex-wrap: wrap; gap: 0.4rem }

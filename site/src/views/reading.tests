@@ -33,6 +33,12 @@ pub fn chosen(tab: BrowserTab) -> List<Text> { tab.texts(css(".routes [aria-pres
 
 pub fn badges(tab: BrowserTab) -> List<Text> { tab.texts(css(".routes .badge")) }
 
+pub fn summary(tab: BrowserTab) -> Text { tab.texts(css(".round [role=status]")).join("") }
+
+pub fn round_walks(tab: BrowserTab) -> List<Text> { tab.texts(css(".walk b")) }
+
+pub fn reliances(tab: BrowserTab) -> List<Text> { tab.texts(css(".walk .relies")) }
+
 // The toasts, and any problem in an open form.
 pub fn messages(tab: BrowserTab) -> List<Text> {
   tab.texts(css("[data-kind], dialog .danger")).map(text => "{text.replace("×", "").trim()}")

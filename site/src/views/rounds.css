@@ -1,0 +1,6 @@
+.days { display: flex; width: 100% }
+.days button { flex: 1; min-width: 0; padding-inline: 0 }
+
+.walk { --gap: 0.2rem; padding-top: 0.7rem; border-top: 1px solid var(--border) }
+.relies { gap: 0.4rem; padding-left: 2.35rem; color: var(--careful); font-size: 0.875rem }
+.apart { margin-top: 0.5rem }

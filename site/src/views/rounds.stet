@@ -1,0 +1,71 @@
+// The panel that shows a day's walks.
+import icons { Icon }
+import ../rules/dog { DogId }
+import ../rules/rounds
+import ../rules/week { Day }
+import ../rules/wording
+import ../state/focus
+import ../state/notebook
+import ../state/round
+import ./flags { Flags }
+import ./huddle { Huddle }
+
+pub view RoundsPanel() {
+  <section class="round stack">
+    <div class="days segmented" role="group" aria-label="Day">
+      for day in Day.all {
+        <button aria-label={day.label} aria-pressed={round.day == day} on.click={round.choose(day)}>
+          {day.label[..3]}
+        </button>
+      }
+    </div>
+    <h2>"{round.day.label}'s round"</h2>
+    <p class="muted" role="status">{wording.round_summary(round.current, round.day)}</p>
+    <ol class="stack bare" aria-label="Walks">
+      for i, dogs in round.current.walks key dogs { <Walk number={i + 1} dogs={dogs}/> }
+    </ol>
+    <KeptApart/>
+  </section>
+}
+
+fn try_out(dogs: [DogId]) {
+  if notebook.attempt(book => book.try_walk(dogs)) {
+    focus.center_on(dogs.first())
+    focus.show(:pack)
+  }
+}
+
+view Walk(number: Int, dogs: [DogId]) {
+  book = notebook.book
+
+  <li class="walk stack">
+    <div class="line">
+      <span class="step">{number}</span>
+      <div class="grow">
+        <b>{wording.names(book, dogs)}</b>
+        if dogs.size == 1 { <small>"Walks alone"</small> }
+      </div>
+      <Huddle dogs={dogs}/>
+      <button
+        class="small"
+        aria-label="Try walk {number}"
+        data-tip="Make this the trial pack"
+        on.click={try_out(dogs)}
+      >
+        "Try"
+      </button>
+    </div>
+    for (pair, calmer) in rounds.reliances(book.bonds, dogs) key pair {
+      <p class="relies line">
+        <Icon name={icons.leaf}/><span class="grow">{wording.reliance(book, pair, calmer)}</span>
+      </p>
+    }
+  </li>
+}
+
+view KeptApart() {
+  flags = rounds.kept_apart(notebook.book.bonds, round.coming)
+
+  if flags.is_empty() { return }
+  <section class="apart stack"><h3>"Kept apart"</h3><Flags flags={flags}/></section>
+}

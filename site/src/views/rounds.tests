@@ -1,0 +1,88 @@
+// A test's clock starts on a Monday, at nine in the morning by UTC.
+import json
+import test_tabs { css, open_blank_tab, open_tab, wait }
+import ../rules/bonds { Pair }
+import ../rules/sample { sample_book }
+import ./reading {
+  flags_in, messages, open_after, reliances, round_walks, saved_book, summary, trial_pack,
+}
+
+with test_tabs
+
+const palermo = "Tango, Luna, Rocco, Milanesa and Frida"
+const centenario = "Negra, Fernet, Alfajor, Pampa and Chispa"
+const lezama = "Borges, Canela, Truco and Lobo"
+
+test "the sample's Monday is its three packs, and nobody comes on Sunday" {
+  tab = open_after(["Rounds"])
+  expect summary(tab) == "14 dogs in 3 walks." and round_walks(tab) == [palermo, centenario, lezama]
+  expect tab.texts(css(".walk .step")) == ["1", "2", "3"]
+  expect tab.texts(css(".walk:first-child .relies"))
+    == ["Luna and Rocco rely on Tango.", "Rocco and Milanesa rely on Tango."]
+  expect reliances(tab)[2..] == ["Fernet and Chispa rely on Negra."]
+  expect not tab.is_visible("Kept apart") and not tab.is_visible("Walks alone")
+
+  tab.click("Sunday")
+  expect summary(tab) == "Nobody comes on Sunday." and round_walks(tab) == []
+}
+
+test "looking at rounds saves nothing, and leaves nothing to undo" {
+  tab = open_after(["Rounds"])
+  for day in Day.all { tab.click(day.label) }
+  for step in ["Monday", "Center Frida", "Center Mora", "Whole web", "Build a pack"] {
+    tab.click(step)
+  }
+
+  expect tab.is_disabled("Undo") and tab.stored_keys(:unsent) == []
+}
+
+test "Rounds opens on the walker's own today, and keeps her choice only until the date changes" {
+  tab = open_blank_tab()
+  tab.set_time_zone("Pacific/Honolulu")
+  tab.visit("/")
+  tab.click("Rounds")
+  expect tab.texts(css(".days [aria-pressed=true]")) == ["Sun"]
+  for step in ["Friday", "Build a pack", "Rounds"] { tab.click(step) }
+  expect tab.is_visible("Friday's round")
+  for day in Day.all {
+    tab.click("Build a pack")
+    wait(if day is :monday { 2h } else { 24h })
+    tab.click("Rounds")
+    expect tab.is_visible("{day.label}'s round")
+  }
+}
+
+test "the round follows a removal, Undo and a quarrel" {
+  tab = open_after(["Friendships", "Center Tango", "Remove Tango", "Remove", "Rounds"])
+  expect round_walks(tab) == ["Luna, Milanesa and Frida", "Rocco", centenario, lezama]
+  expect tab.texts(css(".walk small")) == ["Walks alone"] and tab.is_visible("Kept apart")
+  expect flags_in(tab, ".apart") == [
+    "Luna and Rocco relied on Tango, who has left.",
+    "Rocco and Milanesa relied on Tango, who has left.",
+  ]
+  tab.click("Undo")
+  expect round_walks(tab) == [palermo, centenario, lezama] and flags_in(tab, ".apart") == []
+
+  for step in ["Friendships", "Center Luna", "Quarrels with Frida", "Rounds"] { tab.click(step) }
+  expect round_walks(tab) == ["Tango, Luna, Rocco and Milanesa", "Frida", centenario, lezama]
+    or round_walks(tab) == ["Tango, Rocco, Milanesa and Frida", "Luna", centenario, lezama]
+  expect flags_in(tab, ".apart") == []
+}
+
+test "Try puts a walk on trial in one step, and turns to Build a pack" {
+  tab = open_after(["Rounds", "Try walk 3"])
+  expect trial_pack(tab) == ["Borges", "Canela", "Truco", "Lobo"]
+  tab.click("Undo")
+  expect trial_pack(tab) == ["Tango", "Luna"] and tab.is_disabled("Undo")
+}
+
+test "a walk isn't tried if it has a quarrel that this tab hasn't heard of" {
+  tab = open_after(["Rounds"])
+  var theirs = sample_book()
+  pair = ["Luna", "Frida"].map(name => theirs.dog_named(name) else panic("no {name}"))
+  theirs.record(Pair(pair[0], pair[1]), :quarrel)
+  tab.store(:unsent, "book", json.encode(theirs), is_heard: false)
+  tab.click("Try walk 1")
+  expect messages(tab) == ["Those dogs can't walk together."] and saved_book(tab) == theirs
+  expect summary(tab) == "14 dogs in 4 walks."
+}
