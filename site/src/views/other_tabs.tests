@@ -66,6 +66,11 @@ const overwriting: List<List<Text>> = [
   ["Friendships", "Edit Frida", "Pug", "Save changes"],
   ["Friendships", "Remove Frida", "Remove"],
   ["Introductions", "Only with Canela"],
+  ["Rounds", "Try walk 3"],
+  ["Rounds", "Mora comes"],
+  ["Rounds", "Tango comes"],
+  ["Rounds", "Tango is away"],
+  ["Rounds", "Sunday", "Tick all of Parque Lezama"],
   ["Start your own book", "Replace"],
   ["Start your own book", "Replace", "Your book", "Load the sample dogs"],
 ]

@@ -39,6 +39,11 @@ pub fn round_walks(tab: BrowserTab) -> List<Text> { tab.texts(css(".walk b")) }
 
 pub fn reliances(tab: BrowserTab) -> List<Text> { tab.texts(css(".walk .relies")) }
 
+pub fn type_limit(tab: BrowserTab, typed: Str) {
+  tab.type("Most dogs on a walk", typed)
+  tab.press("enter")
+}
+
 // The toasts, and any problem in an open form.
 pub fn messages(tab: BrowserTab) -> List<Text> {
   tab.texts(css("[data-kind], dialog .danger")).map(text => "{text.replace("×", "").trim()}")

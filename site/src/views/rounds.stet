@@ -7,6 +7,7 @@ import ../rules/wording
 import ../state/focus
 import ../state/notebook
 import ../state/round
+import ./attendance { Attendance }
 import ./flags { Flags }
 import ./huddle { Huddle }
 
@@ -26,6 +27,7 @@ pub view RoundsPanel() {
     </ol>
     <KeptApart/>
   </section>
+  <Attendance day={round.day}/>
 }
 
 fn try_out(dogs: [DogId]) {
