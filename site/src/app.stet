@@ -71,6 +71,7 @@ live hint: Text = match focus.mode {
   :friendships if focus.center is not none =>
     "The inner ring has the dogs that this one has met. Choose any dog to center it."
   :introductions => "Choose any dog to plan its way into a pack."
+  :rounds => "Each dog that comes has the number of its walk. Choose any dog to center it."
   else => "Choose a dog to center it and see its companions."
 }
 

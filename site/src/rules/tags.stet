@@ -4,11 +4,13 @@ import ./book { Book }
 import ./dog { DogId }
 import ./harmony
 import ./routes { Route }
+import ./week { Day }
 import ./wording
 
 pub type Standing = neutral | member | flagged | welcome | faded | quarreling | planned
 
-// `walk` is the number of the introduction at which the centered dog meets this one.
+// `walk` is the number of the introduction at which the centered dog meets this one, or of its walk
+// in a round.
 pub data Tag { standing: Standing = :neutral, caption: Text = "", walk: Int? = none }
 
 // Which established packs each dog walks with.
@@ -130,4 +132,18 @@ pub fn for_route(book: Book, newcomer: DogId, route: Route) -> Map<DogId, Tag> {
   }
 
   all
+}
+
+// Which of a day's walks each dog is on. The others fade.
+pub fn for_round(book: Book, day: Day, walks: [List<DogId>]) -> Map<DogId, Tag> {
+  Map.of(book.dogs.keys(), id => (id, round_tag(book, day, walks, id)))
+}
+
+fn round_tag(book: Book, day: Day, walks: [List<DogId>], id: DogId) -> Tag {
+  if walks.find_where(walk => walk.has(id)) is some(i) {
+    return Tag { standing: :planned, caption: "Walk {i + 1}", walk: i + 1 }
+  }
+
+  caption = if book.week.away.has(id) { "Away" } else { "Not on {day.label}" }
+  Tag { standing: :faded, caption }
 }

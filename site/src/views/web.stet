@@ -8,6 +8,7 @@ import ../rules/routes { Route }
 import ../rules/tags { Tag }
 import ../state/focus
 import ../state/notebook
+import ../state/round
 import ../state/welcome
 import ./portrait { Portrait }
 import ./threads { Threads }
@@ -28,6 +29,8 @@ pub view Web() {
   live places = arrange(notebook.book, focus.center, welcome.route)
   live tags_by_dog = if focus.mode is :pack {
     tags.for_trial(notebook.book, focus.center)
+  } else if focus.mode is :rounds {
+    tags.for_round(notebook.book, round.day, round.current.walks)
   } else if welcome.route is some(route) and focus.center is some(newcomer) {
     tags.for_route(notebook.book, newcomer, route)
   } else if focus.center is some(id) {

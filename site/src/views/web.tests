@@ -1,5 +1,5 @@
 import test_tabs { BrowserTab, css, open_blank_tab, open_tab, wait }
-import ./reading { caption }
+import ./reading { caption, open_after, standing }
 
 with test_tabs
 
@@ -49,4 +49,19 @@ test "a finger can choose a dog while the web is zoomed in" {
   tab.tap("Follow Luna")
   expect tab.is_visible("Leave Luna home")
   expect tab.bounding_box(css(".threads")).x < 0.0
+}
+
+test "in Rounds, each of the day's dogs has its walk's number, and the others fade" {
+  tab = open_after(["Rounds"])
+  expect standing(tab, "faded") == ["Mora", "Pipa"] and caption(tab, "Mora") == "Not on Monday"
+  for step in ["Tango is away", "Pipa is away"] { tab.click(step) }
+  expect standing(tab, "faded") == ["Tango", "Mora", "Pipa"]
+  expect ["Tango", "Mora", "Pipa"].map(dog => caption(tab, dog))
+    == ["Away", "Not on Monday", "Away"]
+
+  // From Luna to Lobo, in the sample's order.
+  expect tab.texts(css(".knot .pin")).join("") == "1211333334444"
+  expect caption(tab, "Rocco") == "Walk 2"
+  tab.click("Sunday")
+  expect tab.count(css(".knot .pin")) == 0 and caption(tab, "Luna") == "Not on Sunday"
 }
