@@ -3,8 +3,5 @@
 
 li { border-top: 1px solid var(--border) }
 li label { display: flex; align-items: center; gap: 0.6rem; margin: 0; padding-block: 0.5rem }
-li button { color: var(--muted-foreground) }
-
-.away label { color: var(--muted-foreground) }
+li input { margin: 0 }
 .away :global(.portrait) { opacity: 0.4; filter: grayscale(0.8) }
-.away button, .away button:hover { background: var(--careful); color: var(--background) }

@@ -73,13 +73,15 @@ view DogRow(day: Day, id: DogId) {
       />
       <Nameplate id={id}/>
     </label>
-    <button
-      class="small ghost"
-      aria-label="{dog.name} is away"
-      aria-pressed={is_away}
-      on.click={set_away(id, not is_away)}
-    >
+    <label class="muted">
       "Away"
-    </button>
+      <input
+        type="checkbox"
+        role="switch"
+        aria-label="{dog.name} is away"
+        checked={is_away}
+        on.change={set_away(id, checked)}
+      />
+    </label>
   </li>
 }
