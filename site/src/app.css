@@ -25,19 +25,27 @@ h1 {
 
 h1 :global(svg) { color: var(--primary-text) }
 
-main { display: grid; grid-template: minmax(0, 1fr) / minmax(0, 1fr) clamp(23rem, 32vw, 28rem) }
-aside { display: flex; flex-direction: column; border-left: 1px solid var(--border) }
+main {
+  display: grid;
+  grid-template: "stage notice" auto "stage side" minmax(0, 1fr) / minmax(0, 1fr) clamp(23rem, 32vw, 28rem);
+}
+
+.stage { grid-area: stage }
+.notice { grid-area: notice }
+.notice > :global(*) { margin: 0.75rem 1.25rem }
+aside { display: flex; flex-direction: column; grid-area: side }
+.notice, aside { border-left: 1px solid var(--border) }
 
 .empty-book {
-  grid-column: 1 / -1;
+  grid-area: 1 / 1 / -1 / -1;
   place-self: center;
   width: min(100%, 44rem);
   margin-inline: auto;
   padding: 1.5rem;
 }
 
-.modes { flex: none; margin: 0; padding: 0.25rem 1.25rem 0 }
-.modes :global([role="tab"]) { flex: 1; justify-content: center }
+.modes { flex: none; gap: 0; margin: 0; padding: 0.25rem 1.25rem 0 }
+.modes :global([role="tab"]) { flex: auto; justify-content: center; padding-inline: 0.25rem }
 
 .panel {
   position: relative;
@@ -70,7 +78,9 @@ aside { display: flex; flex-direction: column; border-left: 1px solid var(--bord
 }
 
 @media (width < 56rem) {
-  .page, main { display: block; height: auto }
+  .page { display: block; height: auto }
+  main { display: flex; flex-direction: column }
+  .notice { border: 0 }
   .page > header { flex-wrap: wrap }
   .page > header, .stage > footer { padding-inline: 0.75rem }
   h1 { font-size: 1.15rem }
@@ -88,6 +98,9 @@ aside { display: flex; flex-direction: column; border-left: 1px solid var(--bord
 
   .stage > footer button { pointer-events: auto }
 
+  /* A round is read in the street, so its walks come before the web. */
+  .stage.last { order: 1 }
+
   /* The tabs stay in view, whether the web or the panel is on the screen. */
   aside { display: contents }
 
@@ -99,4 +112,6 @@ aside { display: flex; flex-direction: column; border-left: 1px solid var(--bord
     border-top: 1px solid var(--border);
     background: var(--background);
   }
+
+  .modes :global([role="tab"]) { font-size: 0.875rem }
 }

@@ -43,6 +43,7 @@ view Page() {
       if notebook.book.dogs.is_empty() {
         <EmptyBook/>
       } else {
+        <div class="notice"><UnreadableWarning/></div>
         <Stage/>
         <Sidebar/>
       }
@@ -76,7 +77,7 @@ live hint: Text = match focus.mode {
 }
 
 view Stage() {
-  <section class="stage" aria-label="Web">
+  <section class="stage" class.last={focus.mode is :rounds} aria-label="Web">
     <p class="hint">{@hint}</p>
     <div class="frame"><Web/></div>
     <footer>
@@ -101,7 +102,6 @@ view Sidebar() {
       view label(mode) { {mode.label} }
     </tabs.Tabs>
     <tabs.Panel id="mode" class="panel" key={focus.mode}>
-      <UnreadableWarning/>
       match focus.mode {
         :pack => <TrialPanel/>
         :friendships => <FriendshipsPanel/>

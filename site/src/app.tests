@@ -1,25 +1,66 @@
 import json
-import test_tabs { css, open_blank_tab, open_tab, wait }
+import test_tabs { BrowserTab, css, open_blank_tab, open_tab, wait }
 import ./rules/book { Book }
 import ./rules/dog { Dog }
 import ./rules/harmony
 
 with test_tabs
 
-test "every tab fits a phone, and no button covers a dog" {
+fn open_phone() -> BrowserTab {
   tab = open_blank_tab()
   tab.add_touch_screen()
   tab.resize(360, 740)
   tab.set_reduced_motion(true)
   tab.visit("/")
+  tab
+}
+
+test "every tab fits a phone, and no button covers a dog" {
+  tab = open_phone()
   for mode in Mode.all {
     tab.tap(mode.label)
     expect not tab.overflows_horizontally(css("html"))
+    expect not tab.overflows_horizontally(css("[role=tablist]"))
     for button in ["Zoom in", "Show all", "Whole web"] {
       box = tab.bounding_box(button)
       expect not tab.bounding_boxes(css(".knot")).any(knot => knot.overlaps(box))
     }
   }
+}
+
+fn is_above(tab: BrowserTab, upper: Str, lower: Str) -> Bool {
+  box = tab.bounding_box(css(upper))
+  box.y + box.height <= tab.bounding_box(css(lower)).y
+}
+
+test "on a phone, Rounds opens at its walks, which come before the ticks and the web" {
+  tab = open_phone()
+  tab.tap("Try Parque Lezama")
+  expect is_above(tab, ".stage", ".trial") and tab.bounding_box(css("h1")).y < 0.0
+  tab.tap("Rounds")
+  expect is_above(tab, ".round", ".attendance") and is_above(tab, ".round", ".stage")
+  expect tab.bounding_boxes(css(".walk")).all(walk => 0.0 < walk.y and walk.y + walk.height < 740.0)
+}
+
+test "on a phone, the warning about an unreadable book comes before the web in every tab" {
+  tab = open_phone()
+  tab.store(:unsent, "book", "scribbles")
+  tab.reload()
+  for mode in Mode.all {
+    tab.tap(mode.label)
+    expect is_above(tab, ".alert", ".stage")
+  }
+}
+
+test "a scrolled list of ticks stays put while the round above it changes" {
+  tab = open_tab("/")
+  tab.resize(each(360, 1280), 900)
+  tab.click("Rounds")
+  tab.scroll_by(css(".round"), 0.0, 300.0)
+  wait(1s)
+  before = tab.bounding_box("Borges comes").y
+  for name in ["Borges", "Canela", "Chispa", "Alfajor"] { tab.click("{name} comes") }
+  expect (tab.bounding_box("Borges comes").y - before).abs() < 1.0
 }
 
 test "random clicking and typing never breaks the page" {

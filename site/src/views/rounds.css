@@ -1,6 +1,9 @@
-.days { display: flex; width: 100% }
+.days { display: flex; width: 100%; margin-bottom: -0.5rem }
 .days button { flex: 1; min-width: 0; padding-inline: 0 }
 
 .walk { --gap: 0.2rem; padding-top: 0.7rem; border-top: 1px solid var(--border) }
 .relies { gap: 0.4rem; padding-left: 2.35rem; color: var(--careful); font-size: 0.875rem }
 .apart { margin-top: 0.5rem }
+
+/* As the round grows, a scrolled page keeps the tick that was pressed in its place. */
+.round { overflow-anchor: none }

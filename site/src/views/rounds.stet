@@ -12,14 +12,17 @@ import ./flags { Flags }
 import ./huddle { Huddle }
 
 pub view RoundsPanel() {
+  // On a phone the other panels are below the web, but the walks are at the top.
+  task show_the_walks { Window.scroll("html", 0, 0) }
+
+  <div class="days segmented" role="group" aria-label="Day">
+    for day in Day.all {
+      <button aria-label={day.label} aria-pressed={round.day == day} on.click={round.choose(day)}>
+        {day.label[..3]}
+      </button>
+    }
+  </div>
   <section class="round stack">
-    <div class="days segmented" role="group" aria-label="Day">
-      for day in Day.all {
-        <button aria-label={day.label} aria-pressed={round.day == day} on.click={round.choose(day)}>
-          {day.label[..3]}
-        </button>
-      }
-    </div>
     <h2>"{round.day.label}'s round"</h2>
     <p class="muted" role="status">{wording.round_summary(round.current, round.day)}</p>
     <ol class="stack bare" aria-label="Walks">
