@@ -78,3 +78,15 @@ fn all_splits(dogs: [DogId]) -> List<List<List<DogId>>> {
 
   splits
 }
+
+// Packs of these sizes, whose members are friends. All the others are strangers.
+pub fn book_of_packs(sizes: [Int]) -> Book {
+  var book = Book()
+  for number, size in sizes {
+    pack = List.filled_by(size, i => book.add_dog(Dog { name: "Dog {number}-{i}" }))
+    for pair in pairs_of(pack) { book.record(pair, :friends) }
+    book.establish("Pack {number}", pack)
+  }
+
+  book
+}

@@ -1,10 +1,14 @@
 // A test's clock starts on a Monday, at nine in the morning by UTC.
 import json
-import test_tabs { css, open_blank_tab, open_tab, wait }
+import test_tabs { BrowserTab, css, open_blank_tab, open_tab, wait }
 import ../rules/bonds { Pair }
+import ../rules/book { Book }
+import ../rules/examples { pairs_of }
+import ../rules/round_model { book_of_packs }
 import ../rules/sample { sample_book }
 import ./reading {
   flags_in, messages, open_after, reliances, round_walks, saved_book, summary, trial_pack,
+  type_limit,
 }
 
 with test_tabs
@@ -85,4 +89,34 @@ test "a walk isn't tried if it has a quarrel that this tab hasn't heard of" {
   tab.click("Try walk 1")
   expect messages(tab) == ["Those dogs can't walk together."] and saved_book(tab) == theirs
   expect summary(tab) == "14 dogs in 4 walks."
+}
+
+fn open_rounds_of(book: Book) -> BrowserTab {
+  tab = open_tab("/")
+  tab.store(:unsent, "book", json.encode(book))
+  tab.click("Rounds")
+  tab
+}
+
+test "sixty dogs in six packs take twelve walks, or at a limit of ten, the six packs" {
+  set_time_limit(2m)
+  book = book_of_packs([10; 6])
+  tab = open_rounds_of(book)
+  for name, _ in book.packs { tab.click("Tick all of {name}") }
+  expect summary(tab) == "60 dogs in 12 walks."
+  type_limit(tab, "10")
+  expect round_walks(tab) == book.packs.values().map(pack => wording.names(book, pack.keys()))
+}
+
+// Sixty dogs take longest when as many as possible are weighed together. `stet profile` times this.
+test "sixty friends in the largest packs are told when there may be a shorter round" {
+  set_time_limit(2m)
+  var book = book_of_packs([16, 16, 16, 12])
+  dogs = book.dogs.keys()
+  for pair in pairs_of(dogs) { book.record(pair, :friends) }
+  book.set_ticks(:monday, dogs, true)
+  tab = open_rounds_of(book)
+  expect summary(tab) == "60 dogs in 8 walks."
+  type_limit(tab, "20")
+  expect summary(tab) == "60 dogs in 4 walks. There may be a shorter round."
 }
