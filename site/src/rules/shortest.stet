@@ -65,10 +65,13 @@ fn walk_costs(book: Book, dogs: [DogId]) -> List<i32> {
   })
 }
 
-// For each group, the walk that its first dog is on when the group is split at the least cost.
+// For each group that could be left, the walk that its first dog is on in its cheapest split.
 fn best_first_walks(costs: [i32]) -> List<i32> {
   var least = List.filled(costs.size, i32(0)), first_walks = List.filled(costs.size, i32(0))
   for group in 1..i32(costs.size) {
+    // The very first dog goes on the first walk, so no smaller group that has it is ever left.
+    if group & 1 == 1 and group != costs.size - 1 { continue }
+
     others = group & (group - 1)
     var left = others, best: i32 = forbidden
 
