@@ -56,7 +56,10 @@ pub fn is_round_of(book: Book, dogs: [DogId], walks: [List<DogId>]) -> Bool {
 pub fn score(book: Book, walks: [List<DogId>]) -> (Int, Int) {
   packs = book.packs.values()
   pairs = walks.flat_map(walk => pairs_of(walk))
-  (walks.size, -pairs.count(pair => packs.any(pack => pack.has(pair.first) and pack.has(pair.second))))
+  (
+    walks.size,
+    -pairs.count(pair => packs.any(pack => pack.has(pair.first) and pack.has(pair.second))),
+  )
 }
 
 pub fn best_score(book: Book, dogs: [DogId]) -> (Int, Int) {

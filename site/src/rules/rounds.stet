@@ -18,6 +18,7 @@ pub fn round_on(book: Book, day: Day, most_weighed: Int = shortest.most_dogs) ->
     result.walks.count(walk => walk.has(id)) == if comes { 1 } else { 0 }
   }
 
+  claim result.walks.sum(walk => walk.size) == book.coming_on(day).size
   claim every walk in result.walks { not walk.is_empty() and is_fit(book, walk) }
   claim are_all_apart(book, result.walks)
 
@@ -125,6 +126,7 @@ fn split_large(book: Book, circle: [DogId], most_weighed: Int) -> Walks {
 
 // Joins walks two at a time, for as long as any two can be.
 fn joined(book: Book, walks: [List<DogId>]) -> Walks {
+  claim terminates
   claim are_all_apart(book, result)
 
   var kept = Walks()

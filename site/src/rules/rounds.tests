@@ -1,5 +1,6 @@
 import json
-import ./round_model { best_score, drawn_day, is_fine, is_round_of, score }
+import ./examples { pairs_of }
+import ./round_model { best_score, book_of_packs, drawn_day, is_fine, is_round_of, score }
 import ./week { Week }
 
 test "a small round is as good as the best of all that a plain model lists, and is sure of it" {
@@ -49,6 +50,20 @@ test "a large round has no two walks to join, and is no longer than its packs at
     alone = dogs.count(id => not packs.any(pack => pack.has(id)))
     expect walks.size <= alone + packs.sum(pack => shortest.split(book, pack).size)
   }
+}
+
+test "in a large circle, a pack that can only walk whole is kept whole" {
+  var book = book_of_packs([3; 8])
+  trios = book.packs.values().map(pack => pack.keys())
+  for trio in trios {
+    for i, calmer in trio {
+      book.record(Pair(trio[(i + 1) % 3], trio[(i + 2) % 3]), :calmed_by(calmer))
+    }
+  }
+
+  for pair in pairs_of(trios.map(trio => trio[0])) { book.record(pair, :friends) }
+  book.set_ticks(:monday, book.dogs.keys(), true)
+  expect round_on(book, :monday).walks == trios
 }
 
 // An equal book, with its dogs, bonds, packs and ticks each listed backward.

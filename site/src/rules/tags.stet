@@ -136,10 +136,23 @@ pub fn for_route(book: Book, newcomer: DogId, route: Route) -> Map<DogId, Tag> {
 
 // Which of a day's walks each dog is on. The others fade.
 pub fn for_round(book: Book, day: Day, walks: [List<DogId>]) -> Map<DogId, Tag> {
+  claim every id, _ in book.dogs { result.has(id) }
+  claim every id, tag in result { tells_walk(tag, walks, id) }
+
   Map.of(book.dogs.keys(), id => (id, round_tag(book, day, walks, id)))
 }
 
+spec fn tells_walk(tag: Tag, walks: [List<DogId>], id: DogId) -> Bool {
+  if tag.walk is some(number) {
+    tag.standing is :planned and 1 <= number <= walks.size and walks[number - 1].has(id)
+  } else {
+    tag.standing is :faded and every walk in walks { not walk.has(id) }
+  }
+}
+
 fn round_tag(book: Book, day: Day, walks: [List<DogId>], id: DogId) -> Tag {
+  claim tells_walk(result, walks, id)
+
   if walks.find_where(walk => walk.has(id)) is some(i) {
     return Tag { standing: :planned, caption: "Walk {i + 1}", walk: i + 1 }
   }

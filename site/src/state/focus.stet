@@ -8,7 +8,7 @@ pub table Mode  | label: Str {
   pack          | "Build a pack"
   friendships   | "Friendships"
   introductions | "Introductions"
-  rounds | "Rounds"
+  rounds        | "Rounds"
 }
 
 pub var mode = Mode.pack

@@ -11,10 +11,16 @@ var last_opened: time.Date? = none
 pub live coming = notebook.book.coming_on(@day)
 pub live current = rounds.round_on(notebook.book, @day)
 
-pub fn choose(wanted: Day) { @day = wanted }
+pub fn choose(wanted: Day) {
+  claim never uses Storage
+
+  @day = wanted
+}
 
 // A day that she chose lasts through a visit to another tab, but not into tomorrow.
 pub fn open() {
+  claim never uses Storage
+
   today = locale.local_date(Clock.now()) else panic("the clock has a date")
   if today != @last_opened { @day = Day.all[today.weekday() - 1] }
   @last_opened = today
