@@ -2,6 +2,7 @@
 // trial.
 import json { Json }
 import unicode { name_key }
+import ./arrangement { Arrangement }
 import ./bonds { Bond, Bonds, Pair }
 import ./dog { Dog, DogId, Name }
 import ./harmony { Flag, are_at_ease, has_no_quarrel, is_harmonious }
@@ -41,6 +42,7 @@ pub type Book {
   claim every id in @trial { @dogs.has(id) }
   claim every tick in @week.ticks { @dogs.has(tick.dog) }
   claim every id in @week.away { @dogs.has(id) }
+  claim every _, mine in @week.arranged { knows_walks(@dogs, mine) }
   claim every id, _ in @dogs { Int(id) < @next_id }
 
   // A name picks out one dog, or one pack. Removals can leave a pack with one dog, but not with
@@ -88,6 +90,7 @@ pub Book is StandIn {
       and trial.all(id => dogs.has(id))
       and week.ticks.all(tick => dogs.has(tick.dog))
       and week.away.all(id => dogs.has(id))
+      and week.arranged.all((_, mine) => knows_walks(dogs, mine))
       and dogs.all((id, _) => Int(id) < next_id)
       and are_all_different(dogs.values().map(dog => dog.name))
       and are_all_different(packs.keys())
@@ -106,6 +109,10 @@ pub proof fn no_book_is_mended_on_its_way_in(pages: Pages) {
 fn knows_all(dogs: Map<DogId, Dog>, pair: Pair, bond: Bond) -> Bool {
   if bond is :calmed_by(calmer) and not dogs.has(calmer) { return false }
   dogs.has(pair.first) and dogs.has(pair.second)
+}
+
+fn knows_walks(dogs: Map<DogId, Dog>, mine: Arrangement) -> Bool {
+  mine.walks.all(walk => walk.all(id => dogs.has(id)))
 }
 
 pub fn Book.new() -> Book {
@@ -295,6 +302,11 @@ pub fn Book.remove_dog(edit self, id: DogId) {
   }
 
   claim is_left_from(@week.away, (old @week).away, id) and @week.limit == (old @week).limit
+
+  // It leaves the walks that were arranged, and the other dogs keep theirs.
+  claim every day: Day {
+    @week.arranged.get(day) == (old @week).arranged.get(day).map(mine => mine.without(id))
+  }
 
   dog = @dogs.get(id) else return
   @bonds.forget(id, dog.name)
@@ -648,4 +660,26 @@ pub fn Book.set_limit(edit self, limit: Limit) {
   claim identical(self, Book { ..old self, week: Week { ..old @week, limit } })
 
   @week.limit = limit
+}
+
+pub spec fn Book.differs_only_in_walks(self, before: Book, day: Day) -> Bool {
+  identical(self, Book { ..before, week: Week { ..before.week, arranged: @week.arranged } })
+    and every other: Day {
+      other == day or identical(@week.arranged.get(other), before.week.arranged.get(other))
+    }
+}
+
+pub fn Book.keep_walks(edit self, day: Day, mine: Arrangement) {
+  claim succeeds == every id: DogId { @dogs.has(id) or not mine.has(id) }
+  claim if fails { identical(self, old self) } else { identical(@week.arranged.get(day), mine) }
+  claim @differs_only_in_walks(old self, day)
+
+  if not knows_walks(@dogs, mine) { fail Refusal.unknown_dog }
+  @week.arranged[day] = mine
+}
+
+pub fn Book.forget_walks(edit self, day: Day) {
+  claim not @week.arranged.has(day) and @differs_only_in_walks(old self, day)
+
+  @week.arranged.swap_remove(day)
 }

@@ -202,11 +202,46 @@ test "a change to the week isn't made to a book that the walker hasn't seen" {
   var theirs = trio()
   _ = theirs.add_dog(Dog { name: "Dot" })
   var changed = copy theirs
-  match each(0..3) {
+  match each(0..4) {
     0 => changed.set_ticks(:monday, [ada], true)
     1 => changed.set_away(ada, true)
+    2 => changed.keep_walks(:monday, Arrangement([[ada]]))
     else => changed.set_limit(2)
   }
 
   expect theirs.accept(changed, trio()) fails :book_changed
+}
+
+fn trio_with_walks() -> Book {
+  var book = trio_with_days()
+  book.keep_walks(:monday, Arrangement([[bo], [ada, cleo]]))
+  book.keep_walks(:friday, Arrangement([[bo, cleo]]))
+  book
+}
+
+test "a removed dog leaves each day's walks for good, and a walk goes with its last dog" {
+  var book = trio_with_walks()
+  book.remove_dog(bo)
+  expect book.week.arranged[:monday] == Arrangement([[ada, cleo]])
+  expect book.week.arranged[:friday] == Arrangement([[cleo]])
+  expect book.keep_walks(:monday, Arrangement([[bo]])) fails :unknown_dog
+}
+
+test "a book isn't read if its walks have a missing dog, or a dog twice in a day" {
+  saved = json.encode(trio_with_walks())
+  expect json.try_decode<Book>(saved) == trio_with_walks()
+  unsound = each(`[[2],[1,9]]`, `[[2],[1,2]]`, `[[2,2],[1,3]]`, `[[2],[1,3],[2]]`)
+  expect json.try_decode<Book>(saved.replace(`[[2],[1,3]]`, unsound)) is none
+}
+
+test "a book that was saved before walks could be arranged opens with its days, and no walks" {
+  saved = `{"dogs":[[1,{"name":"Ada","breed":"mixed","coat":"golden","note":""}]],`
+    + `"bonds":{"recorded":[]},"packs":{},"trial":[],`
+    + `"week":{"ticks":[{"day":"friday","dog":1}],"away":[1],"limit":3},"next_id":2,"edition":0}`
+
+  var book = Book()
+  book.set_ticks(:friday, [book.add_dog(Dog { name: "Ada" })], true)
+  book.set_away(ada, true)
+  book.set_limit(3)
+  expect json.try_decode<Book>(saved) == book and book.week.arranged.is_empty()
 }

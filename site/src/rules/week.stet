@@ -1,5 +1,6 @@
-// Which dogs come on which days, and how many the walker can hold.
+// Which dogs come on which days, how many the walker can hold, and the walks that she has arranged.
 import json { Json }
+import ./arrangement { Arrangement }
 import ./dog { DogId }
 
 pub table Day | label: Str {
@@ -17,7 +18,13 @@ pub type Limit = Int where 1 <= it <= 20
 
 pub data Tick { day: Day, dog: DogId }
 
-pub data Week { ticks: Set<Tick> = Set(), away: Set<DogId> = Set(), limit: Limit = 8 }
+pub data Week {
+  ticks: Set<Tick> = Set(),
+  away: Set<DogId> = Set(),
+  limit: Limit = 8,
+  arranged: Map<Day, Arrangement> = Map(),
+}
+
 pub Week is Json
 
 pub fn Week.is_ticked(self, day: Day, dog: DogId) -> Bool { @ticks.has(Tick { day, dog }) }
@@ -29,4 +36,5 @@ pub fn Week.comes(self, day: Day, dog: DogId) -> Bool {
 pub fn Week.forget(edit self, id: DogId) {
   @ticks.retain(tick => tick.dog != id)
   @away.retain(dog => dog != id)
+  @arranged = Map.of(@arranged.keys(), day => (day, @arranged[day].without(id)))
 }
