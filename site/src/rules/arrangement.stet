@@ -36,3 +36,18 @@ pub fn Arrangement.without(self, gone: DogId) -> Arrangement {
   prove every id: DogId { kept.count(walk => walk.has(id)) == walks.count(walk => walk.has(id)) }
   Arrangement { walks: kept }
 }
+
+// Each of these dogs that has no place yet gets a walk of its own, after the others.
+pub fn Arrangement.including(self, dogs: Set<DogId>) -> Arrangement {
+  claim every a: DogId {
+    every b: DogId { result.joins(a, b) == (@joins(a, b) or (a == b and dogs.has(a))) }
+  }
+
+  newcomers = dogs.keys().filter(id => not @has(id))
+  Arrangement { walks: @walks + newcomers.map(id => Set.of([id])) }
+}
+
+// The walks that are left when only these dogs come.
+pub fn Arrangement.among(self, dogs: [DogId]) -> List<List<DogId>> {
+  @walks.map(walk => dogs.filter(id => walk.has(id))).filter(walk => not walk.is_empty())
+}

@@ -8,7 +8,15 @@ import ./week { Day, Tick }
 
 pub type Walks = List<List<DogId>>
 
-pub data Round { walks: Walks, is_surely_shortest: Bool }
+// Why some dogs can't be one walk.
+pub type Fault = crowded(dogs: List<DogId>) | uneasy(Flag)
+
+pub type Source =
+  | page
+  | walker
+  | set_aside(List<Fault>)  // The page's round stands in for the walker's, which has these faults.
+
+pub data Round { walks: Walks, is_surely_shortest: Bool, source: Source = :page }
 
 // `most_weighed` is how many dogs are split at their best in one go. Only tests lower it.
 pub fn round_on(book: Book, day: Day, most_weighed: Int = shortest.most_dogs) -> Round {
@@ -48,7 +56,7 @@ pub fn round_on(book: Book, day: Day, most_weighed: Int = shortest.most_dogs) ->
   Round { walks, is_surely_shortest: walks.size == fewest }
 }
 
-spec fn is_fit(book: Book, walk: [DogId]) -> Bool {
+pub spec fn is_fit(book: Book, walk: [DogId]) -> Bool {
   walk.size <= book.week.limit and is_harmonious(book.bonds, walk)
 }
 

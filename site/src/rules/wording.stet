@@ -3,7 +3,7 @@ import ./bonds { Bond, Pair }
 import ./book { Book, Refusal }
 import ./dog { DogId }
 import ./harmony { Flag }
-import ./rounds { Round }
+import ./rounds { Fault, Round }
 import ./routes { Destination }
 import ./week { Day }
 
@@ -68,7 +68,16 @@ pub fn round_summary(round: Round, day: Day) -> Text {
   if round.walks.is_empty() { return "Nobody comes on {day.label}." }
   dogs = round.walks.sum(walk => walk.size).with_noun("dog", "dogs")
   count = "{dogs} in {round.walks.size.with_noun("walk", "walks")}."
+  if round.source is :walker { return "{count} Arranged by you." }
   if round.is_surely_shortest { count } else { "{count} There may be a shorter round." }
+}
+
+pub fn why_set_aside(book: Book, fault: Fault) -> Text {
+  match fault {
+    :crowded(dogs) =>
+      "The walk with {names(book, dogs)} has {dogs.size} dogs, and the limit is {book.week.limit}."
+    :uneasy(flag) => sentence(book, flag)
+  }
 }
 
 pub fn reliance(book: Book, pair: Pair, calmer: DogId) -> Text {

@@ -37,6 +37,8 @@ pub fn summary(tab: BrowserTab) -> Text { tab.texts(css(".round [role=status]"))
 
 pub fn round_walks(tab: BrowserTab) -> List<Text> { tab.texts(css(".walk b")) }
 
+pub fn set_aside(tab: BrowserTab) -> List<Text> { tab.texts(css(".set-aside p")) }
+
 pub fn reliances(tab: BrowserTab) -> List<Text> { tab.texts(css(".walk .relies")) }
 
 pub fn type_limit(tab: BrowserTab, typed: Str) {

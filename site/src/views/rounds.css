@@ -3,6 +3,8 @@
 
 .walk { --gap: 0.2rem; padding-top: 0.7rem; border-top: 1px solid var(--border) }
 .relies { gap: 0.4rem; padding-left: 2.35rem; color: var(--careful); font-size: 0.875rem }
+.set-aside p { margin: 0; overflow-wrap: anywhere }
+.again { align-self: start }
 .apart { margin-top: 0.5rem }
 
 /* As the round grows, a scrolled page keeps the tick that was pressed in its place. */

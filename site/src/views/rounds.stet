@@ -22,9 +22,10 @@ pub view RoundsPanel() {
       </button>
     }
   </div>
-  <section class="round stack">
+  <section class="round stack" tabindex="-1">
     <h2>"{round.day.label}'s round"</h2>
     <p class="muted" role="status">{wording.round_summary(round.current, round.day)}</p>
+    <OwnWalks day={round.day}/>
     <ol class="stack bare" aria-label="Walks">
       for i, dogs in round.current.walks key dogs { <Walk number={i + 1} dogs={dogs}/> }
     </ol>
@@ -32,6 +33,24 @@ pub view RoundsPanel() {
   </section>
   <Attendance day={round.day}/>
 }
+
+// Says why the walker's own walks aren't shown, if they aren't, and offers to forget them.
+view OwnWalks(day: Day) {
+  if round.current.source is :page { return }
+  if round.current.source is :set_aside(faults) {
+    <div class="set-aside alert warning" role="alert">
+      <div>
+        <p><b>"Your walks for {day.label} are set aside."</b></p>
+        for i, fault in faults key i { <p>{wording.why_set_aside(notebook.book, fault)}</p> }
+      </div>
+    </div>
+  }
+  <button class="again small" on.click={work_out_again(day)}>
+    <Icon name={icons.rotate_ccw}/>"Work it out again"
+  </button>
+}
+
+fn work_out_again(day: Day) { notebook.attempt(book => book.forget_walks(day)) }
 
 fn try_out(dogs: [DogId]) {
   if notebook.attempt(book => book.try_walk(dogs)) {

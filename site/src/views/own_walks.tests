@@ -1,0 +1,118 @@
+// The walks that the walker has arranged, as the book changes round them.
+import json
+import test_tabs { BrowserTab, css, open_tab }
+import ../rules/arrangement { Arrangement }
+import ../rules/sample { sample_book }
+import ./reading {
+  flags_in, load_sample, open_after, round_walks, saved_book, set_aside, summary, type_limit,
+}
+
+with test_tabs
+
+const palermo = "Tango, Luna, Rocco, Milanesa and Frida"
+const centenario = "Negra, Fernet, Alfajor, Pampa and Chispa"
+const lezama = "Borges, Canela, Truco and Lobo"
+
+const my_four: List<Text> = [
+  "Tango, Luna, Rocco and Milanesa",
+  centenario,
+  "Truco and Lobo",
+  "Frida, Borges and Canela",
+]
+
+fn open_arranged() -> BrowserTab {
+  var book = sample_book()
+  walks = my_four.map(walk => book.dogs.keys().filter(id => walk.contains(book.name_of(id))))
+  book.keep_walks(:monday, Arrangement(walks))
+  tab = open_tab("/")
+  tab.store(:unsent, "book", json.encode(book))
+  tab.click("Rounds")
+  tab
+}
+
+fn click_all(tab: BrowserTab, steps: [Str]) {
+  for step in steps { tab.click(step) }
+}
+
+test "my walks last through a reload, another tab and a backup, until they're worked out again" {
+  tab = open_arranged()
+  tab.reload()
+  tab.click("Rounds")
+  expect round_walks(tab) == my_four and round_walks(open_after(["Rounds"])) == my_four
+
+  click_all(tab, ["Your book", "Download a backup"])
+  load_sample(tab)
+  expect summary(tab) == "14 dogs in 3 walks." and not tab.is_visible("Work it out again")
+  tab.click("Your book")
+  tab.add_file("backup.json", "application/json", tab.downloads()[0].body)
+  tab.type(css("input[type=file]"), "backup.json")
+  tab.click("Replace")
+  expect round_walks(tab) == my_four
+
+  tab.click("Work it out again")
+  expect summary(tab) == "14 dogs in 3 walks." and round_walks(tab) == [palermo, centenario, lezama]
+  tab.click("Undo")
+  expect summary(tab) == "14 dogs in 4 walks. Arranged by you." and round_walks(tab) == my_four
+}
+
+test "an away dog drops out until it's back, a new one walks alone, and a removed one is gone" {
+  tab = open_arranged()
+  tab.click("Borges is away")
+  expect summary(tab) == "13 dogs in 4 walks. Arranged by you."
+  expect round_walks(tab) == my_four[..3] + ["Frida and Canela"]
+  tab.click("Borges is away")
+  expect round_walks(tab) == my_four
+
+  tab.click("Mora comes")
+  expect summary(tab) == "15 dogs in 5 walks. Arranged by you."
+  expect round_walks(tab) == my_four + ["Mora"]
+
+  click_all(tab, ["Friendships", "Center Truco", "Remove Truco", "Remove", "Rounds"])
+  expect round_walks(tab) == [my_four[0], centenario, "Lobo", my_four[3], "Mora"]
+}
+
+test "my walks are set aside while one is over the limit, and can be forgotten meanwhile" {
+  tab = open_arranged()
+  type_limit(tab, "4")
+  expect summary(tab) == "14 dogs in 4 walks." and round_walks(tab).has(lezama)
+  expect set_aside(tab) == [
+    "Your walks for Monday are set aside.",
+    "The walk with {centenario} has 5 dogs, and the limit is 4.",
+  ]
+  type_limit(tab, "5")
+  expect round_walks(tab) == my_four and set_aside(tab) == []
+
+  type_limit(tab, "4")
+  tab.click("Work it out again")
+  expect set_aside(tab) == []
+  type_limit(tab, "5")
+  expect summary(tab) == "14 dogs in 3 walks." and round_walks(tab) == [palermo, centenario, lezama]
+}
+
+test "my walks are set aside while a calm dog is away, or two dogs on one of them quarrel" {
+  tab = open_arranged()
+  tab.click("Negra is away")
+  missed = "Fernet and Chispa behave only when Negra comes too."
+  expect set_aside(tab)[1..] == [missed] and flags_in(tab, ".apart").has(missed)
+  click_all(tab, ["Friendships", "Center Frida", "Quarrels with Borges", "Rounds"])
+  expect set_aside(tab)[1..] == [missed, "Frida and Borges quarrel."]
+  expect not round_walks(tab).any(walk => walk.contains("Frida") and walk.contains("Borges"))
+  click_all(tab, ["Undo", "Undo"])
+  expect round_walks(tab) == my_four
+}
+
+test "a walk that nobody comes to loses its number, and is back in its place with its dogs" {
+  tab = open_arranged()
+  click_all(tab, ["Truco comes", "Lobo comes"])
+  expect round_walks(tab) == [my_four[0], centenario, my_four[3]]
+  expect tab.texts(css("[data-dog=Frida] .pin")) == ["3"]
+  tab.click("Lobo comes")
+  expect round_walks(tab) == [my_four[0], centenario, "Lobo", my_four[3]]
+}
+
+test "looking at my walks saves nothing, even with a new dog or while they're set aside" {
+  tab = open_arranged()
+  arranged = saved_book(tab).week.arranged
+  click_all(tab, ["Mora comes", "Tango is away", "Tuesday", "Monday"])
+  expect saved_book(tab).week.arranged == arranged and set_aside(tab) != []
+}
