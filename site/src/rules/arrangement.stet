@@ -51,3 +51,21 @@ pub fn Arrangement.including(self, dogs: Set<DogId>) -> Arrangement {
 pub fn Arrangement.among(self, dogs: [DogId]) -> List<List<DogId>> {
   @walks.map(walk => dogs.filter(id => walk.has(id))).filter(walk => not walk.is_empty())
 }
+
+// Puts a dog on another's walk, or with none, on a new one that goes last.
+pub fn Arrangement.moved(self, dog: DogId, beside: DogId?) -> Arrangement {
+  require if beside is some(other) { other != dog and @has(other) } else { true }
+  claim every a: DogId {
+    every b: DogId { a == dog or b == dog or result.joins(a, b) == @joins(a, b) }
+  }
+
+  claim every id: DogId {
+    result.joins(dog, id) == (id == dog or (beside is some(other) and @joins(other, id)))
+  }
+
+  rest = @without(dog)
+  other = beside else return rest.including(Set.of([dog]))
+  Arrangement {
+    walks: rest.walks.map(walk => if walk.has(other) { walk.union(Set.of([dog])) } else { walk }),
+  }
+}

@@ -21,6 +21,8 @@ pub type Refusal =
   | book_changed
   | dog_changed
   | no_ids_left
+  | walk_full
+  | no_such_move
 
 // A pack is at ease when it's saved, but a later quarrel or removal can leave it flagged.
 pub type Book {

@@ -94,4 +94,6 @@ pub table refusal(why: Refusal) -> Str {
   :book_changed  => "Another tab has changed your book. Take a look, and then try again."
   :dog_changed   => "Another tab has changed the same detail. Cancel to see what it says now."
   :no_ids_left   => "This book can't take any more dogs."
+  :walk_full     => "That walk is full."
+  :no_such_move  => "The round has changed. Take a look, and then try again."
 }
