@@ -42,6 +42,17 @@ test "on a phone, Rounds opens at its walks, which come before the ticks and the
   expect tab.bounding_boxes(css(".walk")).all(walk => 0.0 < walk.y and walk.y + walk.height < 740.0)
 }
 
+test "on a phone, a dog is moved by two taps, from a list that fits the screen" {
+  tab = open_phone()
+  for step in ["Rounds", "Move Frida", "A walk of its own", "Move Canela"] { tab.tap(step) }
+  list = tab.bounding_box(css("[role=menu]"))
+  expect 0.0 <= list.x and list.x + list.width <= 360.0
+  expect 0.0 <= list.y and list.y + list.height <= 740.0
+  tab.tap("Walk 4")
+  expect tab.texts(css(".walk:last-child b")) == ["Frida", "Canela"]
+  expect not tab.overflows_horizontally(css("html"))
+}
+
 test "on a phone, the warning about an unreadable book comes before the web in every tab" {
   tab = open_phone()
   tab.store(:unsent, "book", "scribbles")

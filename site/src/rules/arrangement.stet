@@ -27,20 +27,31 @@ pub spec fn Arrangement.joins(self, a: DogId, b: DogId) -> Bool {
 // A walk goes with its last dog.
 pub fn Arrangement.without(self, gone: DogId) -> Arrangement {
   claim every a: DogId {
-    every b: DogId { result.joins(a, b) == (@joins(a, b) and a != gone and b != gone) }
+    every b: DogId {
+      result.joins(a, b) == (@joins(a, b) and a != gone and b != gone)
+    }
   }
 
   walks = @walks.map(walk => walk.filter(id => id != gone))
   kept = walks.filter(walk => not walk.is_empty())
-  prove every id: DogId { walks.count(walk => walk.has(id)) == if id == gone { 0 } else { @walks.count(walk => walk.has(id)) } }
-  prove every id: DogId { kept.count(walk => walk.has(id)) == walks.count(walk => walk.has(id)) }
+  prove every id: DogId {
+    walks.count(walk => walk.has(id))
+      == if id == gone { 0 } else { @walks.count(walk => walk.has(id)) }
+  }
+
+  prove every id: DogId {
+    kept.count(walk => walk.has(id)) == walks.count(walk => walk.has(id))
+  }
+
   Arrangement { walks: kept }
 }
 
 // Each of these dogs that has no place yet gets a walk of its own, after the others.
 pub fn Arrangement.including(self, dogs: Set<DogId>) -> Arrangement {
   claim every a: DogId {
-    every b: DogId { result.joins(a, b) == (@joins(a, b) or (a == b and dogs.has(a))) }
+    every b: DogId {
+      result.joins(a, b) == (@joins(a, b) or (a == b and dogs.has(a)))
+    }
   }
 
   newcomers = dogs.keys().filter(id => not @has(id))

@@ -80,6 +80,13 @@ pub fn why_set_aside(book: Book, fault: Fault) -> Text {
   }
 }
 
+pub fn why_not_moved(book: Book, fault: Fault) -> Text {
+  match fault {
+    :crowded(_) => "That walk is full, at the limit of {book.week.limit}."
+    :uneasy(flag) => sentence(book, flag)
+  }
+}
+
 pub fn reliance(book: Book, pair: Pair, calmer: DogId) -> Text {
   "{names(book, [pair.first, pair.second])} rely on {book.name_of(calmer)}."
 }

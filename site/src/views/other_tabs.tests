@@ -67,6 +67,8 @@ const overwriting: List<List<Text>> = [
   ["Friendships", "Remove Frida", "Remove"],
   ["Introductions", "Only with Canela"],
   ["Rounds", "Try walk 3"],
+  ["Rounds", "Move Frida", "A walk of its own"],
+  ["Rounds", "Move Frida", "A walk of its own", "Work it out again"],
   ["Rounds", "Mora comes"],
   ["Rounds", "Tango comes"],
   ["Rounds", "Tango is away"],

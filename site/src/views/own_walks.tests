@@ -1,10 +1,9 @@
 // The walks that the walker has arranged, as the book changes round them.
-import json
-import test_tabs { BrowserTab, css, open_tab }
-import ../rules/arrangement { Arrangement }
+import test_tabs { BrowserTab, css }
 import ../rules/sample { sample_book }
 import ./reading {
-  flags_in, load_sample, open_after, round_walks, saved_book, set_aside, summary, type_limit,
+  flags_in, load_sample, members_of, open_after, round_walks, saved_book, set_aside, summary,
+  trial_pack, type_limit,
 }
 
 with test_tabs
@@ -21,17 +20,49 @@ const my_four: List<Text> = [
 ]
 
 fn open_arranged() -> BrowserTab {
-  var book = sample_book()
-  walks = my_four.map(walk => book.dogs.keys().filter(id => walk.contains(book.name_of(id))))
-  book.keep_walks(:monday, Arrangement(walks))
-  tab = open_tab("/")
-  tab.store(:unsent, "book", json.encode(book))
-  tab.click("Rounds")
-  tab
+  open_after([
+    "Rounds", "Move Frida", "A walk of its own", "Move Borges", "Walk 4", "Move Canela", "Walk 4",
+  ])
 }
 
 fn click_all(tab: BrowserTab, steps: [Str]) {
   for step in steps { tab.click(step) }
+}
+
+test "three moves make four walks, which the web and Try follow, and change nothing else" {
+  tab = open_arranged()
+  expect summary(tab) == "14 dogs in 4 walks. Arranged by you." and round_walks(tab) == my_four
+  for name in ["Frida", "Borges", "Canela"] {
+    expect tab.texts(css("[data-dog={name}] .pin")) == ["4"]
+  }
+
+  tab.click("Tuesday")
+  expect summary(tab) == "14 dogs in 3 walks." and not tab.is_visible("Work it out again")
+  tab.click("Build a pack")
+  expect members_of(tab, "Parque Lezama") == [lezama] and trial_pack(tab) == ["Tango", "Luna"]
+  click_all(tab, ["Rounds", "Monday", "Try walk 4"])
+  expect trial_pack(tab) == ["Frida", "Borges", "Canela"]
+}
+
+test "each move is one step for Undo and Redo" {
+  tab = open_arranged()
+  tab.click("Undo")
+  expect round_walks(tab)[2..] == ["Canela, Truco and Lobo", "Frida and Borges"]
+  click_all(tab, ["Undo", "Undo"])
+  expect summary(tab) == "14 dogs in 3 walks." and tab.is_disabled("Undo")
+  expect saved_book(tab) == sample_book()
+  click_all(tab, ["Redo", "Redo", "Redo"])
+  expect round_walks(tab) == my_four
+}
+
+test "a move starts from the page's round while my walks are set aside, and replaces them" {
+  tab = open_arranged()
+  type_limit(tab, "4")
+  others = round_walks(tab).map(walk => walk.replace(", Truco and Lobo", " and Truco"))
+  click_all(tab, ["Move Lobo", "A walk of its own"])
+  expect summary(tab) == "14 dogs in 5 walks. Arranged by you." and set_aside(tab) == []
+  type_limit(tab, "8")
+  expect round_walks(tab) == others + ["Lobo"]
 }
 
 test "my walks last through a reload, another tab and a backup, until they're worked out again" {

@@ -35,7 +35,14 @@ pub fn badges(tab: BrowserTab) -> List<Text> { tab.texts(css(".routes .badge")) 
 
 pub fn summary(tab: BrowserTab) -> Text { tab.texts(css(".round [role=status]")).join("") }
 
-pub fn round_walks(tab: BrowserTab) -> List<Text> { tab.texts(css(".walk b")) }
+// Gives each walk as "Tango, Luna and Rocco".
+pub fn round_walks(tab: BrowserTab) -> List<Text> {
+  List.filled_by(tab.count(css(".walk")), i => {
+    names = tab.texts(css(".walk:nth-child({i + 1}) b"))
+    last = names.size - 1
+    if last == 0 { names[0] } else { "{names[..last].join(", ")} and {names[last]}" }
+  })
+}
 
 pub fn set_aside(tab: BrowserTab) -> List<Text> { tab.texts(css(".set-aside p")) }
 

@@ -9,7 +9,7 @@ import ../state/notebook
 import ../state/round
 import ./attendance { Attendance }
 import ./flags { Flags }
-import ./huddle { Huddle }
+import ./move_menu { MoveMenu }
 
 pub view RoundsPanel() {
   // On a phone the other panels are below the web, but the walks are at the top.
@@ -26,7 +26,9 @@ pub view RoundsPanel() {
     <h2>"{round.day.label}'s round"</h2>
     <p class="muted" role="status">{wording.round_summary(round.current, round.day)}</p>
     <OwnWalks day={round.day}/>
-    <ol class="stack bare" aria-label="Walks">
+    // An open Move was meant for one book's dog, and closes if that book is replaced.
+    <ol class="stack bare" aria-label="Walks" key={notebook.edition}>
+      // allow(old-index): the number is only shown, and a move names its walks by their dogs.
       for i, dogs in round.current.walks key dogs { <Walk number={i + 1} dogs={dogs}/> }
     </ol>
     <KeptApart/>
@@ -66,10 +68,11 @@ view Walk(number: Int, dogs: [DogId]) {
     <div class="line">
       <span class="step">{number}</span>
       <div class="grow">
-        <b>{wording.names(book, dogs)}</b>
+        <ul class="dogs bare" aria-label="Dogs on walk {number}">
+          for id in dogs { <li><MoveMenu id={id} walk={dogs}/></li> }
+        </ul>
         if dogs.size == 1 { <small>"Walks alone"</small> }
       </div>
-      <Huddle dogs={dogs}/>
       <button
         class="small"
         aria-label="Try walk {number}"

@@ -119,4 +119,6 @@ test "sixty friends in the largest packs are told when there may be a shorter ro
   expect summary(tab) == "60 dogs in 8 walks."
   type_limit(tab, "20")
   expect summary(tab) == "60 dogs in 4 walks. There may be a shorter round."
+  for step in ["Move Dog 0-0", "Walk 4"] { tab.click(step) }
+  expect summary(tab) == "60 dogs in 4 walks. Arranged by you."
 }
