@@ -3,7 +3,8 @@
 
 .round > ol { --gap: 0.4rem }
 .walk { --gap: 0.2rem; padding-top: 0.4rem; border-top: 1px solid var(--border) }
-.dogs { display: grid; grid-template-columns: repeat(auto-fill, minmax(6.5rem, 1fr)); gap: 0 0.25rem }
+.dogs { display: flex; flex-wrap: wrap }
+.dogs > li { min-width: 50%; max-width: 100%; padding-right: 0.25rem }
 .relies { gap: 0.4rem; padding-left: 2.35rem; color: var(--careful); font-size: 0.875rem }
 .set-aside p { margin: 0; overflow-wrap: anywhere }
 .again { align-self: start }
