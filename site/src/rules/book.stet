@@ -306,9 +306,9 @@ pub fn Book.remove_dog(edit self, id: DogId) {
   claim is_left_from(@week.away, (old @week).away, id) and @week.limit == (old @week).limit
 
   // It leaves the walks that were arranged, and the other dogs keep theirs.
-  claim every day: Day {
-    @week.arranged.get(day) == (old @week).arranged.get(day).map(mine => mine.without(id))
-  }
+  claim every day: Day { @week.arranged.has(day) == (old @week).arranged.has(day) }
+
+  claim every day, mine in @week.arranged { mine.is_left_from((old @week).arranged[day], id) }
 
   dog = @dogs.get(id) else return
   @bonds.forget(id, dog.name)
@@ -316,6 +316,23 @@ pub fn Book.remove_dog(edit self, id: DogId) {
   @trial.retain(member => member != id)
   @week.forget(id)
   @dogs.retain((other, _) => other != id)
+  prove every day, mine in @week.arranged { knows_walks(@dogs, mine) } by {
+    walks_stay_known(@dogs, old @dogs, mine, (old @week).arranged[day], id)
+  }
+}
+
+proof fn walks_stay_known(
+  kept: Map<DogId, Dog>,
+  dogs: Map<DogId, Dog>,
+  rest: Arrangement,
+  mine: Arrangement,
+  gone: DogId,
+) {
+  require knows_walks(dogs, mine) and rest.is_left_from(mine, gone)
+  require every id, _ in dogs { id == gone or kept.has(id) }
+  claim knows_walks(kept, rest)
+
+  prove every id: DogId { kept.has(id) or not rest.joins(id, id) }
 }
 
 // A pack goes with its last dog.
@@ -614,6 +631,8 @@ pub fn Book.coming_on(self, day: Day) -> List<DogId> {
   claim every id: DogId {
     result.has(id) == (@week.ticks.has(Tick { day, dog: id }) and not @week.away.has(id))
   }
+
+  claim result.all_distinct(id => id)
 
   @dogs.keys().filter(id => @week.comes(day, id)).sorted()
 }

@@ -36,5 +36,23 @@ pub fn Week.comes(self, day: Day, dog: DogId) -> Bool {
 pub fn Week.forget(edit self, id: DogId) {
   @ticks.retain(tick => tick.dog != id)
   @away.retain(dog => dog != id)
-  @arranged = Map.of(@arranged.keys(), day => (day, @arranged[day].without(id)))
+  @arranged = arranged_without(@arranged, id)
+}
+
+fn arranged_without(arranged: Map<Day, Arrangement>, id: DogId) -> Map<Day, Arrangement> {
+  claim every day: Day { result.has(day) == arranged.has(day) }
+  claim every day, mine in result { mine.is_left_from(arranged[day], id) }
+
+  var kept = Map<Day, Arrangement>()
+  for day, mine in arranged {
+    invariant every other: Day {
+      kept.has(other) == (arranged.has(other) and not _rest.has(other))
+    }
+
+    invariant every other, rest in kept { rest.is_left_from(arranged[other], id) }
+
+    kept[day] = mine.without(id)
+  }
+
+  kept
 }
