@@ -19,9 +19,6 @@ pub fn Arrangement.new(walks: [List<DogId>]) -> Arrangement {
   }
 
   sets = walks.map(walk => Set.of(walk))
-  prove every id: DogId {
-    sets.count(walk => walk.has(id)) == walks.count(walk => walk.has(id))
-  }
 
   prove every i in 0..walks.size {
     every id: DogId { sets[i].has(id) == walks[i].has(id) }
@@ -112,14 +109,6 @@ pub fn Arrangement.including(self, dogs: Set<DogId>) -> Arrangement {
     @walks.count(walk => walk.has(id)) == if @has(id) { 1 } else { 0 }
   }
 
-  prove every id: DogId { (@walks + alone).count(walk => walk.has(id)) <= 1 }
-  prove every a: DogId {
-    every b: DogId {
-      (any walk in alone { walk.has(a) and walk.has(b) }) == (a == b and newcomers.has(a))
-    }
-  }
-
-  prove every a: DogId { @has(a) == @joins(a, a) }
   Arrangement { walks: @walks + alone }
 }
 
@@ -151,18 +140,10 @@ pub fn Arrangement.among(self, dogs: [DogId]) -> List<List<DogId>> {
       == if dogs.has(id) { @walks.count(walk => walk.has(id)) } else { 0 }
   }
 
-  prove every id: DogId {
-    kept.count(walk => walk.has(id)) == walks.count(walk => walk.has(id))
-  }
-
   prove every a: DogId {
     every b: DogId {
       share_a_walk(walks, a, b) == (@joins(a, b) and dogs.has(a) and dogs.has(b))
     }
-  }
-
-  prove every a: DogId {
-    every b: DogId { share_a_walk(kept, a, b) == share_a_walk(walks, a, b) }
   }
 
   kept

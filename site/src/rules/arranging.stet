@@ -94,7 +94,6 @@ fn own_walks(book: Book, day: Day, mine: Arrangement) -> Walks {
   } by {
     is_walk_of(walks, walk, id)
     fits_like(book, walk, walk_with(book, day, mine, id))
-    fits_like(book, walk_with(book, day, mine, id), walk)
   }
 
   prove every walk in walks { walk.has(walk[0]) and book.week.comes(day, walk[0]) }
@@ -139,8 +138,6 @@ pub fn move_dog(edit book: Book, day: Day, dog: DogId, beside: DogId?) {
   check_move(book, round.walks, dog, beside)
   start = starting_point(book, day, round)
   mine = start.moved(dog, beside)
-  prove every id: DogId { mine.has(id) == mine.joins(id, id) }
-  prove every id: DogId { book.dogs.has(id) or not start.joins(id, id) }
   prove every id: DogId { book.dogs.has(id) or not mine.has(id) }
   book.keep_walks(day, mine)
   prove identical(book.week.arranged[day], mine)
@@ -261,7 +258,6 @@ proof fn stays_fit(
   claim is_fit(book, walk_with(book, day, mine, id))
 
   after = walk_with(book, day, mine, id)
-  prove share_a_walk(walks, id, id) and share_a_walk(walks, dog, dog)
   prove every other: DogId { mine.joins(other, dog) == mine.joins(dog, other) }
   if beside is some(other) and (id == dog or share_a_walk(walks, other, id)) {
     if walks.first_where(
@@ -269,11 +265,9 @@ proof fn stays_fit(
     ) is some(to) {
       is_walk_of(walks, to, other)
       if id != dog { is_walk_of(walks, to, id) }
-      prove every b: DogId { after.has(b) == (b == dog or to.has(b)) }
       fits_like(book, after, to + [dog])
     }
   } else if id == dog {
-    prove every b: DogId { after.has(b) == (b == dog) }
     fits_like(book, after, [dog])
   } else if walks.first_where(walk => walk.has(id)) is some(before) {
     is_walk_of(walks, before, id)
@@ -282,6 +276,7 @@ proof fn stays_fit(
       only_walk(walks, before, dog)
       fits_like(book, after, before.filter(other => other != dog))
     } else {
+      // The move didn't touch this walk.
       fits_like(book, after, before)
     }
   }

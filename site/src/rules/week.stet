@@ -44,15 +44,7 @@ fn arranged_without(arranged: Map<Day, Arrangement>, id: DogId) -> Map<Day, Arra
   claim every day, mine in result { mine.is_left_from(arranged[day], id) }
 
   var kept = Map<Day, Arrangement>()
-  for day, mine in arranged {
-    invariant every other: Day {
-      kept.has(other) == (arranged.has(other) and not _rest.has(other))
-    }
-
-    invariant every other, rest in kept { rest.is_left_from(arranged[other], id) }
-
-    kept[day] = mine.without(id)
-  }
+  for day, mine in arranged { kept[day] = mine.without(id) }
 
   kept
 }
