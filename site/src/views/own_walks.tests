@@ -147,3 +147,15 @@ test "looking at my walks saves nothing, even with a new dog or while they're se
   click_all(tab, ["Mora comes", "Tango is away", "Tuesday", "Monday"])
   expect saved_book(tab).week.arranged == arranged and set_aside(tab) != []
 }
+
+test "a day stays arranged while nobody comes, and after all its dogs have been removed" {
+  tab = open_after(["Rounds", "Sunday", "Mora comes", "Canela comes", "Move Mora"])
+  click_all(tab, ["A walk of its own", "Friendships"])
+  for name in ["Mora", "Canela"] { click_all(tab, ["Center {name}", "Remove {name}", "Remove"]) }
+  tab.click("Rounds")
+  expect summary(tab) == "Nobody comes on Sunday." and tab.is_visible("Work it out again")
+  click_all(tab, ["Luna comes", "Tango comes"])
+  expect summary(tab) == "2 dogs in 2 walks. Arranged by you."
+  tab.click("Work it out again")
+  expect round_walks(tab) == ["Tango and Luna"]
+}
