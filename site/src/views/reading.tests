@@ -1,6 +1,6 @@
 // Ways to work the page and read it back, which the page tests share.
 import json
-import test_tabs { BrowserTab, css, open_tab }
+import test_tabs { BrowserTab, css, open_tab, wait }
 import ../rules/book { Book }
 
 pub fn trial_pack(tab: BrowserTab) -> List<Text> { tab.texts(css(".members li")) }
@@ -56,6 +56,15 @@ pub fn type_limit(tab: BrowserTab, typed: Str) {
 // The toasts, and any problem in an open form.
 pub fn messages(tab: BrowserTab) -> List<Text> {
   tab.texts(css("[data-kind], dialog .danger")).map(text => "{text.replace("×", "").trim()}")
+}
+
+// The warnings that stay on the page.
+pub fn warnings(tab: BrowserTab) -> List<Text> { tab.texts(css(".notice p")) }
+
+pub fn last_download(tab: BrowserTab) -> Text {
+  // A browser lets only ten downloads begin in a little over a second.
+  wait(2s)
+  (tab.downloads().last() else panic("a file was downloaded")).text()
 }
 
 pub fn saved_book(tab: BrowserTab) -> Book {

@@ -1,9 +1,9 @@
 // The text of a book that couldn't be read can always be had, exactly as it was saved.
 import json
 import random
-import test_tabs { BrowserTab, css, open_tab, wait }
+import test_tabs { BrowserTab, css, open_tab }
 import ../rules/book { Book }
-import ./reading { load_sample, messages, open_after, saved_book, trial_pack }
+import ./reading { last_download, load_sample, messages, open_after, saved_book, trial_pack }
 
 with test_tabs
 
@@ -15,12 +15,6 @@ fn open_with(text: Str) -> BrowserTab {
   tab.store(:unsent, "book", text)
   tab.reload()
   tab
-}
-
-fn last_download(tab: BrowserTab) -> Text {
-  // A browser lets only ten downloads begin in a little over a second.
-  wait(2s)
-  (tab.downloads().last() else panic("a file was downloaded")).text()
 }
 
 // Downloads each text that the book button offers.
