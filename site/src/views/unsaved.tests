@@ -1,9 +1,12 @@
 // A change that the page shows is saved, or else the page says that it isn't.
 import json
+import random
 import test_tabs { BrowserTab, css, open_tab, wait }
 import ../rules/bonds { Pair }
 import ../rules/book { Book }
-import ./reading { add_dog, last_download, open_after, round_walks, saved_book, summary, warnings }
+import ./reading {
+  add_dog, chosen, last_download, open_after, round_walks, saved_book, summary, warnings,
+}
 
 with test_tabs
 
@@ -64,4 +67,99 @@ test "another tab's change wins over unsaved ones, and later changes are saved" 
 
   book = saved_book(tab)
   expect book.bonds.of(frida_and_luna(book)) is :quarrel and tab.browser_messages() == []
+}
+
+// A plain model of something that two tabs save.
+data Model<T: Copy> { saved: T, unsaved: List<T?> = [none, none] }
+
+fn Model.shown_in(self, tab: Int) -> T { @unsaved[tab] else @saved }
+
+// Returns what the other tab had to leave out.
+fn Model.change(edit self, tab: Int, take changed: T, has_room: Bool) -> T? {
+  if not has_room {
+    @unsaved[tab] = changed
+    return none
+  }
+
+  @saved = changed
+  @unsaved[tab] = none
+  @unsaved[1 - tab].take()
+}
+
+fn names_in(book: Book) -> List<Text> { book.dogs.values().map(dog => dog.name) }
+
+fn backups_in(tab: BrowserTab) -> List<List<Text>> {
+  List.filled_by(tab.count(css(".notice .alert")), i => {
+    names_in(backup_from(tab, css(".notice .alert:nth-child({i + 1}) button:first-of-type")))
+  })
+}
+
+test "each of two tabs shows the saved book, or warns and offers every book that isn't saved" {
+  set_time_limit(6m)
+  tabs = [open_after(["Start your own book", "Replace"]), open_tab("/")]
+  var rng = random.new(each(0..6))
+  var model = Model<List<Text>> { saved: [] }
+  var lost: List<List<List<Text>>> = [[], []]
+  for step in 0..16 {
+    (i, has_room) = (rng.below(2), rng.below(2) == 0)
+    tab = tabs[i]
+    var changed: List<Text>? = none
+    tab.set_storage_full(not has_room)
+    match rng.below(10) {
+      0 => {
+        tab.reload()
+        model.unsaved[i] = none
+        lost[i].clear()
+      }
+      1 if not lost[i].is_empty() => {
+        dismissed = rng.below(lost[i].size)
+        tab.click(css(".notice .alert:nth-child({dismissed + 1}) button", text: "Dismiss"))
+        _ = lost[i].remove(dismissed)
+      }
+      2 | 3 => {
+        for press in ["Your book", "Start an empty book"] { tab.click(press) }
+        if not model.shown_in(i).is_empty() { tab.click("Replace") }
+        changed = []
+      }
+      else => {
+        add_dog(tab, "Dog {step}")
+        changed = model.shown_in(i) + ["Dog {step}"]
+      }
+    }
+
+    if changed is some(names) and model.change(i, names, has_room) is some(theirs) {
+      lost[1 - i].push(theirs)
+    }
+
+    expect names_in(saved_book(tab)) == model.saved
+    for j, reader in tabs {
+      pending = [model.unsaved[j]].filter_map(names => names)
+      expect reader.texts(css(".knot b")) == model.shown_in(j)
+      expect warnings(reader) == lost[j].map(_ => "{left_out}") + pending.map(_ => "{unsaved}")
+      expect backups_in(reader) == lost[j] + pending
+    }
+  }
+}
+
+test "each of two tabs shows the saved choice of a pack, or warns that its own isn't saved" {
+  set_time_limit(6m)
+  tabs = [open_after(["Introductions"]), open_after(["Introductions"])]
+  var rng = random.new(each(0..3))
+  var model = Model<Text> { saved: "Parque Lezama" }
+  for _ in 0..10 {
+    (i, has_room) = (rng.below(2), rng.below(2) == 0)
+    packs: List<Text> = ["Bosques de Palermo", "Parque Centenario", "Parque Lezama"]
+    pack = packs.filter(name => name != model.saved)[rng.below(2)]
+    tabs[i].set_storage_full(not has_room)
+    tabs[i].click(css(".routes b", text: pack))
+    if model.change(i, pack, has_room) is some(theirs) and theirs != pack {
+      expect tabs[1 - i].is_visible("Another tab's plans have replaced your unsaved ones.")
+      tabs[1 - i].click("Dismiss")
+    }
+
+    for j, reader in tabs {
+      expect chosen(reader) == [model.shown_in(j)] and not reader.is_visible("Dismiss")
+      expect reader.is_visible(unsaved) == (model.unsaved[j] is not none)
+    }
+  }
 }
