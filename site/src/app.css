@@ -31,14 +31,17 @@ main {
 }
 
 .stage { grid-area: stage }
-.notice { grid-area: notice }
+.notice { grid-area: notice; max-height: 50dvh; overflow-y: auto }
 .notice > :global(*) { margin: 0.75rem 1.25rem }
 aside { display: flex; flex-direction: column; grid-area: side }
 .notice, aside { border-left: 1px solid var(--border) }
 
+main:has(> .empty-book) { grid-template: "notice" auto "stage" minmax(0, 1fr) / minmax(0, 1fr) }
+main:has(> .empty-book) .notice { justify-self: center; width: min(100%, 44rem); border: 0 }
+
 .empty-book {
-  grid-area: 1 / 1 / -1 / -1;
-  place-self: center;
+  grid-area: stage;
+  place-self: safe center;
   width: min(100%, 44rem);
   margin-inline: auto;
   padding: 1.5rem;
@@ -114,4 +117,8 @@ aside { display: flex; flex-direction: column; grid-area: side }
   }
 
   .modes :global([role="tab"]) { font-size: 0.875rem }
+
+  /* A warning about unsaved changes takes the tabs' place at the top of a scrolled page. */
+  main:has(:global(.unsaved)) .notice { position: sticky; top: 0; z-index: 3; background: var(--background) }
+  main:has(:global(.unsaved)) .modes { top: auto }
 }

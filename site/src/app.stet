@@ -17,6 +17,7 @@ import ./views/threads { Legend }
 import ./views/toolbar { Toolbar }
 import ./views/trial { TrialPanel }
 import ./views/unreadable { UnreadableWarning }
+import ./views/unsaved { UnsavedWarnings }
 import ./views/web { Web }
 
 type Command = undo | redo
@@ -40,10 +41,13 @@ view Page() {
   <div class="page" on.keydown={press(event)}>
     <header><h1><Icon name={icons.paw_print}/>"Who Walks With Whom"</h1><Toolbar/></header>
     <main>
+      <div class="notice">
+        <UnsavedWarnings/>
+        if not notebook.book.dogs.is_empty() { <UnreadableWarning/> }
+      </div>
       if notebook.book.dogs.is_empty() {
         <EmptyBook/>
       } else {
-        <div class="notice"><UnreadableWarning/></div>
         <Stage/>
         <Sidebar/>
       }

@@ -63,6 +63,18 @@ test "on a phone, the warning about an unreadable book comes before the web in e
   }
 }
 
+test "on a phone, a warning about unsaved changes is in view from far down the page" {
+  tab = open_phone()
+  tab.tap("Rounds")
+  tab.set_storage_full(true)
+  tab.tap("Truco comes")
+  warning = tab.bounding_box(css(".notice .alert"))
+  expect tab.bounding_box(css("h1")).y < -740.0
+  expect 0.0 <= warning.y and warning.y + warning.height < tab.bounding_box("Truco comes").y
+  tab.tap("Download a backup with them")
+  expect tab.downloads().size == 1 and not tab.overflows_horizontally(css("html"))
+}
+
 test "a scrolled list of ticks stays put while the round above it changes" {
   tab = open_tab("/")
   tab.resize(each(360, 1280), 900)

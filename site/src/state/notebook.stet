@@ -10,27 +10,46 @@ import ../rules/dog { DogId }
 import ../rules/routes { Destination }
 import ../rules/sample { sample_book }
 import ../rules/wording
+import ./keeping { keeper }
 
 pub const book_key = "book"
+const choices_key = "choices"
+const plans_left_out = "Another tab's plans have replaced your unsaved ones."
 
 var history = undo.History<Book>.new(max_steps: 200)
 
-// The sample that stood in has been changed, but there was no room to save it.
-var is_stand_in_unsaved = false
+// The books whose unsaved changes gave way to another tab's, by number, until each is dismissed.
+pub var left_out = Map<Int, Book>()
+var times_left_out = 0
 
-live saved = storage.slot(book_key, sample_book(), area: :unsent, on.outside_change: start_afresh())
+live book_slot = storage.slot(book_key, sample_book(), area: :unsent, shows_notice: false)
+
+live saved = keeper(
+  @book_slot,
+  book_key,
+  sample_book(),
+  // Undoing past another tab's change would erase it.
+  on.outside_change: @history.clear(),
+  on.leave_out: leave_out(value),
+)
 
 // These have their own slot, so that choosing is no change to the book.
-live saved_choices = storage.slot("choices", Choices(), area: :unsent)
+live choices_slot = storage.slot(choices_key, Choices(), area: :unsent, shows_notice: false)
 
-live mark = BookMark {
-  edition: @edition,
-  is_stand_in: @is_sample_standing_in or @is_stand_in_unsaved,
-}
+live saved_choices = keeper(
+  @choices_slot,
+  choices_key,
+  Choices(),
+  on.leave_out: toasts.show(plans_left_out, kind: :warning, duration: 0s),
+)
+
+live mark = BookMark { edition: @edition, is_stand_in: @saved.is_standing_in }
 
 pub live book = @saved.value
 pub live edition = @book.edition
 pub live is_unreadable = @saved.is_unreadable
+pub live is_book_unsaved = @saved.is_unsaved
+pub live has_unsaved_changes = @saved.is_unsaved or @saved_choices.is_unsaved
 pub live trial = @book.trial.keys()
 pub live trial_flags = @book.trial_flags()
 pub live can_undo = @history.can_undo()
@@ -38,7 +57,7 @@ pub live can_redo = @history.can_redo()
 
 // This lasts until her first change, saved or not. A tab that had read her book before it was
 // damaged goes on showing that.
-pub live is_sample_standing_in = @is_unreadable and @saved.found is none
+pub live is_sample_standing_in = @saved.is_standing_in and not @saved.is_unsaved
 
 // All the dogs, in alphabetical order.
 pub live everyone: List<DogId> = {
@@ -49,16 +68,17 @@ pub live everyone: List<DogId> = {
 
 // Until a save succeeds, the changes are only in this tab.
 task guard_unsaved_changes {
-  run while @saved.has_failed or @saved_choices.has_failed
+  run while @has_unsaved_changes
 
   await router.ask_before_leaving("Your latest changes couldn't be saved. Leave anyway?")
 }
 
-fn start_afresh() {
-  // Undoing past another tab's change would erase it.
-  @history.clear()
-  @is_stand_in_unsaved = false
+fn leave_out(unsaved: Book) {
+  @times_left_out += 1
+  @left_out[@times_left_out] = unsaved
 }
+
+pub fn dismiss(number: Int) { @left_out.retain((other, _) => other != number) }
 
 pub fn choice_for(id: DogId) -> Choice? { @saved_choices.value.of(@mark, @book, id) }
 
@@ -73,7 +93,6 @@ fn save<R: Owned, E>(make_change: pure fn(edit Book) -> R fails E) -> (Book, R) 
   @saved.read_again()
   from = copy @mark
   (before, answer) = @saved.change(newest => (copy newest, make_change(edit newest)))
-  @is_stand_in_unsaved = from.is_stand_in and @is_unreadable
   (to, after) = (@mark, @book)
   @saved_choices.change(newest => newest.carry(from, before, to, after))
   (before, answer)

@@ -62,10 +62,14 @@ fn download() {
   if notebook.is_sample_standing_in {
     toasts.show("No backup was made, since your saved book couldn't be read.", kind: :warning)
   } else {
-    Files.download(File([json.encode(newest)], "who-walks-with-whom.json"))
+    download_backup(newest)
   }
 
   menus.close_popover()
+}
+
+pub fn download_backup(book: Book) {
+  Files.download(File([json.encode(book)], "who-walks-with-whom.json"))
 }
 
 action restore(file: File) {

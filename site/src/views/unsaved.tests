@@ -69,6 +69,34 @@ test "another tab's change wins over unsaved ones, and later changes are saved" 
   expect book.bonds.of(frida_and_luna(book)) is :quarrel and tab.browser_messages() == []
 }
 
+test "a change that's undone leaves nothing to warn of" {
+  tab = open_tab("/")
+  tab.set_storage_full(true)
+  tab.click("Follow Frida")
+  expect warnings(tab) == [unsaved]
+  tab.click("Undo")
+  expect warnings(tab) == []
+}
+
+test "unsaved changes stay if the saved book is cleared, damaged or saved as it was" {
+  tab = open_after(["Follow Frida"])
+  same = " {json.encode(saved_book(tab))}"
+  add_without_room(tab, "Uno")
+  text = each<Text?>(none, "scribbles", same)
+  tab.store(:unsent, "book", text, is_heard: each(true, false))
+  expect dog_count(tab) == 17 and warnings(tab)[0] == unsaved
+  add_dog(tab, "Dos")
+  expect saved_book(tab).dogs.size == 18 and warnings(tab) == []
+  expect (tab.stored(:unsent, "book.unread") == "scribbles") == (text == "scribbles")
+}
+
+test "nothing is left out if another tab saves the same change" {
+  (tab, other) = (open_tab("/"), open_tab("/"))
+  add_without_room(tab, "Uno")
+  add_dog(other, "Uno")
+  expect dog_count(tab) == 17 and warnings(tab) == []
+}
+
 // A plain model of something that two tabs save.
 data Model<T: Copy> { saved: T, unsaved: List<T?> = [none, none] }
 
@@ -113,7 +141,8 @@ test "each of two tabs shows the saved book, or warns and offers every book that
       }
       1 if not lost[i].is_empty() => {
         dismissed = rng.below(lost[i].size)
-        tab.click(css(".notice .alert:nth-child({dismissed + 1}) button", text: "Dismiss"))
+        from_end = lost[i].size - dismissed
+        tab.click(css(".notice .alert:nth-last-child({from_end}) button", text: "Dismiss"))
         _ = lost[i].remove(dismissed)
       }
       2 | 3 => {
@@ -135,8 +164,8 @@ test "each of two tabs shows the saved book, or warns and offers every book that
     for j, reader in tabs {
       pending = [model.unsaved[j]].filter_map(names => names)
       expect reader.texts(css(".knot b")) == model.shown_in(j)
-      expect warnings(reader) == lost[j].map(_ => "{left_out}") + pending.map(_ => "{unsaved}")
-      expect backups_in(reader) == lost[j] + pending
+      expect warnings(reader) == pending.map(_ => "{unsaved}") + lost[j].map(_ => "{left_out}")
+      expect backups_in(reader) == pending + lost[j]
     }
   }
 }

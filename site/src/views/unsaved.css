@@ -1,0 +1,1 @@
+.alert p { margin: 0 }
