@@ -1,6 +1,10 @@
 // What's meant for one dog mustn't pass to another that has its id, in this book or the next.
-import test_tabs { BrowserTab, css, open_tab }
-import ./reading { add_dog, centered, chosen, load_sample, open_after, plans }
+import json
+import test_tabs { BrowserTab, css, open_tab, role }
+import ../rules/bonds { Pair }
+import ../rules/book { Book }
+import ../rules/dog { Dog }
+import ./reading { add_dog, centered, chosen, load_sample, messages, open_after, plans, saved_book }
 
 with test_tabs
 
@@ -103,4 +107,24 @@ test "a press doesn't change a replacement that this tab hasn't heard of yet" {
   // The tab has caught up, so the next press counts.
   tab.click("Friends with Lobo")
   expect tab.attribute("Friends with Lobo", "aria-pressed") == "true"
+}
+
+test "a list of calm dogs that was opened for one book doesn't overwrite the next one's quarrel" {
+  var backup = Book()
+  ids = ["Coco", "Sol", "Nube", "Bruno", "Toto"].map(name => backup.add_dog(Dog { name }))
+  backup.record(Pair(ids[1], ids[4]), :quarrel)
+  tab = open_after(["Friendships", "Needs a calm dog with Frida"])
+  is_heard = each(true, false)
+  other = open_tab("/", browser: if is_heard { "tab" } else { "other" })
+  other.click("Your book")
+  other.add_file("backup.json", "application/json", json.encode(backup))
+  other.type(css("input[type=file]"), "backup.json")
+  other.click("Replace")
+  if not is_heard {
+    tab.store(:unsent, "book", other.stored(:unsent, "book"), is_heard: false)
+    tab.click(role(:menuitemradio, "Tango"))
+    expect messages(tab) == ["Your book has been replaced, so nothing was changed."]
+  }
+
+  expect tab.count(role(:menu)) == 0 and saved_book(tab).bonds == backup.bonds
 }
