@@ -128,3 +128,46 @@ test "a list of calm dogs that was opened for one book doesn't overwrite the nex
 
   expect tab.count(role(:menu)) == 0 and saved_book(tab).bonds == backup.bonds
 }
+
+const popups = "[role=menu], [role=listbox], [role=dialog], dialog"
+
+// The panel comes last on the page, and the screen gives each button as "[Edit Ada, on: text]".
+fn buttons_in_panel(tab: BrowserTab) -> List<Text> {
+  screen = tab.screen()
+  panel = screen.cut_text("[Rounds").1 else panic("the tabs are showing")
+  buttons = panel.split('[').list()[1..].map(rest => rest.cut(']').0.cut(':').0)
+  buttons.filter(text => not text.ends_with(", disabled")).map(text => "{text.cut(',').0}")
+}
+
+// It finds the buttons for itself, so that it covers any list or form that's added later.
+test "nothing that a panel opens stays open for the book that replaces this one" {
+  set_time_limit(6m)
+  var book = Book()
+  ids = ["Ada", "Bo", "Cleo"].map(name => book.add_dog(Dog { name }))
+  book.record(Pair(ids[0], ids[1]), :friends)
+  book.establish("Dawn", ids[..2])
+  book.join_trial(ids[..1])
+  book.set_ticks(:monday, ids, true)
+  (mode, openers) =
+    each(("Build a pack", 0), ("Friendships", 3), ("Introductions", 0), ("Rounds", 3))
+
+  tab = open_tab("/")
+  tab.store(:unsent, "book", json.encode(book))
+  tab.reload()
+  tab.click(mode)
+  var opened = 0
+  for i, button in buttons_in_panel(tab) {
+    tab.reload()
+    for step in [mode, button] { tab.click(step) }
+    replacement = book.with_edition(i + 1)
+
+    // A question stays, but it's about the old book, so its yes is refused.
+    is_question = tab.is_visible("Remove")
+    if not is_question and tab.count(css(popups)) > 0 { opened += 1 }
+    tab.store(:unsent, "book", json.encode(replacement))
+    if is_question { tab.click("Remove") }
+    expect tab.count(css(popups)) == 0 and saved_book(tab) == replacement
+  }
+
+  expect opened == openers
+}
