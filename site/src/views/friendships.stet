@@ -20,7 +20,8 @@ pub view FriendshipsPanel() {
   if focus.center is some(id) {
     <Profile id={id} key={(notebook.edition, id)}/>
     <ChoiceKey/>
-    <ul class="bonds bare" aria-label="Bonds" key={id}>
+    // An open list of calm dogs was meant for one book's pair, and closes if that's replaced.
+    <ul class="bonds bare" aria-label="Bonds" key={(notebook.edition, id)}>
       for other in notebook.everyone {
         if other != id { <BondRow pair={Pair(id, other)} other={other}/> }
       }
