@@ -4,8 +4,10 @@ import random
 import test_tabs { BrowserTab, css, open_tab, wait }
 import ../rules/bonds { Pair }
 import ../rules/book { Book }
+import ../rules/dog { Dog }
+import ../rules/sample { sample_book }
 import ./reading {
-  add_dog, chosen, last_download, open_after, round_walks, saved_book, summary, warnings,
+  add_dog, centered, chosen, last_download, open_after, round_walks, saved_book, summary, warnings,
 }
 
 with test_tabs
@@ -191,4 +193,86 @@ test "each of two tabs shows the saved choice of a pack, or warns that its own i
       expect reader.is_visible(unsaved) == (model.unsaved[j] is not none)
     }
   }
+}
+
+// Uno isn't saved, so another tab can give its id to Otro, who's friends with the trial pack too.
+fn open_with_uno(steps: [Str]) -> BrowserTab {
+  tab = open_after(["Rounds", "Sunday", "Mora comes"])
+  tab.set_storage_full(true)
+  add_dog(tab, "Uno")
+  for step in ["Friendships", "Friends with Tango", "Friends with Luna"] { tab.click(step) }
+  for step in steps { tab.click(step) }
+  tab.set_storage_full(false)
+  tab
+}
+
+fn save_otro(tab: BrowserTab, is_heard: Bool) -> Book {
+  var book = saved_book(tab)
+  otro = book.add_dog(Dog { name: "Otro" })
+  for id in copy book.trial { book.record(Pair(id, otro), :friends) }
+  book.set_ticks(:sunday, [otro], true)
+  tab.store(:unsent, "book", json.encode(book), is_heard: is_heard)
+  book
+}
+
+// The last step of each is a press that's meant for Uno, from a list or a form that's open.
+const opened_for_uno: List<List<Text>> = [
+  ["Needs a calm dog with Frida", "Canela"],
+  ["Center Luna", "Needs a calm dog with Uno", "Canela"],
+  ["Edit Uno", "Pug", "Save changes"],
+  ["Rounds", "Uno comes", "Move Uno", "Walk 1"],
+]
+
+test "what was opened for a dog that's left out closes, and that dog isn't centered" {
+  steps = opened_for_uno[each(0..opened_for_uno.size)]
+  tab = open_with_uno(steps[..steps.size - 1])
+  expect tab.count(css("[role=menu], dialog")) == 1
+  _ = save_otro(tab, is_heard: true)
+  expect tab.count(css("[role=menu], dialog")) == 0
+  expect centered(tab) == if steps[0] == "Center Luna" { ["Luna"] } else { [] }
+}
+
+test "a press for a dog that's left out doesn't count for the one that now has its id" {
+  set_time_limit(2m)
+  steps = each<List<Text>>(
+    ["Build a pack", "Add to the pack"],
+    ["Build a pack", "Follow Uno"],
+    ["Build a pack", "Fill it for me"],
+    ["Quarrels with Luna"],
+    ["Edit Uno", "Pug", "Save changes"],
+    ["Remove Uno", "Remove"],
+    ["Introductions", "They got along"],
+    ["Rounds", "Uno is away"],
+  )
+
+  tab = open_with_uno(steps[..steps.size - 1])
+  theirs = save_otro(tab, is_heard: false)
+  tab.click(steps[steps.size - 1])
+  expect saved_book(tab) == theirs and warnings(tab) == [left_out]
+}
+
+test "a dog can still be added by the press that finds the other tab's change" {
+  tab = open_with_uno([])
+  var expected = save_otro(tab, is_heard: false)
+  _ = expected.add_dog(Dog { name: "Dos" })
+  add_dog(tab, "Dos")
+  expect saved_book(tab) == expected and centered(tab) == ["Dos"] and warnings(tab) == [left_out]
+}
+
+test "a replacement that's too large to save doesn't erase the saved book's plans" {
+  set_time_limit(3m)
+  other = open_after(["Center Mora", "Plan introductions"])
+  tab = open_after(["Your book"])
+  expect tab.bounding_box("Your book").width > 0.0  // This moves the test to a real browser.
+  var large = sample_book()
+  _ = large.add_dog(Dog { name: "Uno", note: "ñ" + "x".repeat(6_000_000) })
+  tab.add_file("backup.json", "application/json", json.encode(large))
+  tab.type(css("input[type=file]"), "backup.json")
+  for step in ["Replace", "Center Pipa", "Plan introductions"] { tab.click(step) }
+  expect warnings(tab) == [unsaved] and chosen(other) == ["Trial pack"]
+
+  other.click("They got along")
+  for step in ["Build a pack", "Follow Frida", "Center Mora", "Introductions"] { tab.click(step) }
+  expect warnings(tab) == [left_out]
+  expect chosen(tab) == ["Trial pack"] and chosen(other) == ["Trial pack"]
 }
