@@ -1,4 +1,5 @@
 // What the walker is looking at.
+import ../rules/book { Book }
 import ../rules/dog { DogId }
 import ./notebook
 import ./round
@@ -34,6 +35,13 @@ pub fn switch_to(wanted: Mode) {
 }
 
 pub fn center_on(id: DogId?) { @chosen = id }
+
+// A dog that was never saved is gone, even if the saved book has another with its id.
+pub fn leave_dogs_of(unsaved: Book) {
+  if @chosen is some(id) and unsaved.dogs.get(id)?.name != notebook.book.dogs.get(id)?.name {
+    center_on(none)
+  }
+}
 
 // Adds a companion to the trial pack, and moves on to it.
 pub fn follow(id: DogId) {

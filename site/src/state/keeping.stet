@@ -29,13 +29,13 @@ pub helper keeper<T: Json + Copy + Owned + Equal>(
 
   fn follow() {
     if @is_saving { return }
-    if @changes is some(mine) {
+    if copy @changes is some(mine) {
       // Storage that was cleared, or saved as it was, has no work to give way to.
       if @reader.found is none or @reader.value == mine.base { return }
-      if @reader.value != mine.value { on.leave_out(copy mine.value) }
+      @changes = none
+      if @value != mine.value { on.leave_out(copy mine.value) }
     }
 
-    @changes = none
     on.outside_change()
   }
 

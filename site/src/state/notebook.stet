@@ -10,6 +10,7 @@ import ../rules/dog { DogId }
 import ../rules/routes { Destination }
 import ../rules/sample { sample_book }
 import ../rules/wording
+import ./focus
 import ./keeping { keeper }
 
 pub const book_key = "book"
@@ -47,6 +48,10 @@ live mark = BookMark { edition: @edition, is_stand_in: @saved.is_standing_in }
 
 pub live book = @saved.value
 pub live edition = @book.edition
+
+// When this changes, an id may have come to mean another dog.
+pub live numbering = (@edition, @times_left_out)
+
 pub live is_unreadable = @saved.is_unreadable
 pub live is_book_unsaved = @saved.is_unsaved
 pub live has_unsaved_changes = @saved.is_unsaved or @saved_choices.is_unsaved
@@ -75,6 +80,7 @@ task guard_unsaved_changes {
 
 fn leave_out(unsaved: Book) {
   @times_left_out += 1
+  focus.leave_dogs_of(unsaved)
   @left_out[@times_left_out] = unsaved
 }
 
@@ -101,10 +107,17 @@ fn save<R: Owned, E>(make_change: pure fn(edit Book) -> R fails E) -> (Book, R) 
 // `shown` is the book that the walker saw when she decided, and the saved one may be ahead of it.
 pub fn change<R: Owned>(shown: Book, make_change: pure fn(edit Book) -> R fails Refusal) -> R
     fails Refusal {
+  was_unsaved = @is_book_unsaved
   (before, answer) = save(newest => {
     newest.check_edition(shown.edition)
     var changed = copy newest
     outcome = make_change(edit changed)
+
+    // Another tab may have given an unsaved dog's id to a dog that she hasn't seen.
+    if was_unsaved and newest != shown and changed.trial != newest.trial {
+      fail Refusal.book_changed
+    }
+
     newest.accept(changed, shown)
     outcome
   })

@@ -21,7 +21,7 @@ pub view FriendshipsPanel() {
     <Profile id={id} key={(notebook.edition, id)}/>
     <ChoiceKey/>
     // An open list of calm dogs was meant for one book's pair, and closes if that's replaced.
-    <ul class="bonds bare" aria-label="Bonds" key={(notebook.edition, id)}>
+    <ul class="bonds bare" aria-label="Bonds" key={(notebook.numbering, id)}>
       for other in notebook.everyone {
         if other != id { <BondRow pair={Pair(id, other)} other={other}/> }
       }

@@ -27,7 +27,7 @@ pub view RoundsPanel() {
     <p class="muted" role="status">{wording.round_summary(round.current, round.day)}</p>
     <OwnWalks day={round.day}/>
     // An open Move was meant for one book's dog, and closes if that book is replaced.
-    <ol class="stack bare" aria-label="Walks" key={notebook.edition}>
+    <ol class="stack bare" aria-label="Walks" key={notebook.numbering}>
       // allow(old-index): the number is only shown, and a move names its walks by their dogs.
       for i, dogs in round.current.walks key dogs { <Walk number={i + 1} dogs={dogs}/> }
     </ol>
