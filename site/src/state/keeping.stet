@@ -41,23 +41,25 @@ pub helper keeper<T: Json + Copy + Owned + Equal>(
 
   pub fn read_again() { @reader.read_again() }
 
-  // Changes the newest value, and saves it along with any earlier changes.
-  pub fn change<R: Owned, E>(make_change: pure fn(edit T) -> R fails E) -> R fails E {
+  pub fn forget_changes() { @changes = none }
+
+  // Changes the newest value, and saves it along with any earlier changes, unless it `is_held`.
+  pub fn change<R: Owned, E>(make_change: pure fn(edit T) -> R fails E, is_held: Bool = false) -> R
+      fails E {
     read_again()
     var changed = copy @value
     answer = make_change(edit changed)
+    if not is_held { save(changed) }
+    saved = @reader.value
+    @changes = if changed == saved { none } else { Changes { base: saved, value: changed } }
+    answer
+  }
 
-    // The writer's own value may be out of date, so the change isn't made to that.
+  // The writer's own value may be out of date, so it's replaced and never changed.
+  fn save(value: T) {
     @is_saving = true
-    writer.set(changed)
+    writer.set(value)
     read_again()
     @is_saving = false
-    @changes = if writer.has_failed and changed != @reader.value {
-      Changes { base: @reader.value, value: changed }
-    } else {
-      none
-    }
-
-    answer
   }
 }

@@ -80,8 +80,9 @@ task guard_unsaved_changes {
 
 fn leave_out(unsaved: Book) {
   @times_left_out += 1
-  focus.leave_dogs_of(unsaved)
   @left_out[@times_left_out] = unsaved
+  @saved_choices.forget_changes()
+  focus.leave_dogs_of(unsaved)
 }
 
 pub fn dismiss(number: Int) { @left_out.retain((other, _) => other != number) }
@@ -90,7 +91,12 @@ pub fn choice_for(id: DogId) -> Choice? { @saved_choices.value.of(@mark, @book, 
 
 pub fn choose(id: DogId, pack: Destination) {
   (shown_mark, shown) = (@mark, @book)
-  @saved_choices.change(newest => newest.choose(shown_mark, shown, id, pack))
+
+  // Choices that have followed an unsaved book wait for it, as they do in `save`.
+  @saved_choices.change(
+    newest => newest.choose(shown_mark, shown, id, pack),
+    is_held: @is_book_unsaved and @saved_choices.is_unsaved,
+  )
 }
 
 // Every change to the book is saved here, so that the choices keep up with it. Returns the book as
@@ -100,7 +106,9 @@ fn save<R: Owned, E>(make_change: pure fn(edit Book) -> R fails E) -> (Book, R) 
   from = copy @mark
   (before, answer) = @saved.change(newest => (copy newest, make_change(edit newest)))
   (to, after) = (@mark, @book)
-  @saved_choices.change(newest => newest.carry(from, before, to, after))
+
+  // The saved choices belong to the saved book, so they wait until this one is saved.
+  @saved_choices.change(newest => newest.carry(from, before, to, after), is_held: @is_book_unsaved)
   (before, answer)
 }
 
