@@ -3,11 +3,14 @@ import json
 import random
 import test_tabs { BrowserTab, css, open_tab }
 import ../rules/book { Book }
-import ./reading { last_download, load_sample, messages, open_after, saved_book, trial_pack }
+import ./reading {
+  add_dog, last_download, load_sample, messages, open_after, saved_book, trial_pack, warnings,
+}
 
 with test_tabs
 
 const warning = "Your saved book couldn't be read, so these are sample dogs."
+const only_here = "Your saved book couldn't be read, so what you see is only in this tab."
 const cut_short = `{"dogs":[[1,{"name":"Ñato"}`
 
 fn open_with(text: Str) -> BrowserTab {
@@ -98,11 +101,21 @@ test "a tab that had read the book before it was damaged gives both the book and
   tab.store(:unsent, "book", cut_short, is_heard: each(true, false))
   for step in ["Your book", "Download a backup"] { tab.click(step) }
   expect json.decode<Book>(last_download(tab)) == own
-  expect tab.is_visible("Your saved book couldn't be read, so what you see is only in this tab.")
+  expect tab.is_visible(only_here)
   tab.click("Download the unreadable book")
   expect last_download(tab) == cut_short
   tab.click("Undo")
   expect offered(tab) == [cut_short] and trial_pack(tab) == ["Tango", "Luna"]
+}
+
+test "an empty book warns when its saved text is damaged, and still offers that after a change" {
+  tab = open_after(["Start your own book", "Replace"])
+  tab.store(:unsent, "book", "scribbles")
+  expect warnings(tab) == [only_here]
+  tab.click("Download the unreadable book")
+  expect last_download(tab) == "scribbles"
+  add_dog(tab, "Coco")
+  expect warnings(tab) == [] and offered(tab) == ["scribbles"]
 }
 
 test "a warning still gives its text when another tab has saved over that unheard" {
