@@ -118,6 +118,29 @@ test "an empty book warns when its saved text is damaged, and still offers that 
   expect warnings(tab) == [] and offered(tab) == ["scribbles"]
 }
 
+test "whatever the tab is showing, it warns of damage and gives the text" {
+  set_time_limit(3m)
+  steps = each<List<Text>>(
+    ["Follow Frida"],
+    ["Follow Frida", "Friendships"],
+    ["Follow Frida", "Introductions"],
+    ["Follow Frida", "Rounds"],
+    ["Start your own book", "Replace"],
+  )
+
+  tab = open_after(steps)
+  is_full = each(false, true)
+  if is_full {
+    tab.set_storage_full(true)
+    tab.click("Undo")
+  }
+
+  tab.store(:unsent, "book", cut_short)
+  expect warnings(tab).last() == only_here and warnings(tab).size == if is_full { 2 } else { 1 }
+  tab.click("Download the unreadable book")
+  expect last_download(tab) == cut_short
+}
+
 test "a warning still gives its text when another tab has saved over that unheard" {
   (tab, other) = (open_with(cut_short), open_tab("/", browser: "other"))
   other.store(:unsent, "book", cut_short)
