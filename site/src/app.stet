@@ -41,10 +41,7 @@ view Page() {
   <div class="page" on.keydown={press(event)}>
     <header><h1><Icon name={icons.paw_print}/>"Who Walks With Whom"</h1><Toolbar/></header>
     <main>
-      <div class="notice">
-        <UnsavedWarnings/>
-        if not notebook.book.dogs.is_empty() { <UnreadableWarning/> }
-      </div>
+      <div class="notice"><UnsavedWarnings/><UnreadableWarning/></div>
       if notebook.book.dogs.is_empty() {
         <EmptyBook/>
       } else {
