@@ -1,6 +1,7 @@
 // Coming back to Introductions mustn't change whose walk a press is recorded for.
+import random
 import test_tabs { BrowserTab, css, open_tab }
-import ./reading { centered, chosen, open_after, walks }
+import ./reading { centered, chosen, load_sample, open_after, plans, saved_book, walks }
 
 with test_tabs
 
@@ -31,4 +32,82 @@ test "it turns to a newcomer if another dog has been centered since" {
     "Introductions", "Center Frida", "Friendships", "Center Rocco", "Introductions",
   ])
   expect tab.is_visible("A way in for Mora")
+}
+
+test "a pack that was only offered stays too, though another has become the shortest way" {
+  tab = open_after(["Introductions", "Friendships"])
+  for name in ["Tango", "Luna", "Frida"] { tab.click("Friends with {name}") }
+  tab.click("Introductions")
+  expect chosen(tab) == ["Parque Lezama"] and walks(tab)[0] == "Mora meets Borges"
+
+  // It wasn't chosen, so it's forgotten once she has looked at another dog.
+  for step in ["Center Pipa", "Center Mora"] { tab.click(step) }
+  expect chosen(tab) == ["Bosques de Palermo"]
+}
+
+test "a welcome in another tab, or a replaced book, ends the stay" {
+  tab = plan_for_frida()
+  tab.click("Friendships")
+  other = open_after(["Introductions", "Center Frida"])
+  if each(true, false) {
+    for step in ["They got along", "Welcome Frida to the pack"] { other.click(step) }
+  } else {
+    load_sample(other)
+  }
+
+  tab.click("Introductions")
+  expect centered(tab) == ["Mora"]
+}
+
+fn find(tab: BrowserTab, name: Str) {
+  tab.type("Find a dog", name)
+  tab.press("enter")
+}
+
+// Makes the centered dog friends with some others, which can make another pack the shortest way.
+fn make_friends(tab: BrowserTab, names: [Str]) {
+  for name in names { tab.click("Friends with {name}") }
+}
+
+test "whatever is done in between, Introductions opens at the plan it last showed for this dog" {
+  set_time_limit(6m)
+  tab = open_after(["Follow Frida"])
+  var rng = random.new(each(0..4))
+  var last_seen: (List<Text>, List<Text>)? = none
+  dogs: List<Text> = ["Frida", "Lobo", "Mora", "Pipa"]
+  for _ in 0..8 {
+    // She's away from Introductions.
+    away = ["Build a pack", "Friendships", "Rounds"][rng.below(3)]
+    tab.click(away)
+    if away == "Friendships" {
+      make_friends(tab, ["Negra", "Alfajor", "Pampa"][..rng.below(4)])
+    }
+
+    before = centered(tab)
+    if rng.below(2) == 0 { find(tab, dogs[rng.below(dogs.size)]) }
+    if rng.below(2) == 0 { find(tab, before[0]) }
+
+    center = centered(tab)
+    book = saved_book(tab)
+    newcomers = book.newcomers().map(id => book.name_of(id))
+    tab.click("Introductions")
+    if last_seen is some((dog, pack)) and dog == center {
+      expect centered(tab) == dog and chosen(tab) == pack
+    } else {
+      expect centered(tab)[0]
+        == if newcomers.has(center[0]) { center[0] } else { newcomers.first() else center[0] }
+    }
+
+    if rng.below(3) > 0 { find(tab, dogs[rng.below(dogs.size)]) }
+    if rng.below(3) == 0 and plans(tab).last() is some(pack) {
+      tab.click(css(".routes b", text: pack))
+    }
+
+    last_seen = (centered(tab), chosen(tab))
+    if rng.below(4) == 0 and not walks(tab).is_empty() {
+      while tab.is_visible("They got along") { tab.click("They got along") }
+      tab.click("Welcome {centered(tab)[0]} to the pack")
+      last_seen = none
+    }
+  }
 }
