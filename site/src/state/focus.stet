@@ -20,10 +20,13 @@ pub live center: DogId? = if @chosen is some(id) and notebook.book.dogs.has(id) 
 
 pub fn show(wanted: Mode) { @mode = wanted }
 
-// Opening the introductions turns to a dog that needs them, unless one is centered already.
+// Opening the introductions turns to a dog that needs them, unless one is centered already, or
+// she's coming back to the one that is.
 pub fn switch_to(wanted: Mode) {
   newcomers = notebook.book.newcomers()
+  is_back = wanted is :introductions and welcome.resume()
   if wanted is :introductions
+      and not is_back
       and welcome.trial_route is none
       and not newcomers.any(id => id == @center)
       and newcomers.first() is some(first) {

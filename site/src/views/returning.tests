@@ -1,7 +1,7 @@
 // Coming back to Introductions mustn't change whose walk a press is recorded for.
 import random
 import test_tabs { BrowserTab, css, open_tab }
-import ./reading { centered, chosen, load_sample, open_after, plans, saved_book, walks }
+import ./reading { add_dog, centered, chosen, load_sample, open_after, plans, saved_book, walks }
 
 with test_tabs
 
@@ -45,12 +45,25 @@ test "a pack that was only offered stays too, though another has become the shor
   expect chosen(tab) == ["Bosques de Palermo"]
 }
 
+fn welcome(tab: BrowserTab) {
+  while tab.is_visible("They got along") { tab.click("They got along") }
+  tab.click("Welcome {centered(tab)[0]} to the pack")
+}
+
+test "adding a dog from Introductions doesn't lose the one that was seen there" {
+  tab = plan_for_frida()
+  add_dog(tab, "Ada")
+  for step in ["Friendships", "Center Frida", "Introductions"] { tab.click(step) }
+  expect centered(tab) == ["Frida"]
+}
+
 test "a welcome in another tab, or a replaced book, ends the stay" {
   tab = plan_for_frida()
   tab.click("Friendships")
   other = open_after(["Introductions", "Center Frida"])
-  if each(true, false) {
-    for step in ["They got along", "Welcome Frida to the pack"] { other.click(step) }
+  if each<Text?>("Parque Lezama", "Parque Centenario", none) is some(pack) {
+    other.click(css(".routes b", text: pack))
+    welcome(other)
   } else {
     load_sample(other)
   }
@@ -105,8 +118,7 @@ test "whatever is done in between, Introductions opens at the plan it last showe
 
     last_seen = (centered(tab), chosen(tab))
     if rng.below(4) == 0 and not walks(tab).is_empty() {
-      while tab.is_visible("They got along") { tab.click("They got along") }
-      tab.click("Welcome {centered(tab)[0]} to the pack")
+      welcome(tab)
       last_seen = none
     }
   }
