@@ -1,13 +1,15 @@
 // A press that comes straight after typing the limit counts for what it was aimed at.
-import test_tabs { BrowserTab, open_blank_tab }
-import ./reading { messages, round_walks, summary }
+import json
+import random
+import test_tabs { BrowserTab, css, open_blank_tab, wait }
+import ./reading { messages, open_after, round_walks, saved_book, summary, type_limit }
 
 with test_tabs
 
 const limit_field = "Most dogs on a walk"
 
-fn open_rounds(width: Int, height: Int, is_finger: Bool) -> BrowserTab {
-  tab = open_blank_tab()
+fn open_rounds(width: Int, height: Int, is_finger: Bool, browser: Str = "tab") -> BrowserTab {
+  tab = open_blank_tab(browser: browser)
   if is_finger { tab.add_touch_screen() }
   tab.resize(width, height)
   tab.set_reduced_motion(true)  // This moves the test to a real browser.
@@ -48,4 +50,58 @@ test "a limit that's refused doesn't take the press with it" {
   press(tab, "Alfajor comes", is_finger)
   expect messages(tab) == ["The most dogs on a walk has to be a whole number from 1 to 20."]
   expect summary(tab) == "13 dogs in 3 walks." and tab.value(limit_field) == "8"
+}
+
+const targets: List<Text> = [
+  "Alfajor comes", "Truco comes", "Chispa is away", "Tick all of Parque Centenario", "Tuesday",
+  "Work it out again", "Move Borges", "Center Pipa", "Start your own book", "Friendships", "Undo",
+]
+
+test "any press after typing a limit does just what it does after Enter" {
+  set_time_limit(10m)
+  (number, is_finger) = (each(0..targets.size), each(false, true))
+  var rng = random.new(u32(2 * number + if is_finger { 1 } else { 0 }))
+  (width, height) = [(390, 844), (1280, 900), (1280, 1300)][rng.below(3)]
+  (typed, is_full) = (["1", "2", "4", "20", "0"][rng.below(5)], rng.below(3) == 0)
+
+  var screens = List<Text>()
+  for browser in ["Enter", "No Enter"] {
+    tab = open_rounds(width, height, is_finger, browser: browser)
+    for step in ["Pampa comes", "Move Frida", "A walk of its own"] { tab.click(step) }
+    wait(1s)
+    tab.set_storage_full(is_full)
+    if browser == "Enter" { type_limit(tab, typed) } else { tab.type(limit_field, typed) }
+    press(tab, targets[number], is_finger)
+    wait(1m)
+    screens.push(tab.screen())
+  }
+
+  expect screens[0] == screens[1]
+}
+
+test "a press that slides off its control still takes the limit" {
+  tab = open_rounds(1280, 900, false)
+  tab.type(limit_field, "4")
+  tab.hover("Alfajor comes")
+  tab.pointer_down()
+  tab.point_at(css("h1"), 5.0, 5.0)
+  tab.pointer_up()
+  expect summary(tab) == "14 dogs in 4 walks."
+  type_limit(tab, "8")
+  expect summary(tab) == "14 dogs in 3 walks."
+}
+
+test "a press is refused along with the limit, if that finds a book that this tab hasn't shown" {
+  tab = open_after(["Rounds", "Pampa comes"])
+  tab.type(limit_field, "4")
+  var theirs = saved_book(tab).with_edition(each(0, 7))
+  theirs.set_ticks(:sunday, theirs.newcomers(), true)
+  tab.store(:unsent, "book", json.encode(theirs), is_heard: false)
+  target = each("Alfajor comes", "Borges is away", "Tick all of Parque Centenario")
+  tab.click(target)
+  expect saved_book(tab) == theirs and messages(tab).size == 1 and tab.value(limit_field) == "8"
+
+  // The tab has caught up, so the next press counts.
+  tab.click(target)
+  expect saved_book(tab) != theirs
 }
