@@ -1,8 +1,7 @@
 // The controls for who comes on the chosen day, and for the most dogs on a walk.
-import unicode
-import widgets/toasts
 import ../rules/dog { DogId, Name }
-import ../rules/week { Day, Limit }
+import ../rules/week { Day }
+import ../state/limit
 import ../state/notebook
 import ./huddle { Huddle, Nameplate }
 
@@ -17,14 +16,6 @@ pub view Attendance(day: Day) {
   </section>
 }
 
-fn set_limit(typed: Str) {
-  if unicode.trim(typed).to_int() is some(number) and Limit.of(number) is some(limit) {
-    notebook.attempt(book => book.set_limit(limit))
-  } else {
-    toasts.show("The most dogs on a walk has to be a whole number from 1 to 20.", kind: :warning)
-  }
-}
-
 view LimitField() {
   // What was half typed for one book isn't kept for the book that replaces it.
   <label class="limit line" key={notebook.edition}>
@@ -32,8 +23,8 @@ view LimitField() {
     <input
       inputmode="numeric"
       autocomplete="off"
-      value="{notebook.book.week.limit}"
-      on.change={set_limit(value)}
+      value={limit.text}
+      on.change={limit.enter(value)}
     />
   </label>
 }

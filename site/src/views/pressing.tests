@@ -72,7 +72,7 @@ test "any press after typing a limit does just what it does after Enter" {
     tab.set_storage_full(is_full)
     if browser == "Enter" { type_limit(tab, typed) } else { tab.type(limit_field, typed) }
     press(tab, targets[number], is_finger)
-    wait(1m)
+    wait(1s)
     screens.push(tab.screen())
   }
 
