@@ -3,6 +3,7 @@ import test_tabs { BrowserTab, css, open_blank_tab, open_tab, wait }
 import ./rules/book { Book }
 import ./rules/dog { Dog }
 import ./rules/harmony
+import ./views/doing { click_all }
 
 with test_tabs
 
@@ -114,7 +115,7 @@ test "a book of sixty dogs draws only the threads that matter, and still plans" 
   expect tab.count(css(".threads path")) == 13
   tab.click("Introductions")
   expect tab.texts(css(".routes .badge")) == List.filled(4, "14 small walks")
-  for step in ["Build a pack", "Plan introductions"] { tab.click(step) }
+  click_all(tab, ["Build a pack", "Plan introductions"])
   for _ in 0..14 { tab.click("They got along") }
   tab.click("Welcome Dog 56 to the pack")
   expect tab.is_visible("15 dogs, at ease. Nobody else fits.")

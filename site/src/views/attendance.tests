@@ -1,10 +1,8 @@
 import json
 import test_tabs { BrowserTab, css, open_tab, wait }
 import ../rules/sample { sample_book }
-import ./reading {
-  flags_in, load_sample, messages, open_after, reliances, round_walks, saved_book, type_limit,
-  summary, trial_pack,
-}
+import ./doing { click_all, load_sample, open_after, type_limit }
+import ./reading { flags_in, messages, reliances, round_walks, saved_book, summary, trial_pack }
 
 with test_tabs
 
@@ -47,7 +45,7 @@ test "with Tango away his pairs are kept apart every day, and no pack is touched
 
   tab.click("Build a pack")
   expect trial_pack(tab) == ["Tango", "Luna"] and flags_in(tab, ".packs") == []
-  for step in ["Rounds", "Tango is away"] { tab.click(step) }
+  click_all(tab, ["Rounds", "Tango is away"])
   for day in ["Monday", "Friday"] {
     tab.click(day)
     expect round_walks(tab) == [palermo, centenario, lezama]
@@ -84,7 +82,7 @@ test "the round follows the limit, which is a whole number from 1 to 20" {
     expect messages(tab) == []
   }
 
-  for step in ["Build a pack", "Try Bosques de Palermo"] { tab.click(step) }
+  click_all(tab, ["Build a pack", "Try Bosques de Palermo"])
   expect trial_pack(tab).size == 5 and flags_in(tab, ".trial") == []
 }
 
@@ -133,7 +131,7 @@ test "a book from before there were rounds opens with no days, and its backup th
   type_limit(tab, "2")
   expect round_walks(tab) == ["Ana", "Beto and Coco"]
 
-  for step in ["Your book", "Download a backup"] { tab.click(step) }
+  click_all(tab, ["Your book", "Download a backup"])
   load_sample(tab)
   expect summary(tab) == "14 dogs in 3 walks." and tab.value("Most dogs on a walk") == "8"
   tab.click("Your book")
@@ -146,7 +144,7 @@ test "a book from before there were rounds opens with no days, and its backup th
 test "a tick, a mark and a limit are each one step for Undo and Redo" {
   tab = open_after(["Rounds"])
   type_limit(tab, "2")
-  for step in ["Tango is away", "Mora comes"] { tab.click(step) }
+  click_all(tab, ["Tango is away", "Mora comes"])
   changed = saved_book(tab)
   for _ in 0..3 { tab.press("ctrl+z") }
   expect saved_book(tab) == sample_book() and tab.is_disabled("Undo")

@@ -4,6 +4,7 @@ import ../rules/bonds { Pair }
 import ../rules/dog { Dog }
 import ../rules/examples { ada, bo, cleo, drawn_book, fig }
 import ../rules/sample { sample_book }
+import ./doing { click_all, open_after }
 import ./reading { members_of, saved_book, trial_pack }
 
 with test_tabs
@@ -15,14 +16,11 @@ fn choose_backup(tab: BrowserTab, contents: [u8]) {
 }
 
 test "a walker starts her own book, and builds its first pack" {
-  tab = open_tab("/")
-  for step in ["Start your own book", "Replace", "Add your first dog"] { tab.click(step) }
+  tab = open_after(["Start your own book", "Replace", "Add your first dog"])
   tab.type("Name", "Ada")
-  for step in ["Add to the web", "New dog"] { tab.click(step) }
+  click_all(tab, ["Add to the web", "New dog"])
   tab.type("Name", "Bo")
-  for step in ["Add to the web", "Friends with Ada", "Build a pack", "Follow Ada"] {
-    tab.click(step)
-  }
+  click_all(tab, ["Add to the web", "Friends with Ada", "Build a pack", "Follow Ada"])
 
   tab.type("Name of the pack", "Dawn")
   tab.click("Save pack")
@@ -31,9 +29,8 @@ test "a walker starts her own book, and builds its first pack" {
 }
 
 test "a backup brings back the book as it was" {
-  tab = open_tab("/")
-  for step in ["Follow Frida", "Your book", "Download a backup"] { tab.click(step) }
-  for step in ["Your book", "Load the sample dogs", "Replace"] { tab.click(step) }
+  tab = open_after(["Follow Frida", "Your book", "Download a backup"])
+  click_all(tab, ["Your book", "Load the sample dogs", "Replace"])
   expect trial_pack(tab) == ["Tango", "Luna"]
   choose_backup(tab, tab.downloads()[0].body)
   tab.click("Replace")
@@ -41,8 +38,7 @@ test "a backup brings back the book as it was" {
 }
 
 test "a declined replacement or a wrong file changes nothing" {
-  tab = open_tab("/")
-  for step in ["Your book", "Start an empty book", "Cancel"] { tab.click(step) }
+  tab = open_after(["Your book", "Start an empty book", "Cancel"])
   choose_backup(tab, `{"recipes":[]}`)
   expect tab.is_visible("That file isn't a backup from this page, so nothing was changed.")
   expect tab.is_disabled("Undo")
@@ -99,7 +95,7 @@ test "a backup carries every dog, bond and pack to another browser" {
   book.remove_dog(fig)
   tab = open_tab("/")
   tab.store(:unsent, "book", json.encode(book))
-  for step in ["Your book", "Download a backup"] { tab.click(step) }
+  click_all(tab, ["Your book", "Download a backup"])
 
   phone = open_tab("/", browser: "phone")
   choose_backup(phone, tab.downloads()[0].body)

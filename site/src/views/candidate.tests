@@ -7,6 +7,7 @@ import ../rules/dog { DogId }
 import ../rules/examples { all_coming, drawn_book, fig, pairs_of }
 import ../rules/harmony { Flag }
 import ../rules/wording
+import ./doing { click_all }
 import ./reading { flags_in, standing, trial_pack }
 
 with test_tabs
@@ -14,7 +15,7 @@ with test_tabs
 fn show_figs_card(tab: BrowserTab, book: Book) {
   tab.store(:unsent, "book", json.encode(book))
   tab.reload()
-  for step in ["Friendships", "Center Fig", "Build a pack"] { tab.click(step) }
+  click_all(tab, ["Friendships", "Center Fig", "Build a pack"])
 }
 
 fn is_at_ease(book: Book, pair: Pair, walk: [DogId]) -> Bool {

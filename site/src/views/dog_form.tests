@@ -1,8 +1,9 @@
 import json
-import test_tabs { BrowserTab, css, open_tab, role }
+import test_tabs { BrowserTab, css, open_tab }
 import ../rules/book { Book }
 import ../rules/sample { sample_book }
-import ./reading { add_dog, centered, open_after, standing }
+import ./doing { add_dog, click_all, open_after }
+import ./reading { centered, standing }
 
 with test_tabs
 
@@ -10,7 +11,7 @@ test "a new dog is centered, and is a stranger to everyone" {
   tab = open_tab("/")
   tab.click("New dog")
   tab.type("Name", " Ñoqui ")
-  for step in ["Pug", "Black", "Add to the web"] { tab.click(step) }
+  click_all(tab, ["Pug", "Black", "Add to the web"])
   expect centered(tab) == ["Ñoqui"] and standing(tab, "faded").size == 16
   expect tab.texts(css(".profile small")) == ["Pug"]
   expect tab.attribute(css(".profile .portrait"), "data-coat") == "black"
@@ -31,8 +32,7 @@ test "a blank name or a taken one is explained, and the form keeps the rest" {
 }
 
 test "a renamed dog keeps its bonds, and a canceled edit is forgotten" {
-  tab = open_tab("/")
-  for step in ["Friendships", "Edit Luna"] { tab.click(step) }
+  tab = open_after(["Friendships", "Edit Luna"])
   tab.type("Note", "Half a thought")
   tab.press("escape")
   tab.click("Edit Luna")

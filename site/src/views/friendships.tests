@@ -1,4 +1,5 @@
 import test_tabs { css, open_tab, role }
+import ./doing { click_all, open_after }
 import ./reading { caption, flags_in, trial_pack }
 
 with test_tabs
@@ -48,8 +49,7 @@ test "only a third dog can be chosen to calm a pair" {
 }
 
 test "removing a calm dog from the book flags its pairs until they're recorded again" {
-  tab = open_tab("/")
-  for step in ["Friendships", "Center Tango", "Remove Tango"] { tab.click(step) }
+  tab = open_after(["Friendships", "Center Tango", "Remove Tango"])
   expect tab.has_text(css("dialog"), "2 pairs rely on Tango")
   tab.click("Remove")
   lost: List<Text> = [
@@ -68,9 +68,8 @@ test "removing a calm dog from the book flags its pairs until they're recorded a
 }
 
 test "a removal can be declined, or undone" {
-  tab = open_tab("/")
-  for step in ["Friendships", "Center Tango", "Remove Tango", "Cancel"] { tab.click(step) }
+  tab = open_after(["Friendships", "Center Tango", "Remove Tango", "Cancel"])
   expect tab.is_disabled("Undo")
-  for step in ["Remove Tango", "Remove", "Undo"] { tab.click(step) }
+  click_all(tab, ["Remove Tango", "Remove", "Undo"])
   expect tab.count(css(".calms")) == 2 and flags_in(tab, ".lost") == []
 }

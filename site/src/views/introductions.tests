@@ -1,4 +1,5 @@
 import test_tabs { BrowserTab, css, open_tab }
+import ./doing { click_all, open_after }
 import ./reading { caption, centered, company, flags_in, members_of, standing, walks }
 
 with test_tabs
@@ -104,8 +105,7 @@ test "the web numbers the dogs in the order that they'll be met" {
 }
 
 test "a stranger to the trial pack can be taken straight to its introductions" {
-  tab = open_tab("/")
-  for step in ["Center Borges", "Plan introductions"] { tab.click(step) }
+  tab = open_after(["Center Borges", "Plan introductions"])
   expect tab.texts(css(".routes [aria-pressed=true] b")) == ["Trial pack"]
   expect walks(tab)[0] == "Borges meets Tango" and company(tab)[0] == "With Frida for company"
 }
@@ -113,6 +113,6 @@ test "a stranger to the trial pack can be taken straight to its introductions" {
 test "either dog that came for company can be recorded as the one that's needed" {
   tab = open_introductions()
   calmer = each("Borges", "Canela")
-  for step in ["They got along", "Only with {calmer}", "Friendships"] { tab.click(step) }
+  click_all(tab, ["They got along", "Only with {calmer}", "Friendships"])
   expect caption(tab, "Truco") == "Only with {calmer}"
 }

@@ -5,6 +5,7 @@ import ../rules/bonds { Pair }
 import ../rules/book { Book }
 import ../rules/dog { Name }
 import ../rules/examples { ada, all_coming, bo, cleo, dot, drawn_book, everyone, fig, pairs_of }
+import ./doing { click_all }
 import ./reading { company, flags_in, walks }
 
 with test_tabs
@@ -72,7 +73,7 @@ test "each pack without the dog has its plan, which leads into that pack and no 
     book = book_with_packs(u32(seed))
     tab.store(:unsent, "book", json.encode(book))
     tab.reload()
-    for step in ["Introductions", "Center Fig"] { tab.click(step) }
+    click_all(tab, ["Introductions", "Center Fig"])
     expect tab.texts(css(".routes b")) == ["Dawn", "Noon"]
     expect tab.texts(css(".routes .badge"))
       == open_packs.map(name => badge(book, all_coming(book, book.packs[name])))

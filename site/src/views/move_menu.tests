@@ -1,7 +1,8 @@
 import json
 import test_tabs { BrowserTab, css, open_tab }
 import ../rules/round_model { book_of_packs }
-import ./reading { load_sample, messages, open_after, round_walks, saved_book, summary }
+import ./doing { load_sample, open_after }
+import ./reading { messages, round_walks, saved_book, summary }
 
 with test_tabs
 

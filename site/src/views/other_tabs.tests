@@ -4,14 +4,15 @@ import test_tabs { BrowserTab, css, open_tab }
 import ../rules/bonds { Pair }
 import ../rules/book { Book }
 import ../rules/dog { Dog }
-import ./reading { caption, members_of, messages, open_after, saved_book, walks }
+import ./doing { click_all, open_after }
+import ./reading { caption, members_of, messages, saved_book, walks }
 
 with test_tabs
 
 // Its storage is its own, so other tabs get only what's copied across.
 fn open_elsewhere(steps: [Str]) -> BrowserTab {
   other = open_tab("/", browser: "other")
-  for step in steps { other.click(step) }
+  click_all(other, steps)
   other
 }
 
@@ -29,7 +30,7 @@ test "a walk's outcome doesn't erase a quarrel that this tab hasn't heard of" {
 test "Save pack doesn't replace a pack that this tab hasn't heard of" {
   (tab, other) = (open_tab("/"), open_elsewhere(["Follow Frida"]))
   other.type("Name of the pack", "Dawn")
-  for step in ["Save pack", "Leave Frida home"] { other.click(step) }
+  click_all(other, ["Save pack", "Leave Frida home"])
   sleep_through(tab, other)
   tab.type("Name of the pack", "Dawn")
   tab.click("Save pack")
@@ -82,7 +83,7 @@ test "no press writes over a book that this tab hasn't shown, or says that it di
   steps = overwriting[each(0..overwriting.size)]
   tab = open_after(["Follow Frida"])
   tab.type("Name of the pack", "Dawn")
-  for step in steps[..steps.size - 1] { tab.click(step) }
+  click_all(tab, steps[..steps.size - 1])
   theirs = add_work(tab)
   tab.click(steps[steps.size - 1])
   expect saved_book(tab) == theirs

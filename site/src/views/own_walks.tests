@@ -1,10 +1,8 @@
 // The walks that the walker has arranged, as the book changes round them.
 import test_tabs { BrowserTab, css }
 import ../rules/sample { sample_book }
-import ./reading {
-  flags_in, load_sample, members_of, open_after, round_walks, saved_book, set_aside, summary,
-  trial_pack, type_limit,
-}
+import ./doing { click_all, load_sample, open_after, type_limit }
+import ./reading { flags_in, members_of, round_walks, saved_book, set_aside, summary, trial_pack }
 
 with test_tabs
 
@@ -23,10 +21,6 @@ fn open_arranged() -> BrowserTab {
   open_after([
     "Rounds", "Move Frida", "A walk of its own", "Move Borges", "Walk 4", "Move Canela", "Walk 4",
   ])
-}
-
-fn click_all(tab: BrowserTab, steps: [Str]) {
-  for step in steps { tab.click(step) }
 }
 
 test "three moves make four walks, which the web and Try follow, and change nothing else" {

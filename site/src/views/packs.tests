@@ -1,4 +1,5 @@
 import test_tabs { css, open_tab, role }
+import ./doing { open_after }
 import ./reading { centered, flags_in, members_of, trial_pack }
 
 with test_tabs
@@ -43,10 +44,7 @@ test "disbanding a pack keeps its dogs, and can be undone" {
 }
 
 test "an established pack is flagged when a pair in it needs a calm dog from outside, or hasn't met" {
-  tab = open_tab("/")
-  for step in ["Friendships", "Has never met Milanesa", "Needs a calm dog with Frida"] {
-    tab.click(step)
-  }
+  tab = open_after(["Friendships", "Has never met Milanesa", "Needs a calm dog with Frida"])
 
   tab.click(role(:menuitemradio, "Canela"))
   tab.click("Build a pack")

@@ -2,7 +2,8 @@
 import json
 import random
 import test_tabs { BrowserTab, css, open_blank_tab, wait }
-import ./reading { messages, open_after, round_walks, saved_book, summary, type_limit }
+import ./doing { click_all, open_after, type_limit }
+import ./reading { messages, round_walks, saved_book, summary }
 
 with test_tabs
 
@@ -67,7 +68,7 @@ test "any press after typing a limit does just what it does after Enter" {
   var screens = List<Text>()
   for browser in ["Enter", "No Enter"] {
     tab = open_rounds(width, height, is_finger, browser: browser)
-    for step in ["Pampa comes", "Move Frida", "A walk of its own"] { tab.click(step) }
+    click_all(tab, ["Pampa comes", "Move Frida", "A walk of its own"])
     wait(1s)
     tab.set_storage_full(is_full)
     if browser == "Enter" { type_limit(tab, typed) } else { tab.type(limit_field, typed) }

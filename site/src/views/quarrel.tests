@@ -1,14 +1,13 @@
 // No dog is invited into a trial pack in which two dogs quarrel.
 import json
 import test_tabs { BrowserTab, css, open_tab }
-import ./reading { caption, flags_in, messages, open_after, saved_book, standing, trial_pack }
+import ./doing { click_all, open_after }
+import ./reading { caption, flags_in, messages, saved_book, standing, trial_pack }
 
 with test_tabs
 
 fn record_quarrel(tab: BrowserTab, first: Str, second: Str) {
-  for step in ["Friendships", "Center {first}", "Quarrels with {second}", "Build a pack"] {
-    tab.click(step)
-  }
+  click_all(tab, ["Friendships", "Center {first}", "Quarrels with {second}", "Build a pack"])
 }
 
 test "the dogs that had a + fade, until a quarreling dog is left home" {
@@ -54,7 +53,7 @@ test "a pack with quarrels can be tried, and a card lists each of them" {
   tab = open_tab("/")
   record_quarrel(tab, "Luna", "Frida")
   record_quarrel(tab, "Rocco", "Frida")
-  for step in ["Try Bosques de Palermo", "Leave Tango home"] { tab.click(step) }
+  click_all(tab, ["Try Bosques de Palermo", "Leave Tango home"])
   expect trial_pack(tab) == ["Luna", "Rocco", "Milanesa", "Frida"]
   expect flags_in(tab, ".candidate") == ["Luna and Frida quarrel.", "Rocco and Frida quarrel."]
 }

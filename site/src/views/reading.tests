@@ -1,6 +1,6 @@
-// Ways to work the page and read it back, which the page tests share.
+// Ways to read the page back, which the page tests share.
 import json
-import test_tabs { BrowserTab, css, open_tab, wait }
+import test_tabs { BrowserTab, css, wait }
 import ../rules/book { Book }
 
 pub fn trial_pack(tab: BrowserTab) -> List<Text> { tab.texts(css(".members li")) }
@@ -48,11 +48,6 @@ pub fn set_aside(tab: BrowserTab) -> List<Text> { tab.texts(css(".set-aside p"))
 
 pub fn reliances(tab: BrowserTab) -> List<Text> { tab.texts(css(".walk .relies")) }
 
-pub fn type_limit(tab: BrowserTab, typed: Str) {
-  tab.type("Most dogs on a walk", typed)
-  tab.press("enter")
-}
-
 // The toasts, and any problem in an open form.
 pub fn messages(tab: BrowserTab) -> List<Text> {
   tab.texts(css("[data-kind], dialog .danger")).map(text => "{text.replace("×", "").trim()}")
@@ -69,20 +64,4 @@ pub fn last_download(tab: BrowserTab) -> Text {
 
 pub fn saved_book(tab: BrowserTab) -> Book {
   json.decode<Book>(tab.stored(:unsent, "book") else panic("the book was saved"))
-}
-
-pub fn open_after(steps: [Str]) -> BrowserTab {
-  tab = open_tab("/")
-  for step in steps { tab.click(step) }
-  tab
-}
-
-pub fn add_dog(tab: BrowserTab, name: Str) {
-  tab.click("New dog")
-  tab.type("Name", name)
-  for step in ["Add to the web", "Build a pack"] { tab.click(step) }
-}
-
-pub fn load_sample(tab: BrowserTab) {
-  for step in ["Your book", "Load the sample dogs", "Replace"] { tab.click(step) }
 }

@@ -3,22 +3,19 @@ import json
 import random
 import test_tabs { BrowserTab, css, open_tab }
 import ../rules/sample { sample_book }
-import ./reading {
-  add_dog, trial_pack, badges, chosen, company, load_sample, open_after, plans, walks,
-}
+import ./doing { add_dog, click_all, load_sample, open_after }
+import ./reading { badges, chosen, company, plans, trial_pack, walks }
 
 with test_tabs
 
-fn show_plans(tab: BrowserTab, dog: Str) {
-  for step in ["Introductions", "Center {dog}"] { tab.click(step) }
-}
+fn show_plans(tab: BrowserTab, dog: Str) { click_all(tab, ["Introductions", "Center {dog}"]) }
 
 fn choose(tab: BrowserTab, pack: Str) { tab.click(css(".routes b", text: pack)) }
 
 test "a plan that's half done is there after a reload, for its own dog" {
   tab = open_after(["Center Mora", "Plan introductions", "They got along"])
   tab.reload()
-  for step in ["Center Mora", "Introductions"] { tab.click(step) }
+  click_all(tab, ["Center Mora", "Introductions"])
   expect plans(tab)[0] == "Trial pack" and chosen(tab) == ["Trial pack"]
   expect badges(tab)[0] == "1 small walk" and company(tab)[0] == "With Tango for company"
   expect walks(tab) == ["Mora meets Luna", "Then the whole pack"]
@@ -59,7 +56,7 @@ test "an unreadable book's plans don't pass to the sample, even once that's been
   tab.store(:unsent, "book", "scribbles")
   tab.reload()
   expect has_no_choice(tab, "Mora")
-  for step in ["Build a pack", "Follow Frida"] { tab.click(step) }
+  click_all(tab, ["Build a pack", "Follow Frida"])
   tab.reload()
   expect trial_pack(tab) == ["Tango", "Luna", "Frida"] and has_no_choice(tab, "Mora")
 }
@@ -67,7 +64,7 @@ test "an unreadable book's plans don't pass to the sample, even once that's been
 test "a plan that's made while the sample stands in stays with the sample" {
   tab = open_tab("/")
   tab.store(:unsent, "book", "scribbles")
-  for step in ["Center Mora", "Plan introductions"] { tab.click(step) }
+  click_all(tab, ["Center Mora", "Plan introductions"])
   for friend in ["Tango", "Luna"] {
     tab.reload()
     show_plans(tab, "Mora")
@@ -118,7 +115,7 @@ test "the plan of a dog that was never saved doesn't pass to the next new dog" {
 test "a choice in a tab that has missed a replacement does nothing to the new book's" {
   other = open_tab("/", browser: "other")
   load_sample(other)
-  for step in ["Center Pipa", "Plan introductions"] { other.click(step) }
+  click_all(other, ["Center Pipa", "Plan introductions"])
   tab = open_after(["Center Mora"])
   for key in ["book", "choices"] {
     tab.store(:unsent, key, other.stored(:unsent, key), is_heard: false)
@@ -138,7 +135,7 @@ test "a plan that couldn't be saved is saved with the next change, or else the p
   expect chosen(tab) == ["Trial pack"]
   if each(true, false) {
     tab.set_storage_full(false)
-    for step in ["Build a pack", "Follow Frida"] { tab.click(step) }
+    click_all(tab, ["Build a pack", "Follow Frida"])
     tab.reload()
     show_plans(tab, "Mora")
     expect tab.browser_messages() == [] and chosen(tab) == ["Trial pack"]
@@ -158,7 +155,7 @@ test "each dog has just what was last chosen for it in this book, in either of t
     dog: Text = ["Mora", "Pipa"][rng.below(2)]
     match rng.below(8) {
       0 | 1 => {
-        for step in ["Build a pack", "Center {dog}", "Plan introductions"] { tab.click(step) }
+        click_all(tab, ["Build a pack", "Center {dog}", "Plan introductions"])
         planned.add(dog)
         picked[dog] = "Trial pack"
       }
@@ -167,9 +164,7 @@ test "each dog has just what was last chosen for it in this book, in either of t
         show_plans(tab, dog)
         choose(tab, picked[dog])
       }
-      4 => for step in ["Friendships", "Center {dog}", "Remove {dog}", "Remove", "Undo"] {
-        tab.click(step)
-      }
+      4 => click_all(tab, ["Friendships", "Center {dog}", "Remove {dog}", "Remove", "Undo"])
       5 => {
         load_sample(tab)
         if rng.below(2) == 0 { tab.click("Undo") }

@@ -4,7 +4,8 @@ import test_tabs { BrowserTab, css, open_tab, role }
 import ../rules/bonds { Pair }
 import ../rules/book { Book }
 import ../rules/dog { Dog }
-import ./reading { add_dog, centered, chosen, load_sample, messages, open_after, plans, saved_book }
+import ./doing { add_dog, click_all, load_sample, open_after }
+import ./reading { centered, chosen, messages, plans, saved_book }
 
 with test_tabs
 
@@ -13,7 +14,7 @@ test "Undo or Redo across a replaced book leaves its plans behind" {
   load_sample(tab)
   crossing = each("Undo", "Redo")
   if crossing == "Redo" { tab.click("Undo") }
-  for step in ["Center Mora", "Plan introductions"] { tab.click(step) }
+  click_all(tab, ["Center Mora", "Plan introductions"])
   expect chosen(tab) == ["Trial pack"]
   tab.click(crossing)
   expect centered(tab) == ["Mora"] and chosen(tab) == ["Parque Lezama"] and plans(tab).size == 3
@@ -25,7 +26,7 @@ test "another tab's replacement leaves the plans behind, even if its dogs look t
     expect chosen(tab) == ["Trial pack"]
     load_sample(open_tab("/"))
     expect centered(tab) == ["Mora"] and chosen(tab) == ["Parque Lezama"] and plans(tab).size == 3
-    for step in ["Build a pack", "Plan introductions"] { tab.click(step) }
+    click_all(tab, ["Build a pack", "Plan introductions"])
   }
 }
 
@@ -63,7 +64,7 @@ test "a sleeping tab doesn't pass an undone dog's plan to the next new dog" {
   tab = open_tab("/")
   add_dog(other, "Ada")
   tab.store(:unsent, "book", other.stored(:unsent, "book"))
-  for step in ["Center Ada", "Plan introductions"] { tab.click(step) }
+  click_all(tab, ["Center Ada", "Plan introductions"])
   other.click("Undo")
   add_dog(other, "Bo")
   tab.store(:unsent, "book", other.stored(:unsent, "book"))
@@ -158,7 +159,7 @@ test "nothing that a panel opens stays open for the book that replaces this one"
   var opened = 0
   for i, button in buttons_in_panel(tab) {
     tab.reload()
-    for step in [mode, button] { tab.click(step) }
+    click_all(tab, [mode, button])
     replacement = book.with_edition(i + 1)
 
     // A question stays, but it's about the old book, so its yes is refused.

@@ -1,7 +1,8 @@
 // Coming back to Introductions mustn't change whose walk a press is recorded for.
 import random
-import test_tabs { BrowserTab, css, open_tab }
-import ./reading { add_dog, centered, chosen, load_sample, open_after, plans, saved_book, walks }
+import test_tabs { BrowserTab, css }
+import ./doing { add_dog, click_all, load_sample, open_after }
+import ./reading { centered, chosen, plans, saved_book, walks }
 
 with test_tabs
 
@@ -18,12 +19,12 @@ fn plan_for_frida() -> BrowserTab {
 test "Introductions stays with the dog that was last seen there, until it's welcomed" {
   tab = plan_for_frida()
   for visit in ["Friendships", "Rounds", "Build a pack", "Introductions"] {
-    for step in [visit, "Introductions"] { tab.click(step) }
+    click_all(tab, [visit, "Introductions"])
     expect tab.is_visible("A way in for Frida") and chosen(tab) == ["Parque Lezama"]
     expect walks(tab)[0] == "Frida meets Lobo"
   }
 
-  for step in ["They got along", "Welcome Frida to the pack", "Introductions"] { tab.click(step) }
+  click_all(tab, ["They got along", "Welcome Frida to the pack", "Introductions"])
   expect tab.is_visible("A way in for Mora")
 }
 
@@ -41,7 +42,7 @@ test "a pack that was only offered stays too, though another has become the shor
   expect chosen(tab) == ["Parque Lezama"] and walks(tab)[0] == "Mora meets Borges"
 
   // It wasn't chosen, so it's forgotten once she has looked at another dog.
-  for step in ["Center Pipa", "Center Mora"] { tab.click(step) }
+  click_all(tab, ["Center Pipa", "Center Mora"])
   expect chosen(tab) == ["Bosques de Palermo"]
 }
 
@@ -53,7 +54,7 @@ fn welcome(tab: BrowserTab) {
 test "adding a dog from Introductions doesn't lose the one that was seen there" {
   tab = plan_for_frida()
   add_dog(tab, "Ada")
-  for step in ["Friendships", "Center Frida", "Introductions"] { tab.click(step) }
+  click_all(tab, ["Friendships", "Center Frida", "Introductions"])
   expect centered(tab) == ["Frida"]
 }
 

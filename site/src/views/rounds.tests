@@ -6,10 +6,8 @@ import ../rules/book { Book }
 import ../rules/examples { pairs_of }
 import ../rules/round_model { book_of_packs }
 import ../rules/sample { sample_book }
-import ./reading {
-  flags_in, messages, open_after, reliances, round_walks, saved_book, summary, trial_pack,
-  type_limit,
-}
+import ./doing { click_all, open_after, type_limit }
+import ./reading { flags_in, messages, reliances, round_walks, saved_book, summary, trial_pack }
 
 with test_tabs
 
@@ -33,9 +31,7 @@ test "the sample's Monday is its three packs, and nobody comes on Sunday" {
 test "looking at rounds saves nothing, and leaves nothing to undo" {
   tab = open_after(["Rounds"])
   for day in Day.all { tab.click(day.label) }
-  for step in ["Monday", "Center Frida", "Center Mora", "Whole web", "Build a pack"] {
-    tab.click(step)
-  }
+  click_all(tab, ["Monday", "Center Frida", "Center Mora", "Whole web", "Build a pack"])
 
   expect tab.is_disabled("Undo") and tab.stored_keys(:unsent) == []
 }
@@ -46,7 +42,7 @@ test "Rounds opens on the walker's own today, and keeps her choice only until th
   tab.visit("/")
   tab.click("Rounds")
   expect tab.texts(css(".days [aria-pressed=true]")) == ["Sun"]
-  for step in ["Friday", "Build a pack", "Rounds"] { tab.click(step) }
+  click_all(tab, ["Friday", "Build a pack", "Rounds"])
   expect tab.is_visible("Friday's round")
   for day in Day.all {
     tab.click("Build a pack")
@@ -67,7 +63,7 @@ test "the round follows a removal, Undo and a quarrel" {
   tab.click("Undo")
   expect round_walks(tab) == [palermo, centenario, lezama] and flags_in(tab, ".apart") == []
 
-  for step in ["Friendships", "Center Luna", "Quarrels with Frida", "Rounds"] { tab.click(step) }
+  click_all(tab, ["Friendships", "Center Luna", "Quarrels with Frida", "Rounds"])
   expect round_walks(tab) == ["Tango, Luna, Rocco and Milanesa", "Frida", centenario, lezama]
     or round_walks(tab) == ["Tango, Rocco, Milanesa and Frida", "Luna", centenario, lezama]
   expect flags_in(tab, ".apart") == []
@@ -119,6 +115,6 @@ test "sixty friends in the largest packs are told when there may be a shorter ro
   expect summary(tab) == "60 dogs in 8 walks."
   type_limit(tab, "20")
   expect summary(tab) == "60 dogs in 4 walks. There may be a shorter round."
-  for step in ["Move Dog 0-0", "Walk 4"] { tab.click(step) }
+  click_all(tab, ["Move Dog 0-0", "Walk 4"])
   expect summary(tab) == "60 dogs in 4 walks. Arranged by you."
 }

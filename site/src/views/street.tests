@@ -1,8 +1,8 @@
-import test_tabs { css, open_tab }
+import test_tabs { css }
+import ./doing { open_after }
 
 test "the street has each dog of the trial pack, and marks those that are flagged" with test_tabs {
-  tab = open_tab("/")
-  for step in ["Follow Rocco", "Follow Frida", "Leave Tango home"] { tab.click(step) }
+  tab = open_after(["Follow Rocco", "Follow Frida", "Leave Tango home"])
   expect tab.count(css(".street .leash")) == 3
   for dog in [
     ".upset[data-coat=black]", ".upset[data-coat=gray]", "[data-coat=white]:not(.upset)",

@@ -3,6 +3,7 @@ import test_tabs { css, open_tab, wait }
 import ../rules/bonds { Pair }
 import ../rules/book { Book }
 import ../rules/dog { Dog }
+import ./doing { click_all, open_after }
 import ./reading { caption, centered, flags_in, standing, trial_pack, walks }
 
 with test_tabs
@@ -88,22 +89,20 @@ test "a double click follows one dog, and doesn't zoom the web" {
 
 test "a card says when the calm dog that it asks for couldn't come" {
   needs_negra: Text = "Luna and Chispa behave only when Negra comes too."
-  tab = open_tab("/")
-  for step in ["Friendships", "Center Tango", "Quarrels with Negra"] { tab.click(step) }
-  for step in ["Build a pack", "Center Chispa"] { tab.click(step) }
+  tab = open_after(["Friendships", "Center Tango", "Quarrels with Negra"])
+  click_all(tab, ["Build a pack", "Center Chispa"])
   expect flags_in(tab, ".candidate") == [needs_negra, "Tango and Negra quarrel."]
   expect tab.texts(css(".candidate button")) == [] and caption(tab, "Chispa") == "Needs Negra too"
 
-  for step in ["Friendships", "Center Tango", "Has never met Negra"] { tab.click(step) }
-  for step in ["Build a pack", "Center Chispa"] { tab.click(step) }
+  click_all(tab, ["Friendships", "Center Tango", "Has never met Negra"])
+  click_all(tab, ["Build a pack", "Center Chispa"])
   expect flags_in(tab, ".candidate") == [needs_negra, "Tango and Negra have never met."]
   tab.click("Plan introductions")
   expect walks(tab) == ["Tango meets Negra", "Then the whole pack"]
 }
 
 test "a card lists the dog's own reasons, and then its calm dog's" {
-  tab = open_tab("/")
-  for step in ["Clear", "Center Luna", "Follow Truco", "Center Chispa"] { tab.click(step) }
+  tab = open_after(["Clear", "Center Luna", "Follow Truco", "Center Chispa"])
   expect flags_in(tab, ".candidate") == [
     "Chispa and Truco have never met.",
     "Luna and Chispa behave only when Negra comes too.",
@@ -124,13 +123,11 @@ test "the summary says when others can only come together, and just while a card
   expect tab.is_visible("1 dog, at ease. Others can only come together.")
   expect tab.is_disabled("Fill it for me")
 
-  for step in ["Center Beto", "Friendships", "Quarrels with Coco", "Build a pack"] {
-    tab.click(step)
-  }
+  click_all(tab, ["Center Beto", "Friendships", "Quarrels with Coco", "Build a pack"])
 
   expect caption(tab, "Beto") == "Needs Coco too"
   expect tab.is_visible("1 dog, at ease. Nobody else fits.")
 
-  for step in ["Undo", "Add Beto and Coco together"] { tab.click(step) }
+  click_all(tab, ["Undo", "Add Beto and Coco together"])
   expect tab.is_visible("3 dogs, at ease. Nobody else fits.")
 }

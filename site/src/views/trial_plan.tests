@@ -1,8 +1,8 @@
 // The plan into the trial pack, from the press of Plan introductions to the dog's joining.
 import test_tabs { BrowserTab, css, open_tab }
+import ./doing { add_dog, click_all, open_after }
 import ./reading {
-  add_dog, badges, centered, chosen, company, flags_in, members_of, open_after, plans, trial_pack,
-  walks,
+  badges, centered, chosen, company, flags_in, members_of, plans, trial_pack, walks,
 }
 
 with test_tabs
@@ -17,7 +17,7 @@ test "the plan mends the card's reason, and ends in the trial pack" {
   expect chosen(tab) == ["Trial pack"]
   expect walks(tab) == ["Borges meets Mora", "Then the whole pack"]
   expect company(tab) == ["With Canela for company", "Mora, Canela and Borges"]
-  for step in ["They got along", "Welcome Borges to the pack"] { tab.click(step) }
+  click_all(tab, ["They got along", "Welcome Borges to the pack"])
   expect trial_pack(tab) == ["Mora", "Canela", "Borges"]
   expect tab.is_visible("Borges has joined the trial pack.")
   expect tab.texts(css(".packs .grow small")) == [
@@ -58,50 +58,44 @@ test "a calm dog from outside is introduced too, and joins with the dog" {
   tab = open_after(["Clear", "Center Luna", "Follow Truco", "Center Chispa", "Plan introductions"])
   expect walks(tab) == ["Negra meets Truco", "Chispa meets Truco", "Then the whole pack"]
   expect tab.is_visible("Negra would join too, to keep the peace.")
-  for step in ["They got along", "They got along", "Welcome Chispa to the pack"] { tab.click(step) }
+  click_all(tab, ["They got along", "They got along", "Welcome Chispa to the pack"])
   expect trial_pack(tab) == ["Luna", "Truco", "Chispa", "Negra"] and flags_in(tab, ".trial") == []
 }
 
 test "there's a plan into the trial pack in a book with no established pack" {
   tab = open_after(["Start your own book", "Replace"])
   for name in ["Ada", "Bo"] { add_dog(tab, name) }
-  for step in ["Center Ada", "Add to the pack", "Center Bo", "Plan introductions"] {
-    tab.click(step)
-  }
+  click_all(tab, ["Center Ada", "Add to the pack", "Center Bo", "Plan introductions"])
 
   expect walks(tab) == ["Bo meets Ada", "Then the whole pack"]
   expect company(tab)[0] == "Just the two of them"
   expect not tab.has_text(css("aside"), "no pack to join")
-  for step in ["Build a pack", "Clear", "Introductions"] { tab.click(step) }
+  click_all(tab, ["Build a pack", "Clear", "Introductions"])
   expect tab.has_text(css("aside"), "no pack to join")
 }
 
 test "an established pack that's named Trial pack has its own plan, and doesn't change" {
   tab = open_tab("/")
   tab.type("Name of the pack", "Trial pack")
-  for step in ["Save pack", "Leave Luna home", "Center Mora", "Plan introductions"] {
-    tab.click(step)
-  }
+  click_all(tab, ["Save pack", "Leave Luna home", "Center Mora", "Plan introductions"])
 
   expect plans(tab).count(name => name == "Trial pack") == 2 and chosen(tab) == ["Trial pack"]
-  for step in ["They got along", "Welcome Mora to the pack"] { tab.click(step) }
+  click_all(tab, ["They got along", "Welcome Mora to the pack"])
   expect trial_pack(tab) == ["Tango", "Mora"]
   expect members_of(tab, "Trial pack") == ["Tango and Luna"]
 }
 
 test "the plan follows the trial pack, and goes when that's empty" {
   tab = open_after(["Center Mora", "Plan introductions"])
-  for step in ["Build a pack", "Leave Tango home", "Introductions"] { tab.click(step) }
+  click_all(tab, ["Build a pack", "Leave Tango home", "Introductions"])
   expect chosen(tab) == ["Trial pack"] and walks(tab) == ["Mora meets Luna", "Then the whole pack"]
-  for step in ["Build a pack", "Leave Luna home", "Introductions"] { tab.click(step) }
+  click_all(tab, ["Build a pack", "Leave Luna home", "Introductions"])
   expect not plans(tab).has("Trial pack") and chosen(tab) == ["Parque Lezama"]
 }
 
 test "the plan goes when the trial pack has the dog, and Undo brings it back" {
   tab = plan_for_borges()
-  for step in ["They got along", "Welcome Borges to the pack", "Introductions", "Center Borges"] {
-    tab.click(step)
-  }
+  click_all(tab, ["They got along", "Welcome Borges to the pack", "Introductions", "Center Borges"])
 
   expect plans(tab) == ["Bosques de Palermo", "Parque Centenario"]
   tab.click("Undo")
@@ -112,23 +106,23 @@ test "each dog has the plan only once its own button has been pressed" {
   tab = plan_for_borges()
   tab.click("Center Pipa")
   expect plans(tab) == ["Bosques de Palermo", "Parque Centenario", "Parque Lezama"]
-  for step in ["Build a pack", "Plan introductions", "Center Borges"] { tab.click(step) }
+  click_all(tab, ["Build a pack", "Plan introductions", "Center Borges"])
   expect centered(tab) == ["Borges"] and chosen(tab) == ["Trial pack"]
 }
 
 test "the Introductions tab stays with a dog that has a plan into the trial pack" {
   tab = plan_for_borges()
-  for step in ["Build a pack", "Leave Canela home", "Introductions"] { tab.click(step) }
+  click_all(tab, ["Build a pack", "Leave Canela home", "Introductions"])
   expect centered(tab) == ["Borges"] and chosen(tab) == ["Trial pack"]
   expect company(tab) == ["With Canela for company", "Mora and Borges"]
-  for step in ["Build a pack", "Center Truco", "Introductions"] { tab.click(step) }
+  click_all(tab, ["Build a pack", "Center Truco", "Introductions"])
   expect centered(tab) == ["Mora"]
 }
 
 test "a new dog doesn't inherit the plan of an undone one" {
   tab = open_tab("/")
   add_dog(tab, "Ada")
-  for step in ["Plan introductions", "Undo"] { tab.click(step) }
+  click_all(tab, ["Plan introductions", "Undo"])
   add_dog(tab, "Bo")
   tab.click("Introductions")
   expect centered(tab) == ["Bo"] and chosen(tab) == ["Parque Lezama"] and plans(tab).size == 3
@@ -136,7 +130,7 @@ test "a new dog doesn't inherit the plan of an undone one" {
 
 test "a book doesn't inherit the plans of the one that it replaces" {
   tab = open_after(["Center Mora", "Plan introductions"])
-  for step in ["Your book", "Load the sample dogs", "Replace", "Center Mora"] { tab.click(step) }
+  click_all(tab, ["Your book", "Load the sample dogs", "Replace", "Center Mora"])
   expect chosen(tab) == ["Parque Lezama"] and plans(tab).size == 3
 }
 
@@ -145,6 +139,6 @@ test "the plan follows what another tab does to the trial pack" {
   expect walks(tab) == ["Everyone has met"]
   other = open_after(["Follow Frida"])
   expect walks(tab) == ["Mora meets Frida", "Then the whole pack"]
-  for step in ["They got along", "Welcome Mora to the pack"] { tab.click(step) }
+  click_all(tab, ["They got along", "Welcome Mora to the pack"])
   expect trial_pack(other) == ["Tango", "Luna", "Frida", "Mora"]
 }

@@ -3,9 +3,8 @@ import json
 import random
 import test_tabs { BrowserTab, css, open_tab }
 import ../rules/book { Book }
-import ./reading {
-  add_dog, last_download, load_sample, messages, open_after, saved_book, trial_pack, warnings,
-}
+import ./doing { add_dog, click_all, load_sample, open_after }
+import ./reading { last_download, messages, saved_book, trial_pack, warnings }
 
 with test_tabs
 
@@ -54,9 +53,9 @@ test "while the sample stands in, the warning gives the text, and there's no bac
 
 test "after a change, backups work again, and the book button gives each old text" {
   tab = open_with(cut_short)
-  for step in ["Leave Luna home", "Your book", "Start an empty book", "Replace"] { tab.click(step) }
+  click_all(tab, ["Leave Luna home", "Your book", "Start an empty book", "Replace"])
   tab.reload()
-  for step in ["Your book", "Download a backup"] { tab.click(step) }
+  click_all(tab, ["Your book", "Download a backup"])
   expect json.decode<Book>(last_download(tab)).dogs.is_empty()
   expect offered(tab) == [cut_short]
 
@@ -99,7 +98,7 @@ test "a tab that had read the book before it was damaged gives both the book and
   tab = open_after(["Follow Frida"])
   own = saved_book(tab)
   tab.store(:unsent, "book", cut_short, is_heard: each(true, false))
-  for step in ["Your book", "Download a backup"] { tab.click(step) }
+  click_all(tab, ["Your book", "Download a backup"])
   expect json.decode<Book>(last_download(tab)) == own
   expect tab.is_visible(only_here)
   tab.click("Download the unreadable book")
@@ -158,7 +157,7 @@ test "a text that's too large to copy isn't saved over, and the unsaved book can
   large = "ñ" + "x".repeat(3_000_000)
   tab = open_with(large)
   expect tab.bounding_box("Your book").width > 0.0  // This moves the test to a real browser.
-  for step in ["Your book", "Start an empty book", "Replace"] { tab.click(step) }
+  click_all(tab, ["Your book", "Start an empty book", "Replace"])
   expect tab.stored(:unsent, "book") == large
   expect offered(tab) == [large] and can_back_up(tab)
 }

@@ -6,9 +6,8 @@ import ../rules/bonds { Pair }
 import ../rules/book { Book }
 import ../rules/dog { Dog }
 import ../rules/sample { sample_book }
-import ./reading {
-  add_dog, centered, chosen, last_download, open_after, round_walks, saved_book, summary, warnings,
-}
+import ./doing { add_dog, click_all, open_after }
+import ./reading { centered, chosen, last_download, round_walks, saved_book, summary, warnings }
 
 with test_tabs
 
@@ -148,7 +147,7 @@ test "each of two tabs shows the saved book, or warns and offers every book that
         _ = lost[i].remove(dismissed)
       }
       2 | 3 => {
-        for press in ["Your book", "Start an empty book"] { tab.click(press) }
+        click_all(tab, ["Your book", "Start an empty book"])
         if not model.shown_in(i).is_empty() { tab.click("Replace") }
         changed = []
       }
@@ -200,8 +199,8 @@ fn open_with_uno(steps: [Str]) -> BrowserTab {
   tab = open_after(["Rounds", "Sunday", "Mora comes"])
   tab.set_storage_full(true)
   add_dog(tab, "Uno")
-  for step in ["Friendships", "Friends with Tango", "Friends with Luna"] { tab.click(step) }
-  for step in steps { tab.click(step) }
+  click_all(tab, ["Friendships", "Friends with Tango", "Friends with Luna"])
+  click_all(tab, steps)
   tab.set_storage_full(false)
   tab
 }
@@ -268,11 +267,11 @@ test "a replacement that's too large to save doesn't erase the saved book's plan
   _ = large.add_dog(Dog { name: "Uno", note: "ñ" + "x".repeat(6_000_000) })
   tab.add_file("backup.json", "application/json", json.encode(large))
   tab.type(css("input[type=file]"), "backup.json")
-  for step in ["Replace", "Center Pipa", "Plan introductions"] { tab.click(step) }
+  click_all(tab, ["Replace", "Center Pipa", "Plan introductions"])
   expect warnings(tab) == [unsaved] and chosen(other) == ["Trial pack"]
 
   other.click("They got along")
-  for step in ["Build a pack", "Follow Frida", "Center Mora", "Introductions"] { tab.click(step) }
+  click_all(tab, ["Build a pack", "Follow Frida", "Center Mora", "Introductions"])
   expect warnings(tab) == [left_out]
   expect chosen(tab) == ["Trial pack"] and chosen(other) == ["Trial pack"]
 }

@@ -1,5 +1,6 @@
 import test_tabs { BrowserTab, css, open_blank_tab, open_tab, wait }
-import ./reading { caption, open_after, standing }
+import ./doing { click_all, open_after }
+import ./reading { caption, standing }
 
 with test_tabs
 
@@ -54,7 +55,7 @@ test "a finger can choose a dog while the web is zoomed in" {
 test "in Rounds, each of the day's dogs has its walk's number, and the others fade" {
   tab = open_after(["Rounds"])
   expect standing(tab, "faded") == ["Mora", "Pipa"] and caption(tab, "Mora") == "Not on Monday"
-  for step in ["Tango is away", "Pipa is away"] { tab.click(step) }
+  click_all(tab, ["Tango is away", "Pipa is away"])
   expect standing(tab, "faded") == ["Tango", "Mora", "Pipa"]
   expect ["Tango", "Mora", "Pipa"].map(dog => caption(tab, dog))
     == ["Away", "Not on Monday", "Away"]

@@ -1,0 +1,27 @@
+// Ways to work the page, which the page tests share.
+import test_tabs { BrowserTab, open_tab }
+
+pub fn click_all(tab: BrowserTab, steps: [Str]) {
+  for step in steps { tab.click(step) }
+}
+
+pub fn open_after(steps: [Str]) -> BrowserTab {
+  tab = open_tab("/")
+  click_all(tab, steps)
+  tab
+}
+
+pub fn add_dog(tab: BrowserTab, name: Str) {
+  tab.click("New dog")
+  tab.type("Name", name)
+  click_all(tab, ["Add to the web", "Build a pack"])
+}
+
+pub fn load_sample(tab: BrowserTab) {
+  click_all(tab, ["Your book", "Load the sample dogs", "Replace"])
+}
+
+pub fn type_limit(tab: BrowserTab, typed: Str) {
+  tab.type("Most dogs on a walk", typed)
+  tab.press("enter")
+}
