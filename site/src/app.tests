@@ -1,9 +1,9 @@
-import json
 import test_tabs { BrowserTab, css, open_blank_tab, open_tab, wait }
 import ./rules/book { Book }
 import ./rules/dog { Dog }
 import ./rules/harmony
 import ./views/doing { click_all }
+import ./views/elsewhere { save_book }
 
 with test_tabs
 
@@ -108,7 +108,7 @@ fn busy_book() -> Book {
 test "a book of sixty dogs draws only the threads that matter, and still plans" {
   set_time_limit(2m)
   tab = open_tab("/")
-  tab.store(:unsent, "book", json.encode(busy_book()))
+  save_book(tab, busy_book())
   tab.click("Center Dog 20")
   tab.click("Fill it for me")
   expect tab.texts(css(".members li")).sorted() == List.filled_by(14, i => "Dog {14 + i}")

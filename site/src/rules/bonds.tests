@@ -1,9 +1,5 @@
 import json
-
-const ada = DogId(1)
-const bo = DogId(2)
-const cleo = DogId(3)
-const dot = DogId(4)
+import ./examples { ada, bo, cleo, dot }
 
 test "dogs are strangers until something is recorded, in either order" {
   var bonds = Bonds()

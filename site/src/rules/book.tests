@@ -1,8 +1,5 @@
 import json
-
-const ada = DogId(1)
-const bo = DogId(2)
-const cleo = DogId(3)
+import ./examples { ada, bo, cleo }
 
 // Ada and Bo behave only with Cleo, and the three are both on trial and established.
 fn trio() -> Book {

@@ -1,14 +1,13 @@
-import json
 import test_tabs { BrowserTab, css, open_tab, wait }
 import ../rules/sample { sample_book }
-import ./doing { click_all, load_sample, open_after, type_limit }
-import ./reading { flags_in, messages, reliances, round_walks, saved_book, summary, trial_pack }
+import ./doing { click_all, load_sample, open_after, restore_backup, type_limit }
+import ./elsewhere { save_book }
+import ./reading {
+  centenario, flags_in, lezama, messages, palermo, reliances, round_walks, saved_book, summary,
+  trial_pack,
+}
 
 with test_tabs
-
-const palermo = "Tango, Luna, Rocco, Milanesa and Frida"
-const centenario = "Negra, Fernet, Alfajor, Pampa and Chispa"
-const lezama = "Borges, Canela, Truco and Lobo"
 
 fn tick(tab: BrowserTab, names: [Str]) {
   for name in names { tab.click("{name} comes") }
@@ -134,10 +133,7 @@ test "a book from before there were rounds opens with no days, and its backup th
   click_all(tab, ["Your book", "Download a backup"])
   load_sample(tab)
   expect summary(tab) == "14 dogs in 3 walks." and tab.value("Most dogs on a walk") == "8"
-  tab.click("Your book")
-  tab.add_file("backup.json", "application/json", tab.downloads()[0].body)
-  tab.type(css("input[type=file]"), "backup.json")
-  tab.click("Replace")
+  restore_backup(tab, tab.downloads()[0].body)
   expect round_walks(tab) == ["Ana", "Beto and Coco"] and tab.value("Most dogs on a walk") == "2"
 }
 
@@ -167,7 +163,7 @@ test "a refused tick or limit doesn't stay in its field" {
   tab = open_after(["Rounds"])
   var theirs = sample_book()
   theirs.set_ticks(:sunday, theirs.newcomers(), true)
-  tab.store(:unsent, "book", json.encode(theirs), is_heard: false)
+  save_book(tab, theirs, is_heard: false)
   if each(true, false) { tick(tab, ["Mora"]) } else { type_limit(tab, "3") }
   expect messages(tab) == ["Another tab has changed your book. Take a look, and then try again."]
   expect saved_book(tab) == theirs

@@ -1,19 +1,14 @@
 import json
-import test_tabs { BrowserTab, css, open_tab }
+import test_tabs { open_tab }
 import ../rules/bonds { Pair }
 import ../rules/dog { Dog }
 import ../rules/examples { ada, bo, cleo, drawn_book, fig }
 import ../rules/sample { sample_book }
-import ./doing { click_all, open_after }
-import ./reading { members_of, saved_book, trial_pack }
+import ./doing { choose_backup, click_all, open_after, restore_backup }
+import ./elsewhere { save_book }
+import ./reading { centenario, members_of, saved_book, trial_pack }
 
 with test_tabs
-
-fn choose_backup(tab: BrowserTab, contents: [u8]) {
-  tab.click("Your book")
-  tab.add_file("backup.json", "application/json", contents)
-  tab.type(css("input[type=file]"), "backup.json")
-}
 
 test "a walker starts her own book, and builds its first pack" {
   tab = open_after(["Start your own book", "Replace", "Add your first dog"])
@@ -32,8 +27,7 @@ test "a backup brings back the book as it was" {
   tab = open_after(["Follow Frida", "Your book", "Download a backup"])
   click_all(tab, ["Your book", "Load the sample dogs", "Replace"])
   expect trial_pack(tab) == ["Tango", "Luna"]
-  choose_backup(tab, tab.downloads()[0].body)
-  tab.click("Replace")
+  restore_backup(tab, tab.downloads()[0].body)
   expect trial_pack(tab) == ["Tango", "Luna", "Frida"]
 }
 
@@ -94,12 +88,11 @@ test "a backup carries every dog, bond and pack to another browser" {
   book.record(Pair(ada, cleo), :calmed_by(fig))
   book.remove_dog(fig)
   tab = open_tab("/")
-  tab.store(:unsent, "book", json.encode(book))
+  save_book(tab, book)
   click_all(tab, ["Your book", "Download a backup"])
 
   phone = open_tab("/", browser: "phone")
-  choose_backup(phone, tab.downloads()[0].body)
-  phone.click("Replace")
+  restore_backup(phone, tab.downloads()[0].body)
   restored = saved_book(phone)
   expect restored.dogs == book.dogs and restored.bonds == book.bonds
   expect restored.packs == book.packs and restored.trial == book.trial

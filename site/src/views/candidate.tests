@@ -1,5 +1,4 @@
 // Compares a dog's card and its plan with a plain model of them, on drawn books.
-import json
 import test_tabs { BrowserTab, css, open_tab }
 import ../rules/bonds { Pair }
 import ../rules/book { Book }
@@ -8,12 +7,13 @@ import ../rules/examples { all_coming, drawn_book, fig, pairs_of }
 import ../rules/harmony { Flag }
 import ../rules/wording
 import ./doing { click_all }
-import ./reading { flags_in, standing, trial_pack }
+import ./elsewhere { save_book }
+import ./reading { flags_in, saved_book, standing, trial_pack }
 
 with test_tabs
 
 fn show_figs_card(tab: BrowserTab, book: Book) {
-  tab.store(:unsent, "book", json.encode(book))
+  save_book(tab, book)
   tab.reload()
   click_all(tab, ["Friendships", "Center Fig", "Build a pack"])
 }
@@ -83,7 +83,7 @@ test "a card gives each reason once, and a plan that goes well mends them and ch
 
     var introduced = copy book.bonds
     for pair in strangers { introduced.record(pair, :friends) }
-    saved = json.decode<Book>(tab.stored(:unsent, "book") else panic("the book was saved"))
+    saved = saved_book(tab)
     expect saved.bonds == introduced and saved.packs == book.packs
   }
 }

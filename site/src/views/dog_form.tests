@@ -1,8 +1,8 @@
-import json
 import test_tabs { BrowserTab, css, open_tab }
 import ../rules/book { Book }
 import ../rules/sample { sample_book }
 import ./doing { add_dog, click_all, open_after }
+import ./elsewhere { save_book }
 import ./reading { centered, standing }
 
 with test_tabs
@@ -101,10 +101,10 @@ test "a new dog's form stays open whatever becomes of the book" {
   (starts_empty, opener) = each((true, "Add your first dog"), (true, "New dog"), (false, "New dog"))
   (before, after) = if starts_empty { (Book(), sample_book()) } else { (sample_book(), Book()) }
   tab = open_tab("/")
-  tab.store(:unsent, "book", json.encode(before))
+  save_book(tab, before)
   tab.click(opener)
   tab.type("Name", "Ada")
-  tab.store(:unsent, "book", json.encode(after.with_edition(each(0, 1))))
+  save_book(tab, after.with_edition(each(0, 1)))
   tab.click("Add to the web")
   expect centered(tab) == ["Ada"] and tab.count(css(".knot")) == after.dogs.size + 1
 }

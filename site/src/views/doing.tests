@@ -1,5 +1,5 @@
 // Ways to work the page, which the page tests share.
-import test_tabs { BrowserTab, open_tab }
+import test_tabs { BrowserTab, css, open_tab }
 
 pub fn click_all(tab: BrowserTab, steps: [Str]) {
   for step in steps { tab.click(step) }
@@ -24,4 +24,16 @@ pub fn load_sample(tab: BrowserTab) {
 pub fn type_limit(tab: BrowserTab, typed: Str) {
   tab.type("Most dogs on a walk", typed)
   tab.press("enter")
+}
+
+// Gives the page a file as a backup, which it then asks about or refuses.
+pub fn choose_backup(tab: BrowserTab, contents: [u8]) {
+  tab.click("Your book")
+  tab.add_file("backup.json", "application/json", contents)
+  tab.type(css("input[type=file]"), "backup.json")
+}
+
+pub fn restore_backup(tab: BrowserTab, contents: [u8]) {
+  choose_backup(tab, contents)
+  tab.click("Replace")
 }

@@ -1,12 +1,12 @@
 // Compares the plans into established packs with a plain model of them, on drawn books.
-import json
 import test_tabs { BrowserTab, css, open_tab }
 import ../rules/bonds { Pair }
 import ../rules/book { Book }
 import ../rules/dog { Name }
 import ../rules/examples { ada, all_coming, bo, cleo, dot, drawn_book, everyone, fig, pairs_of }
 import ./doing { click_all }
-import ./reading { company, flags_in, walks }
+import ./elsewhere { save_book }
+import ./reading { company, flags_in, saved_book, walks }
 
 with test_tabs
 
@@ -61,7 +61,7 @@ fn follow_plan(tab: BrowserTab, book: Book, pack: Name) {
 
   var packs = copy book.packs
   packs[pack] = Set.of(coming)
-  saved = json.decode<Book>(tab.stored(:unsent, "book") else panic("the book was saved"))
+  saved = saved_book(tab)
   expect saved.packs == packs and saved.bonds == expected.bonds and saved.trial == book.trial
 }
 
@@ -71,7 +71,7 @@ test "each pack without the dog has its plan, which leads into that pack and no 
   var badges_tried = Set<Text>()
   for seed in 0..40 {
     book = book_with_packs(u32(seed))
-    tab.store(:unsent, "book", json.encode(book))
+    save_book(tab, book)
     tab.reload()
     click_all(tab, ["Introductions", "Center Fig"])
     expect tab.texts(css(".routes b")) == ["Dawn", "Noon"]

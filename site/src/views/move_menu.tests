@@ -2,6 +2,7 @@ import json
 import test_tabs { BrowserTab, css, open_tab }
 import ../rules/round_model { book_of_packs }
 import ./doing { load_sample, open_after }
+import ./elsewhere { save_book }
 import ./reading { messages, round_walks, saved_book, summary }
 
 with test_tabs
@@ -103,7 +104,7 @@ test "a dog isn't moved if it has gone away in a change that this tab hasn't hea
   tab = open_after(["Rounds", "Mora comes", "Move Frida"])
   var theirs = saved_book(tab)
   theirs.set_away(theirs.dog_named("Frida") else panic("no Frida"), true)
-  tab.store(:unsent, "book", json.encode(theirs), is_heard: false)
+  save_book(tab, theirs, is_heard: false)
   tab.click("A walk of its own")
   expect messages(tab) == ["The round has changed. Take a look, and then try again."]
   expect saved_book(tab) == theirs and summary(tab) == "14 dogs in 4 walks."

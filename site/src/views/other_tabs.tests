@@ -4,21 +4,11 @@ import test_tabs { BrowserTab, css, open_tab }
 import ../rules/bonds { Pair }
 import ../rules/book { Book }
 import ../rules/dog { Dog }
-import ./doing { click_all, open_after }
+import ./doing { choose_backup, click_all, open_after }
+import ./elsewhere { open_elsewhere, save_book, sleep_through }
 import ./reading { caption, members_of, messages, saved_book, walks }
 
 with test_tabs
-
-// Its storage is its own, so other tabs get only what's copied across.
-fn open_elsewhere(steps: [Str]) -> BrowserTab {
-  other = open_tab("/", browser: "other")
-  click_all(other, steps)
-  other
-}
-
-fn sleep_through(tab: BrowserTab, other: BrowserTab) {
-  tab.store(:unsent, "book", other.stored(:unsent, "book"), is_heard: false)
-}
 
 test "a walk's outcome doesn't erase a quarrel that this tab hasn't heard of" {
   tab = open_after(["Introductions"])
@@ -51,7 +41,7 @@ fn add_work(tab: BrowserTab, is_heard: Bool = false) -> Book {
 
   book.establish("Dawn", [ada, bo])
   book.join_trial([ada])
-  tab.store(:unsent, "book", json.encode(book), is_heard: is_heard)
+  save_book(tab, book, is_heard: is_heard)
   book
 }
 
@@ -130,10 +120,11 @@ test "a yes counts only for the book that the question was about" {
 }
 
 fn ask(tab: BrowserTab, opener: Str) {
-  if opener != "Remove Frida" { tab.click("Your book") }
-  if opener != "Restore a backup" { return tab.click(opener) }
-  tab.add_file("backup.json", "application/json", tab.downloads()[0].body)
-  tab.type(css("input[type=file]"), "backup.json")
+  match opener {
+    "Remove Frida" => tab.click(opener)
+    "Restore a backup" => choose_backup(tab, tab.downloads()[0].body)
+    else => click_all(tab, ["Your book", opener])
+  }
 }
 
 test "a backup has the work that this tab hasn't heard of" {

@@ -1,14 +1,13 @@
 // The walks that the walker has arranged, as the book changes round them.
 import test_tabs { BrowserTab, css }
 import ../rules/sample { sample_book }
-import ./doing { click_all, load_sample, open_after, type_limit }
-import ./reading { flags_in, members_of, round_walks, saved_book, set_aside, summary, trial_pack }
+import ./doing { click_all, load_sample, open_after, restore_backup, type_limit }
+import ./reading {
+  centenario, flags_in, lezama, members_of, palermo, round_walks, saved_book, set_aside, summary,
+  trial_pack,
+}
 
 with test_tabs
-
-const palermo = "Tango, Luna, Rocco, Milanesa and Frida"
-const centenario = "Negra, Fernet, Alfajor, Pampa and Chispa"
-const lezama = "Borges, Canela, Truco and Lobo"
 
 const my_four: List<Text> = [
   "Tango, Luna, Rocco and Milanesa",
@@ -68,10 +67,7 @@ test "my walks last through a reload, another tab and a backup, until they're wo
   click_all(tab, ["Your book", "Download a backup"])
   load_sample(tab)
   expect summary(tab) == "14 dogs in 3 walks." and not tab.is_visible("Work it out again")
-  tab.click("Your book")
-  tab.add_file("backup.json", "application/json", tab.downloads()[0].body)
-  tab.type(css("input[type=file]"), "backup.json")
-  tab.click("Replace")
+  restore_backup(tab, tab.downloads()[0].body)
   expect round_walks(tab) == my_four
 
   tab.click("Work it out again")

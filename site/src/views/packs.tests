@@ -1,6 +1,6 @@
 import test_tabs { css, open_tab, role }
 import ./doing { open_after }
-import ./reading { centered, flags_in, members_of, trial_pack }
+import ./reading { centenario, centered, flags_in, lezama, members_of, trial_pack }
 
 with test_tabs
 
@@ -28,7 +28,7 @@ test "an established pack changes only when it's replaced by name" {
   tab.click("Try Parque Lezama")
   expect trial_pack(tab) == ["Borges", "Canela", "Truco", "Lobo"] and centered(tab) == ["Borges"]
   tab.click("Leave Lobo home")
-  expect members_of(tab, "Parque Lezama") == ["Borges, Canela, Truco and Lobo"]
+  expect members_of(tab, "Parque Lezama") == [lezama]
   tab.type("Name of the pack", " parque lezama ")
   tab.click("Replace pack")
   expect members_of(tab, "Parque Lezama") == ["Borges, Canela and Truco"]
@@ -40,7 +40,7 @@ test "disbanding a pack keeps its dogs, and can be undone" {
   expect tab.texts(css(".packs b")) == ["Bosques de Palermo", "Parque Lezama"]
   expect tab.count(css(".knot")) == 16
   tab.click("Undo")
-  expect members_of(tab, "Parque Centenario") == ["Negra, Fernet, Alfajor, Pampa and Chispa"]
+  expect members_of(tab, "Parque Centenario") == [centenario]
 }
 
 test "an established pack is flagged when a pair in it needs a calm dog from outside, or hasn't met" {

@@ -1,8 +1,8 @@
 // A press that comes straight after typing the limit counts for what it was aimed at.
-import json
 import random
 import test_tabs { BrowserTab, css, open_blank_tab, wait }
 import ./doing { click_all, open_after, type_limit }
+import ./elsewhere { save_book }
 import ./reading { messages, round_walks, saved_book, summary }
 
 with test_tabs
@@ -97,7 +97,7 @@ test "a press is refused along with the limit, if that finds a book that this ta
   tab.type(limit_field, "4")
   var theirs = saved_book(tab).with_edition(each(0, 7))
   theirs.set_ticks(:sunday, theirs.newcomers(), true)
-  tab.store(:unsent, "book", json.encode(theirs), is_heard: false)
+  save_book(tab, theirs, is_heard: false)
   target = each("Alfajor comes", "Borges is away", "Tick all of Parque Centenario")
   tab.click(target)
   expect saved_book(tab) == theirs and messages(tab).size == 1 and tab.value(limit_field) == "8"

@@ -1,8 +1,8 @@
 // No dog is invited into a trial pack in which two dogs quarrel.
-import json
 import test_tabs { BrowserTab, css, open_tab }
 import ./doing { click_all, open_after }
-import ./reading { caption, flags_in, messages, saved_book, standing, trial_pack }
+import ./elsewhere { open_elsewhere, sleep_through }
+import ./reading { caption, flags_in, messages, standing, trial_pack }
 
 with test_tabs
 
@@ -59,9 +59,9 @@ test "a pack with quarrels can be tried, and a card lists each of them" {
 }
 
 test "no dog joins a quarrel that this tab hasn't heard of" {
-  (tab, other) = (open_tab("/"), open_tab("/", browser: "other"))
+  (tab, other) = (open_tab("/"), open_elsewhere([]))
   record_quarrel(other, "Tango", "Luna")
-  tab.store(:unsent, "book", json.encode(saved_book(other)), is_heard: false)
+  sleep_through(tab, other)
   tab.click("Follow Frida")
   expect trial_pack(tab) == ["Tango", "Luna"]
   expect messages(tab) == ["Those dogs can't walk together."]

@@ -3,6 +3,11 @@ import json
 import test_tabs { BrowserTab, css, wait }
 import ../rules/book { Book }
 
+// The sample's packs, as the page lists them.
+pub const palermo = "Tango, Luna, Rocco, Milanesa and Frida"
+pub const centenario = "Negra, Fernet, Alfajor, Pampa and Chispa"
+pub const lezama = "Borges, Canela, Truco and Lobo"
+
 pub fn trial_pack(tab: BrowserTab) -> List<Text> { tab.texts(css(".members li")) }
 
 pub fn centered(tab: BrowserTab) -> List<Text> { tab.texts(css(".knot[aria-current=true] b")) }

@@ -4,6 +4,7 @@ import random
 import test_tabs { BrowserTab, css, open_tab }
 import ../rules/sample { sample_book }
 import ./doing { add_dog, click_all, load_sample, open_after }
+import ./elsewhere { open_elsewhere, sleep_through }
 import ./reading { badges, chosen, company, plans, trial_pack, walks }
 
 with test_tabs
@@ -113,14 +114,11 @@ test "the plan of a dog that was never saved doesn't pass to the next new dog" {
 }
 
 test "a choice in a tab that has missed a replacement does nothing to the new book's" {
-  other = open_tab("/", browser: "other")
+  other = open_elsewhere([])
   load_sample(other)
   click_all(other, ["Center Pipa", "Plan introductions"])
   tab = open_after(["Center Mora"])
-  for key in ["book", "choices"] {
-    tab.store(:unsent, key, other.stored(:unsent, key), is_heard: false)
-  }
-
+  sleep_through(tab, other)
   tab.click("Plan introductions")
   tab.reload()
   expect has_no_choice(tab, "Mora")

@@ -4,7 +4,8 @@ import test_tabs { BrowserTab, css, open_tab, role }
 import ../rules/bonds { Pair }
 import ../rules/book { Book }
 import ../rules/dog { Dog }
-import ./doing { add_dog, click_all, load_sample, open_after }
+import ./doing { add_dog, choose_backup, click_all, load_sample, open_after, restore_backup }
+import ./elsewhere { open_elsewhere, save_book, sleep_through }
 import ./reading { centered, chosen, messages, plans, saved_book }
 
 with test_tabs
@@ -50,24 +51,22 @@ test "a plan stays with its dog when another tab renames it, and undoes that" {
 
 test "a restored backup is another book, even if it was taken from this one" {
   tab = open_after(["Center Mora", "Plan introductions"])
-  other = open_after(["Your book", "Download a backup", "Your book"])
-  other.add_file("backup.json", "application/json", other.downloads()[0].body)
-  other.type(css("input[type=file]"), "backup.json")
+  other = open_after(["Your book", "Download a backup"])
+  choose_backup(other, other.downloads()[0].body)
   expect chosen(tab) == ["Trial pack"]
   other.click("Replace")
   expect chosen(tab) == ["Parque Lezama"] and plans(tab).size == 3
 }
 
 test "a sleeping tab doesn't pass an undone dog's plan to the next new dog" {
-  // Its storage is its own, so the sleeping tab hears only what's copied across.
-  other = open_tab("/", browser: "other")
+  other = open_elsewhere([])
   tab = open_tab("/")
   add_dog(other, "Ada")
-  tab.store(:unsent, "book", other.stored(:unsent, "book"))
+  save_book(tab, saved_book(other))
   click_all(tab, ["Center Ada", "Plan introductions"])
   other.click("Undo")
   add_dog(other, "Bo")
-  tab.store(:unsent, "book", other.stored(:unsent, "book"))
+  save_book(tab, saved_book(other))
   tab.click("Center Bo")
   expect chosen(tab) == ["Parque Lezama"] and plans(tab).size == 3
 }
@@ -96,11 +95,11 @@ test "a dog's form closes when another tab replaces the book" {
 }
 
 test "a press doesn't change a replacement that this tab hasn't heard of yet" {
-  other = open_tab("/", browser: "other")
+  other = open_elsewhere([])
   load_sample(other)
   theirs = other.stored(:unsent, "book")
   tab = open_after(["Friendships"])
-  tab.store(:unsent, "book", theirs, is_heard: false)
+  sleep_through(tab, other)
   tab.click("Friends with Lobo")
   expect tab.stored(:unsent, "book") == theirs
   expect tab.is_visible("Your book has been replaced, so nothing was changed.")
@@ -116,13 +115,10 @@ test "a list of calm dogs that was opened for one book doesn't overwrite the nex
   backup.record(Pair(ids[1], ids[4]), :quarrel)
   tab = open_after(["Friendships", "Needs a calm dog with Frida"])
   is_heard = each(true, false)
-  other = open_tab("/", browser: if is_heard { "tab" } else { "other" })
-  other.click("Your book")
-  other.add_file("backup.json", "application/json", json.encode(backup))
-  other.type(css("input[type=file]"), "backup.json")
-  other.click("Replace")
+  other = if is_heard { open_tab("/") } else { open_elsewhere([]) }
+  restore_backup(other, json.encode(backup))
   if not is_heard {
-    tab.store(:unsent, "book", other.stored(:unsent, "book"), is_heard: false)
+    sleep_through(tab, other)
     tab.click(role(:menuitemradio, "Tango"))
     expect messages(tab) == ["Your book has been replaced, so nothing was changed."]
   }
@@ -153,7 +149,7 @@ test "nothing that a panel opens stays open for the book that replaces this one"
     each(("Build a pack", 0), ("Friendships", 3), ("Introductions", 0), ("Rounds", 3))
 
   tab = open_tab("/")
-  tab.store(:unsent, "book", json.encode(book))
+  save_book(tab, book)
   tab.reload()
   tab.click(mode)
   var opened = 0
@@ -165,7 +161,7 @@ test "nothing that a panel opens stays open for the book that replaces this one"
     // A question stays, but it's about the old book, so its yes is refused.
     is_question = tab.is_visible("Remove")
     if not is_question and tab.count(css(popups)) > 0 { opened += 1 }
-    tab.store(:unsent, "book", json.encode(replacement))
+    save_book(tab, replacement)
     if is_question { tab.click("Remove") }
     expect tab.count(css(popups)) == 0 and saved_book(tab) == replacement
   }

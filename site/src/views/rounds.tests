@@ -1,5 +1,4 @@
 // A test's clock starts on a Monday, at nine in the morning by UTC.
-import json
 import test_tabs { BrowserTab, css, open_blank_tab, open_tab, wait }
 import ../rules/bonds { Pair }
 import ../rules/book { Book }
@@ -7,13 +6,13 @@ import ../rules/examples { pairs_of }
 import ../rules/round_model { book_of_packs }
 import ../rules/sample { sample_book }
 import ./doing { click_all, open_after, type_limit }
-import ./reading { flags_in, messages, reliances, round_walks, saved_book, summary, trial_pack }
+import ./elsewhere { save_book }
+import ./reading {
+  centenario, flags_in, lezama, messages, palermo, reliances, round_walks, saved_book, summary,
+  trial_pack,
+}
 
 with test_tabs
-
-const palermo = "Tango, Luna, Rocco, Milanesa and Frida"
-const centenario = "Negra, Fernet, Alfajor, Pampa and Chispa"
-const lezama = "Borges, Canela, Truco and Lobo"
 
 test "the sample's Monday is its three packs, and nobody comes on Sunday" {
   tab = open_after(["Rounds"])
@@ -81,7 +80,7 @@ test "a walk isn't tried if it has a quarrel that this tab hasn't heard of" {
   var theirs = sample_book()
   pair = ["Luna", "Frida"].map(name => theirs.dog_named(name) else panic("no {name}"))
   theirs.record(Pair(pair[0], pair[1]), :quarrel)
-  tab.store(:unsent, "book", json.encode(theirs), is_heard: false)
+  save_book(tab, theirs, is_heard: false)
   tab.click("Try walk 1")
   expect messages(tab) == ["Those dogs can't walk together."] and saved_book(tab) == theirs
   expect summary(tab) == "14 dogs in 4 walks."
@@ -89,7 +88,7 @@ test "a walk isn't tried if it has a quarrel that this tab hasn't heard of" {
 
 fn open_rounds_of(book: Book) -> BrowserTab {
   tab = open_tab("/")
-  tab.store(:unsent, "book", json.encode(book))
+  save_book(tab, book)
   tab.click("Rounds")
   tab
 }

@@ -1,6 +1,6 @@
-import json
 import test_tabs { open_tab }
 import ../rules/sample { sample_book }
+import ./elsewhere { save_book }
 import ./reading { centered, trial_pack }
 
 with test_tabs
@@ -35,7 +35,7 @@ test "a change that this tab hasn't heard of yet is respected, and isn't undone"
   tab = open_tab("/")
   var theirs = sample_book()
   theirs.join_trial([theirs.dog_named("Pampa") else panic("no Pampa")])
-  tab.store(:unsent, "book", json.encode(theirs), is_heard: false)
+  save_book(tab, theirs, is_heard: false)
   name = each("Canela", "Milanesa")
   tab.click("Follow {name}")
   if name == "Canela" {
@@ -54,7 +54,7 @@ test "neither Undo nor Redo erases a change that this tab hasn't heard of yet" {
   if press == "Redo" { tab.click("Undo") }
   var theirs = sample_book()
   theirs.join_trial([theirs.dog_named("Pampa") else panic("no Pampa")])
-  tab.store(:unsent, "book", json.encode(theirs), is_heard: false)
+  save_book(tab, theirs, is_heard: false)
   tab.click(press)
   if press == "Follow Canela" { tab.click("Undo") }
   expect trial_pack(tab) == ["Tango", "Luna", "Pampa"] and tab.is_disabled("Undo")

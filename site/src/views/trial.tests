@@ -1,9 +1,9 @@
-import json
 import test_tabs { css, open_tab, wait }
 import ../rules/bonds { Pair }
 import ../rules/book { Book }
 import ../rules/dog { Dog }
 import ./doing { click_all, open_after }
+import ./elsewhere { save_book }
 import ./reading { caption, centered, flags_in, standing, trial_pack, walks }
 
 with test_tabs
@@ -119,7 +119,7 @@ test "the summary says when others can only come together, and just while a card
   book.record(Pair(ana, coco), :calmed_by(beto))
   book.join_trial([ana])
   tab = open_tab("/")
-  tab.store(:unsent, "book", json.encode(book))
+  save_book(tab, book)
   expect tab.is_visible("1 dog, at ease. Others can only come together.")
   expect tab.is_disabled("Fill it for me")
 

@@ -2,7 +2,8 @@
 import test_tabs { BrowserTab, css, open_tab }
 import ./doing { add_dog, click_all, open_after }
 import ./reading {
-  badges, centered, chosen, company, flags_in, members_of, plans, trial_pack, walks,
+  badges, centenario, centered, chosen, company, flags_in, lezama, members_of, palermo, plans,
+  trial_pack, walks,
 }
 
 with test_tabs
@@ -20,11 +21,7 @@ test "the plan mends the card's reason, and ends in the trial pack" {
   click_all(tab, ["They got along", "Welcome Borges to the pack"])
   expect trial_pack(tab) == ["Mora", "Canela", "Borges"]
   expect tab.is_visible("Borges has joined the trial pack.")
-  expect tab.texts(css(".packs .grow small")) == [
-    "Tango, Luna, Rocco, Milanesa and Frida",
-    "Negra, Fernet, Alfajor, Pampa and Chispa",
-    "Borges, Canela, Truco and Lobo",
-  ]
+  expect tab.texts(css(".packs .grow small")) == [palermo, centenario, lezama]
 }
 
 test "a quarrel blocks the plan into the trial pack, which stays chosen" {

@@ -4,6 +4,7 @@ import random
 import test_tabs { BrowserTab, css, open_tab }
 import ../rules/book { Book }
 import ./doing { add_dog, click_all, load_sample, open_after }
+import ./elsewhere { open_elsewhere, sleep_through }
 import ./reading { last_download, messages, saved_book, trial_pack, warnings }
 
 with test_tabs
@@ -64,8 +65,7 @@ test "after a change, backups work again, and the book button gives each old tex
   tab.click("Leave Luna home")
   expect offered(tab) == [cut_short, "second"] and not tab.is_visible(warning)
 
-  other = open_tab("/", browser: "other")
-  other.click("Leave Luna home")
+  other = open_elsewhere(["Leave Luna home"])
   expect offered(other) == [] and can_back_up(other)
 }
 
@@ -141,13 +141,10 @@ test "whatever the tab is showing, it warns of damage and gives the text" {
 }
 
 test "a warning still gives its text when another tab has saved over that unheard" {
-  (tab, other) = (open_with(cut_short), open_tab("/", browser: "other"))
+  (tab, other) = (open_with(cut_short), open_elsewhere([]))
   other.store(:unsent, "book", cut_short)
   other.click("Leave Luna home")
-  for key in other.stored_keys(:unsent) {
-    tab.store(:unsent, key, other.stored(:unsent, key), is_heard: false)
-  }
-
+  sleep_through(tab, other)
   tab.click("Download the unreadable book")
   expect last_download(tab) == cut_short
 }

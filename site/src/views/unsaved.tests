@@ -6,7 +6,8 @@ import ../rules/bonds { Pair }
 import ../rules/book { Book }
 import ../rules/dog { Dog }
 import ../rules/sample { sample_book }
-import ./doing { add_dog, click_all, open_after }
+import ./doing { add_dog, click_all, open_after, restore_backup }
+import ./elsewhere { save_book }
 import ./reading { centered, chosen, last_download, round_walks, saved_book, summary, warnings }
 
 with test_tabs
@@ -210,7 +211,7 @@ fn save_otro(tab: BrowserTab, is_heard: Bool) -> Book {
   otro = book.add_dog(Dog { name: "Otro" })
   for id in copy book.trial { book.record(Pair(id, otro), :friends) }
   book.set_ticks(:sunday, [otro], true)
-  tab.store(:unsent, "book", json.encode(book), is_heard: is_heard)
+  save_book(tab, book, is_heard: is_heard)
   book
 }
 
@@ -261,13 +262,12 @@ test "a dog can still be added by the press that finds the other tab's change" {
 test "a replacement that's too large to save doesn't erase the saved book's plans" {
   set_time_limit(3m)
   other = open_after(["Center Mora", "Plan introductions"])
-  tab = open_after(["Your book"])
+  tab = open_tab("/")
   expect tab.bounding_box("Your book").width > 0.0  // This moves the test to a real browser.
   var large = sample_book()
   _ = large.add_dog(Dog { name: "Uno", note: "ñ" + "x".repeat(6_000_000) })
-  tab.add_file("backup.json", "application/json", json.encode(large))
-  tab.type(css("input[type=file]"), "backup.json")
-  click_all(tab, ["Replace", "Center Pipa", "Plan introductions"])
+  restore_backup(tab, json.encode(large))
+  click_all(tab, ["Center Pipa", "Plan introductions"])
   expect warnings(tab) == [unsaved] and chosen(other) == ["Trial pack"]
 
   other.click("They got along")
