@@ -11,10 +11,11 @@ pub fn open_after(steps: [Str]) -> BrowserTab {
   tab
 }
 
+// The page then shows the new dog in Friendships.
 pub fn add_dog(tab: BrowserTab, name: Str) {
   tab.click("New dog")
   tab.type("Name", name)
-  click_all(tab, ["Add to the web", "Build a pack"])
+  tab.click("Add to the web")
 }
 
 pub fn load_sample(tab: BrowserTab) {

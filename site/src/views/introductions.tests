@@ -1,6 +1,6 @@
 import test_tabs { BrowserTab, css, open_tab }
 import ./doing { click_all, open_after }
-import ./reading { caption, centered, company, flags_in, members_of, standing, walks }
+import ./reading { caption, centered, company, flags_in, members_of, plan_walks, standing }
 
 with test_tabs
 
@@ -14,7 +14,7 @@ test "a newcomer is offered the pack where it already has a friend" {
   tab = open_introductions()
   expect centered(tab) == ["Mora"]
   expect tab.texts(css(".routes .badge")) == ["5 small walks", "5 small walks", "3 small walks"]
-  expect walks(tab)
+  expect plan_walks(tab)
     == ["Mora meets Borges", "Mora meets Truco", "Mora meets Lobo", "Then the whole pack"]
   expect company(tab) == [
     "With Canela for company",
@@ -27,7 +27,7 @@ test "a newcomer is offered the pack where it already has a friend" {
 test "the way into a pack of strangers begins with its calm dog, and ends with its hardest" {
   tab = open_introductions()
   tab.click(css(".routes b", text: "Bosques de Palermo"))
-  expect walks(tab)[..5]
+  expect plan_walks(tab)[..5]
     == ["Tango", "Frida", "Milanesa", "Luna", "Rocco"].map(name => "Mora meets {name}")
   expect company(tab)[..2] == ["With Canela for company", "With Tango for company"]
 }
@@ -45,7 +45,7 @@ test "each walk is numbered, and pictures its own dogs" {
 test "walks that go well lead into the pack" {
   tab = open_introductions()
   for _ in 0..3 { tab.click("They got along") }
-  expect walks(tab) == ["Everyone has met"]
+  expect plan_walks(tab) == ["Everyone has met"]
   tab.click("Welcome Mora to the pack")
   expect members_of(tab, "Parque Lezama") == ["Borges, Canela, Truco, Lobo and Mora"]
 }
@@ -53,9 +53,9 @@ test "walks that go well lead into the pack" {
 test "a walk that ends in a quarrel blocks that pack, until it's undone" {
   tab = open_introductions()
   tab.click("They quarreled")
-  expect flags_in(tab, ".blocked") == ["Borges and Mora quarrel."] and walks(tab) == []
+  expect flags_in(tab, ".blocked") == ["Borges and Mora quarrel."] and plan_walks(tab) == []
   tab.click("Undo")
-  expect walks(tab).size == 4
+  expect plan_walks(tab).size == 4
 }
 
 test "a friend from outside that turns out to be needed is brought into the pack too" {
@@ -63,7 +63,7 @@ test "a friend from outside that turns out to be needed is brought into the pack
   tab.click(css(".routes b", text: "Bosques de Palermo"))
   tab.click("Only with Canela")
   expect tab.is_visible("Canela would join too, to keep the peace.")
-  expect walks(tab).has("Rocco meets Canela") and walks(tab).has("Milanesa meets Canela")
+  expect plan_walks(tab).has("Rocco meets Canela") and plan_walks(tab).has("Milanesa meets Canela")
   for _ in 0..6 { tab.click("They got along") }
   tab.click("Welcome Mora to the pack")
   expect members_of(tab, "Bosques de Palermo")
@@ -81,7 +81,7 @@ test "a double click records one walk, and not the next as well" {
   tab = open_introductions()
   expect tab.bounding_box("They got along").width > 0.0  // This moves the test to a real browser.
   tab.double_click("They got along")
-  expect walks(tab)[0] == "Mora meets Truco"
+  expect plan_walks(tab)[0] == "Mora meets Truco"
 }
 
 test "with no pack to join, the panel says so" {
@@ -107,7 +107,7 @@ test "the web numbers the dogs in the order that they'll be met" {
 test "a stranger to the trial pack can be taken straight to its introductions" {
   tab = open_after(["Center Borges", "Plan introductions"])
   expect tab.texts(css(".routes [aria-pressed=true] b")) == ["Trial pack"]
-  expect walks(tab)[0] == "Borges meets Tango" and company(tab)[0] == "With Frida for company"
+  expect plan_walks(tab)[0] == "Borges meets Tango" and company(tab)[0] == "With Frida for company"
 }
 
 test "either dog that came for company can be recorded as the one that's needed" {

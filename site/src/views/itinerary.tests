@@ -6,7 +6,7 @@ import ../rules/dog { Name }
 import ../rules/examples { ada, all_coming, bo, cleo, dot, drawn_book, everyone, fig, pairs_of }
 import ./doing { click_all }
 import ./elsewhere { save_book }
-import ./reading { company, flags_in, saved_book, walks }
+import ./reading { company, flags_in, plan_walks, saved_book }
 
 with test_tabs
 
@@ -47,14 +47,14 @@ fn follow_plan(tab: BrowserTab, book: Book, pack: Name) {
   coming = all_coming(book, book.packs[pack])
   var expected = copy book
   for _ in strangers_in(book, coming) {
-    (meeting, others) = (named_in(book, walks(tab)[0]), named_in(book, company(tab)[0]))
+    (meeting, others) = (named_in(book, plan_walks(tab)[0]), named_in(book, company(tab)[0]))
     expect strangers_in(expected, meeting + others) == pairs_of(meeting) and meeting.size == 2
     expect obstacles_in(book, meeting + others) == []
     tab.click("They got along")
     expected.record(pairs_of(meeting)[0], :friends)
   }
 
-  expect walks(tab) == ["Everyone has met"] and named_in(book, company(tab)[0]) == coming.sorted()
+  expect plan_walks(tab) == ["Everyone has met"] and named_in(book, company(tab)[0]) == coming.sorted()
   expect named_in(book, tab.texts(css(".walks .warning")).join(""))
     == coming.filter(id => id != fig and not book.packs[pack].has(id)).sorted()
   tab.click("Welcome Fig to the pack")
@@ -84,7 +84,7 @@ test "each pack without the dog has its plan, which leads into that pack and no 
     tab.click(css(".routes b", text: pack))
     listed = flags_in(tab, ".blocked").flat_map(line => pairs_of(named_in(book, line)))
     expect Set.of(listed) == Set.of(obstacles) and listed.size == obstacles.size
-    if obstacles.is_empty() { follow_plan(tab, book, pack) } else { expect walks(tab) == [] }
+    if obstacles.is_empty() { follow_plan(tab, book, pack) } else { expect plan_walks(tab) == [] }
     badges_tried.add(badge(book, coming))
   }
 

@@ -6,7 +6,7 @@ import ../rules/book { Book }
 import ../rules/dog { Dog }
 import ./doing { choose_backup, click_all, open_after }
 import ./elsewhere { open_elsewhere, save_book, sleep_through }
-import ./reading { caption, members_of, messages, saved_book, walks }
+import ./reading { caption, members_of, messages, plan_walks, saved_book }
 
 with test_tabs
 
@@ -14,7 +14,7 @@ test "a walk's outcome doesn't erase a quarrel that this tab hasn't heard of" {
   tab = open_after(["Introductions"])
   sleep_through(tab, open_elsewhere(["Friendships", "Center Mora", "Quarrels with Borges"]))
   tab.click("They got along")
-  expect caption(tab, "Borges") == "They quarrel" and walks(tab) == []
+  expect caption(tab, "Borges") == "They quarrel" and plan_walks(tab) == []
 }
 
 test "Save pack doesn't replace a pack that this tab hasn't heard of" {

@@ -2,10 +2,7 @@
 import test_tabs { BrowserTab, css }
 import ../rules/sample { sample_book }
 import ./doing { click_all, load_sample, open_after, restore_backup, type_limit }
-import ./reading {
-  centenario, flags_in, lezama, members_of, palermo, round_walks, saved_book, set_aside, summary,
-  trial_pack,
-}
+import ./reading { centenario, flags_in, lezama, members_of, palermo, round_walks, saved_book, set_aside, summary, trial_pack }
 
 with test_tabs
 

@@ -28,7 +28,8 @@ pub fn members_of(tab: BrowserTab, pack: Str) -> List<Text> {
   tab.texts(css("article[aria-label='{pack}'] .grow small"))
 }
 
-pub fn walks(tab: BrowserTab) -> List<Text> { tab.texts(css(".walks b")) }
+// The walks of the plan that Introductions shows, and then its line for the whole pack.
+pub fn plan_walks(tab: BrowserTab) -> List<Text> { tab.texts(css(".walks b")) }
 
 pub fn company(tab: BrowserTab) -> List<Text> { tab.texts(css(".walks small")) }
 

@@ -5,7 +5,7 @@ import test_tabs { BrowserTab, css, open_tab }
 import ../rules/sample { sample_book }
 import ./doing { add_dog, click_all, load_sample, open_after }
 import ./elsewhere { open_elsewhere, sleep_through }
-import ./reading { badges, chosen, company, plans, trial_pack, walks }
+import ./reading { badges, chosen, company, plan_walks, plans, trial_pack }
 
 with test_tabs
 
@@ -19,7 +19,7 @@ test "a plan that's half done is there after a reload, for its own dog" {
   click_all(tab, ["Center Mora", "Introductions"])
   expect plans(tab)[0] == "Trial pack" and chosen(tab) == ["Trial pack"]
   expect badges(tab)[0] == "1 small walk" and company(tab)[0] == "With Tango for company"
-  expect walks(tab) == ["Mora meets Luna", "Then the whole pack"]
+  expect plan_walks(tab) == ["Mora meets Luna", "Then the whole pack"]
   tab.click("Center Pipa")
   expect plans(tab) == ["Bosques de Palermo", "Parque Centenario", "Parque Lezama"]
 }
@@ -69,7 +69,7 @@ test "a plan that's made while the sample stands in stays with the sample" {
   for friend in ["Tango", "Luna"] {
     tab.reload()
     show_plans(tab, "Mora")
-    expect chosen(tab) == ["Trial pack"] and walks(tab)[0] == "Mora meets {friend}"
+    expect chosen(tab) == ["Trial pack"] and plan_walks(tab)[0] == "Mora meets {friend}"
     tab.click("They got along")
   }
 }
@@ -85,7 +85,7 @@ test "a tab that still shows a damaged book keeps its plans, and gets none of th
     choose(other, "Trial pack")
   } else {
     show_plans(tab, "Mora")
-    expect walks(tab) == ["Mora meets Luna", "Then the whole pack"]
+    expect plan_walks(tab) == ["Mora meets Luna", "Then the whole pack"]
   }
 
   expect has_no_choice(tab, "Pipa") and has_no_choice(other, "Mora")
@@ -103,7 +103,7 @@ test "the plan of a dog that was never saved doesn't pass to the next new dog" {
   tab = open_after(["Follow Frida"])
   without_ada = tab.stored(:unsent, "book")
   add_dog(tab, "Ada")
-  tab.click("Plan introductions")
+  click_all(tab, ["Build a pack", "Plan introductions"])
 
   // This is what's left if there was room for the plan, but not for a larger book.
   tab.store(:unsent, "book", without_ada, is_heard: false)

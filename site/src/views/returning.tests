@@ -2,7 +2,7 @@
 import random
 import test_tabs { BrowserTab, css }
 import ./doing { add_dog, click_all, load_sample, open_after }
-import ./reading { centered, chosen, plans, saved_book, walks }
+import ./reading { centered, chosen, plan_walks, plans, saved_book }
 
 with test_tabs
 
@@ -11,7 +11,7 @@ fn plan_for_frida() -> BrowserTab {
   expect tab.is_visible("A way in for Mora")
   tab.click("Center Frida")
   tab.click(css(".routes b", text: "Parque Lezama"))
-  expect walks(tab)[0] == "Frida meets Truco"
+  expect plan_walks(tab)[0] == "Frida meets Truco"
   tab.click("They got along")
   tab
 }
@@ -21,7 +21,7 @@ test "Introductions stays with the dog that was last seen there, until it's welc
   for visit in ["Friendships", "Rounds", "Build a pack", "Introductions"] {
     click_all(tab, [visit, "Introductions"])
     expect tab.is_visible("A way in for Frida") and chosen(tab) == ["Parque Lezama"]
-    expect walks(tab)[0] == "Frida meets Lobo"
+    expect plan_walks(tab)[0] == "Frida meets Lobo"
   }
 
   click_all(tab, ["They got along", "Welcome Frida to the pack", "Introductions"])
@@ -39,7 +39,7 @@ test "a pack that was only offered stays too, though another has become the shor
   tab = open_after(["Introductions", "Friendships"])
   for name in ["Tango", "Luna", "Frida"] { tab.click("Friends with {name}") }
   tab.click("Introductions")
-  expect chosen(tab) == ["Parque Lezama"] and walks(tab)[0] == "Mora meets Borges"
+  expect chosen(tab) == ["Parque Lezama"] and plan_walks(tab)[0] == "Mora meets Borges"
 
   // It wasn't chosen, so it's forgotten once she has looked at another dog.
   click_all(tab, ["Center Pipa", "Center Mora"])
@@ -54,7 +54,7 @@ fn welcome(tab: BrowserTab) {
 test "adding a dog from Introductions doesn't lose the one that was seen there" {
   tab = plan_for_frida()
   add_dog(tab, "Ada")
-  click_all(tab, ["Friendships", "Center Frida", "Introductions"])
+  click_all(tab, ["Center Frida", "Introductions"])
   expect centered(tab) == ["Frida"]
 }
 
@@ -118,7 +118,7 @@ test "whatever is done in between, Introductions opens at the plan it last showe
     }
 
     last_seen = (centered(tab), chosen(tab))
-    if rng.below(4) == 0 and not walks(tab).is_empty() {
+    if rng.below(4) == 0 and not plan_walks(tab).is_empty() {
       welcome(tab)
       last_seen = none
     }

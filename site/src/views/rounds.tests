@@ -7,10 +7,7 @@ import ../rules/round_model { book_of_packs }
 import ../rules/sample { sample_book }
 import ./doing { click_all, open_after, type_limit }
 import ./elsewhere { save_book }
-import ./reading {
-  centenario, flags_in, lezama, messages, palermo, reliances, round_walks, saved_book, summary,
-  trial_pack,
-}
+import ./reading { centenario, flags_in, lezama, messages, palermo, reliances, round_walks, saved_book, summary, trial_pack }
 
 with test_tabs
 

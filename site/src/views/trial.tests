@@ -4,7 +4,7 @@ import ../rules/book { Book }
 import ../rules/dog { Dog }
 import ./doing { click_all, open_after }
 import ./elsewhere { save_book }
-import ./reading { caption, centered, flags_in, standing, trial_pack, walks }
+import ./reading { caption, centered, flags_in, plan_walks, standing, trial_pack }
 
 with test_tabs
 
@@ -98,7 +98,7 @@ test "a card says when the calm dog that it asks for couldn't come" {
   click_all(tab, ["Build a pack", "Center Chispa"])
   expect flags_in(tab, ".candidate") == [needs_negra, "Tango and Negra have never met."]
   tab.click("Plan introductions")
-  expect walks(tab) == ["Tango meets Negra", "Then the whole pack"]
+  expect plan_walks(tab) == ["Tango meets Negra", "Then the whole pack"]
 }
 
 test "a card lists the dog's own reasons, and then its calm dog's" {

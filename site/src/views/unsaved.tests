@@ -200,7 +200,7 @@ fn open_with_uno(steps: [Str]) -> BrowserTab {
   tab = open_after(["Rounds", "Sunday", "Mora comes"])
   tab.set_storage_full(true)
   add_dog(tab, "Uno")
-  click_all(tab, ["Friendships", "Friends with Tango", "Friends with Luna"])
+  click_all(tab, ["Friends with Tango", "Friends with Luna"])
   click_all(tab, steps)
   tab.set_storage_full(false)
   tab
