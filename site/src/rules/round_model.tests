@@ -1,4 +1,4 @@
-// Drawn days, and a slow, plain model of a round that follows the ticket's words.
+// Drawn days, and a slow, plain model of a round that lists every split of the dogs.
 import random
 import ./bonds { Bond, Pair }
 import ./book { Book }

@@ -1,12 +1,10 @@
-import json
 import test_tabs { open_tab }
 import ../rules/bonds { Pair }
 import ../rules/dog { Dog }
 import ../rules/examples { ada, bo, cleo, drawn_book, fig }
-import ../rules/sample { sample_book }
 import ./doing { choose_backup, click_all, open_after, restore_backup }
 import ./elsewhere { save_book }
-import ./reading { centenario, members_of, saved_book, trial_pack }
+import ./reading { members_of, saved_book, trial_pack }
 
 with test_tabs
 
@@ -36,49 +34,6 @@ test "a declined replacement or a wrong file changes nothing" {
   choose_backup(tab, `{"recipes":[]}`)
   expect tab.is_visible("That file isn't a backup from this page, so nothing was changed.")
   expect tab.is_disabled("Undo")
-}
-
-test "a saved book that can't be read is reported" {
-  tab = open_tab("/")
-  tab.store(:unsent, "book", "scribbles")
-  tab.reload()
-  expect tab.is_visible("Your saved book couldn't be read, so these are sample dogs.")
-}
-
-test "a book that the page couldn't have made is neither restored nor opened, and isn't erased" {
-  (sound, unsound) = each(
-    (`"Luna"`, `"Tango"`),
-    (`"Parque Lezama"`, `"parque centenario"`),
-    (`"packs":{`, `"packs":{"Nobody":[],`),
-  )
-  text = json.encode(sample_book()).replace(sound, unsound)
-  tab = open_tab("/")
-  choose_backup(tab, text)
-  expect tab.is_visible("That file isn't a backup from this page, so nothing was changed.")
-
-  tab.store(:unsent, "book", text)
-  tab.reload()
-  expect tab.is_visible("Your saved book couldn't be read, so these are sample dogs.")
-  tab.click("Follow Frida")
-  expect tab.stored(:unsent, "book.unread") == text
-}
-
-test "the page asks before it's left with a change that couldn't be saved, and only then" {
-  tab = open_tab("/")
-  tab.set_storage_full(true)
-  tab.click("Follow Frida")
-  is_saved_later = each(false, true)
-  if is_saved_later {
-    tab.set_storage_full(false)
-    tab.click("Follow Rocco")
-  }
-
-  tab.reload()
-  if is_saved_later {
-    expect tab.browser_messages() == [] and trial_pack(tab) == ["Tango", "Luna", "Frida", "Rocco"]
-  } else {
-    expect tab.browser_messages() == ["Leave site?"]
-  }
 }
 
 test "a backup carries every dog, bond and pack to another browser" {

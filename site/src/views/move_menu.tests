@@ -1,9 +1,8 @@
 import json
 import test_tabs { BrowserTab, css, open_tab }
 import ../rules/round_model { book_of_packs }
-import ./doing { load_sample, open_after }
-import ./elsewhere { save_book }
-import ./reading { messages, round_walks, saved_book, summary }
+import ./doing { open_after }
+import ./reading { messages, round_walks, summary }
 
 with test_tabs
 
@@ -91,21 +90,4 @@ test "two tabs take turns at moving, and an open list follows the other's move" 
   second.click("Walk 4")
   expect round_walks(first)[2..] == ["Canela, Truco and Lobo", "Frida and Borges"]
   expect first.is_disabled("Undo")
-}
-
-test "an open list closes when another tab replaces the book" {
-  (tab, other) = (open_after(["Rounds", "Move Frida"]), open_tab("/"))
-  expect destinations(tab) != []
-  load_sample(other)
-  expect destinations(tab) == []
-}
-
-test "a dog isn't moved if it has gone away in a change that this tab hasn't heard of" {
-  tab = open_after(["Rounds", "Mora comes", "Move Frida"])
-  var theirs = saved_book(tab)
-  theirs.set_away(theirs.dog_named("Frida") else panic("no Frida"), true)
-  save_book(tab, theirs, is_heard: false)
-  tab.click("A walk of its own")
-  expect messages(tab) == ["The round has changed. Take a look, and then try again."]
-  expect saved_book(tab) == theirs and summary(tab) == "14 dogs in 4 walks."
 }

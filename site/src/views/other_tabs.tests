@@ -4,17 +4,84 @@ import test_tabs { BrowserTab, css, open_tab }
 import ../rules/bonds { Pair }
 import ../rules/book { Book }
 import ../rules/dog { Dog }
+import ../rules/sample { sample_book }
 import ./doing { choose_backup, click_all, open_after }
 import ./elsewhere { open_elsewhere, save_book, sleep_through }
-import ./reading { caption, members_of, messages, plan_walks, saved_book }
+import ./reading { caption, members_of, messages, plan_walks, saved_book, summary, trial_pack }
 
 with test_tabs
+
+test "two tabs share the book, and neither undoes the other's work" {
+  first = open_tab("/")
+  second = open_tab("/")
+  first.click("Follow Frida")
+  second.click("Follow Rocco")
+  expect trial_pack(first) == ["Tango", "Luna", "Frida", "Rocco"] and first.is_disabled("Undo")
+}
+
+test "a change that this tab hasn't heard of yet is respected, and isn't undone" {
+  tab = open_tab("/")
+  var theirs = sample_book()
+  theirs.join_trial([theirs.dog_named("Pampa") else panic("no Pampa")])
+  save_book(tab, theirs, is_heard: false)
+  name = each("Canela", "Milanesa")
+  tab.click("Follow {name}")
+  if name == "Canela" {
+    tab.click("Undo")
+  } else {
+    expect tab.is_visible("Those dogs can't walk together.")
+  }
+
+  expect trial_pack(tab) == ["Tango", "Luna", "Pampa"]
+}
+
+test "neither Undo nor Redo erases a change that this tab hasn't heard of yet" {
+  tab = open_tab("/")
+  tab.click("Follow Frida")
+  press = each("Undo", "Redo", "Follow Canela")
+  if press == "Redo" { tab.click("Undo") }
+  var theirs = sample_book()
+  theirs.join_trial([theirs.dog_named("Pampa") else panic("no Pampa")])
+  save_book(tab, theirs, is_heard: false)
+  tab.click(press)
+  if press == "Follow Canela" { tab.click("Undo") }
+  expect trial_pack(tab) == ["Tango", "Luna", "Pampa"] and tab.is_disabled("Undo")
+}
 
 test "a walk's outcome doesn't erase a quarrel that this tab hasn't heard of" {
   tab = open_after(["Introductions"])
   sleep_through(tab, open_elsewhere(["Friendships", "Center Mora", "Quarrels with Borges"]))
   tab.click("They got along")
   expect caption(tab, "Borges") == "They quarrel" and plan_walks(tab) == []
+}
+
+test "no dog joins a quarrel that this tab hasn't heard of" {
+  tab = open_tab("/")
+  sleep_through(tab, open_elsewhere(["Friendships", "Center Tango", "Quarrels with Luna"]))
+  tab.click("Follow Frida")
+  expect trial_pack(tab) == ["Tango", "Luna"]
+  expect messages(tab) == ["Those dogs can't walk together."]
+}
+
+test "a walk isn't tried if it has a quarrel that this tab hasn't heard of" {
+  tab = open_after(["Rounds"])
+  var theirs = sample_book()
+  pair = ["Luna", "Frida"].map(name => theirs.dog_named(name) else panic("no {name}"))
+  theirs.record(Pair(pair[0], pair[1]), :quarrel)
+  save_book(tab, theirs, is_heard: false)
+  tab.click("Try walk 1")
+  expect messages(tab) == ["Those dogs can't walk together."] and saved_book(tab) == theirs
+  expect summary(tab) == "14 dogs in 4 walks."
+}
+
+test "a dog isn't moved if it has gone away in a change that this tab hasn't heard of" {
+  tab = open_after(["Rounds", "Mora comes", "Move Frida"])
+  var theirs = saved_book(tab)
+  theirs.set_away(theirs.dog_named("Frida") else panic("no Frida"), true)
+  save_book(tab, theirs, is_heard: false)
+  tab.click("A walk of its own")
+  expect messages(tab) == ["The round has changed. Take a look, and then try again."]
+  expect saved_book(tab) == theirs and summary(tab) == "14 dogs in 4 walks."
 }
 
 test "Save pack doesn't replace a pack that this tab hasn't heard of" {

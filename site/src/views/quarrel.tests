@@ -1,8 +1,7 @@
 // No dog is invited into a trial pack in which two dogs quarrel.
 import test_tabs { BrowserTab, css, open_tab }
 import ./doing { click_all, open_after }
-import ./elsewhere { open_elsewhere, sleep_through }
-import ./reading { caption, flags_in, messages, standing, trial_pack }
+import ./reading { caption, flags_in, standing, trial_pack }
 
 with test_tabs
 
@@ -56,13 +55,4 @@ test "a pack with quarrels can be tried, and a card lists each of them" {
   click_all(tab, ["Try Bosques de Palermo", "Leave Tango home"])
   expect trial_pack(tab) == ["Luna", "Rocco", "Milanesa", "Frida"]
   expect flags_in(tab, ".candidate") == ["Luna and Frida quarrel.", "Rocco and Frida quarrel."]
-}
-
-test "no dog joins a quarrel that this tab hasn't heard of" {
-  (tab, other) = (open_tab("/"), open_elsewhere([]))
-  record_quarrel(other, "Tango", "Luna")
-  sleep_through(tab, other)
-  tab.click("Follow Frida")
-  expect trial_pack(tab) == ["Tango", "Luna"]
-  expect messages(tab) == ["Those dogs can't walk together."]
 }

@@ -10,6 +10,21 @@ import ./reading { centered, chosen, messages, plans, saved_book }
 
 with test_tabs
 
+test "a new dog doesn't inherit the plan of an undone one" {
+  tab = open_tab("/")
+  add_dog(tab, "Ada")
+  click_all(tab, ["Build a pack", "Plan introductions", "Undo"])
+  add_dog(tab, "Bo")
+  tab.click("Introductions")
+  expect centered(tab) == ["Bo"] and chosen(tab) == ["Parque Lezama"] and plans(tab).size == 3
+}
+
+test "a book doesn't inherit the plans of the one that it replaces" {
+  tab = open_after(["Center Mora", "Plan introductions"])
+  click_all(tab, ["Your book", "Load the sample dogs", "Replace", "Center Mora"])
+  expect chosen(tab) == ["Parque Lezama"] and plans(tab).size == 3
+}
+
 test "Undo or Redo across a replaced book leaves its plans behind" {
   tab = open_after(["Follow Frida"])
   load_sample(tab)
@@ -92,6 +107,13 @@ test "a dog's form closes when another tab replaces the book" {
   expect tab.is_visible("Save changes")
   load_sample(open_tab("/"))
   expect not tab.is_visible("Save changes")
+}
+
+test "an open list closes when another tab replaces the book" {
+  (tab, other) = (open_after(["Rounds", "Move Frida"]), open_tab("/"))
+  expect tab.texts(css(".destination")) != []
+  load_sample(other)
+  expect tab.texts(css(".destination")) == []
 }
 
 test "a press doesn't change a replacement that this tab hasn't heard of yet" {

@@ -1,13 +1,13 @@
 // A test's clock starts on a Monday, at nine in the morning by UTC.
 import test_tabs { BrowserTab, css, open_blank_tab, open_tab, wait }
-import ../rules/bonds { Pair }
 import ../rules/book { Book }
 import ../rules/examples { pairs_of }
 import ../rules/round_model { book_of_packs }
-import ../rules/sample { sample_book }
 import ./doing { click_all, open_after, type_limit }
 import ./elsewhere { save_book }
-import ./reading { centenario, flags_in, lezama, messages, palermo, reliances, round_walks, saved_book, summary, trial_pack }
+import ./reading {
+  centenario, flags_in, lezama, palermo, reliances, round_walks, summary, trial_pack,
+}
 
 with test_tabs
 
@@ -70,17 +70,6 @@ test "Try puts a walk on trial in one step, and turns to Build a pack" {
   expect trial_pack(tab) == ["Borges", "Canela", "Truco", "Lobo"]
   tab.click("Undo")
   expect trial_pack(tab) == ["Tango", "Luna"] and tab.is_disabled("Undo")
-}
-
-test "a walk isn't tried if it has a quarrel that this tab hasn't heard of" {
-  tab = open_after(["Rounds"])
-  var theirs = sample_book()
-  pair = ["Luna", "Frida"].map(name => theirs.dog_named(name) else panic("no {name}"))
-  theirs.record(Pair(pair[0], pair[1]), :quarrel)
-  save_book(tab, theirs, is_heard: false)
-  tab.click("Try walk 1")
-  expect messages(tab) == ["Those dogs can't walk together."] and saved_book(tab) == theirs
-  expect summary(tab) == "14 dogs in 4 walks."
 }
 
 fn open_rounds_of(book: Book) -> BrowserTab {

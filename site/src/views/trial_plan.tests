@@ -119,21 +119,6 @@ test "the Introductions tab stays with a dog that has a plan into the trial pack
   expect centered(tab) == ["Mora"]
 }
 
-test "a new dog doesn't inherit the plan of an undone one" {
-  tab = open_tab("/")
-  add_dog(tab, "Ada")
-  click_all(tab, ["Build a pack", "Plan introductions", "Undo"])
-  add_dog(tab, "Bo")
-  tab.click("Introductions")
-  expect centered(tab) == ["Bo"] and chosen(tab) == ["Parque Lezama"] and plans(tab).size == 3
-}
-
-test "a book doesn't inherit the plans of the one that it replaces" {
-  tab = open_after(["Center Mora", "Plan introductions"])
-  click_all(tab, ["Your book", "Load the sample dogs", "Replace", "Center Mora"])
-  expect chosen(tab) == ["Parque Lezama"] and plans(tab).size == 3
-}
-
 test "the plan follows what another tab does to the trial pack" {
   tab = open_after(["Center Mora", "Plan introductions", "They got along", "They got along"])
   expect plan_walks(tab) == ["Everyone has met"]

@@ -3,9 +3,10 @@ import json
 import random
 import test_tabs { BrowserTab, css, open_tab }
 import ../rules/book { Book }
-import ./doing { add_dog, click_all, load_sample, open_after }
+import ../rules/sample { sample_book }
+import ./doing { add_dog, choose_backup, click_all, load_sample, open_after }
 import ./elsewhere { open_elsewhere, sleep_through }
-import ./reading { last_download, messages, saved_book, trial_pack, warnings }
+import ./reading { centenario, last_download, messages, saved_book, trial_pack, warnings }
 
 with test_tabs
 
@@ -38,6 +39,28 @@ fn can_back_up(tab: BrowserTab) -> Bool {
   is_disabled = tab.is_disabled("Download a backup")
   tab.press("escape")
   not is_disabled
+}
+
+test "a saved book that can't be read is reported" {
+  expect open_with("scribbles").is_visible(warning)
+}
+
+test "a book that the page couldn't have made is neither restored nor opened, and isn't erased" {
+  (sound, unsound) = each(
+    (`"Luna"`, `"Tango"`),
+    (`"Parque Lezama"`, `"parque centenario"`),
+    (`"packs":{`, `"packs":{"Nobody":[],`),
+  )
+  text = json.encode(sample_book()).replace(sound, unsound)
+  tab = open_tab("/")
+  choose_backup(tab, text)
+  expect tab.is_visible("That file isn't a backup from this page, so nothing was changed.")
+
+  tab.store(:unsent, "book", text)
+  tab.reload()
+  expect tab.is_visible(warning)
+  tab.click("Follow Frida")
+  expect tab.stored(:unsent, "book.unread") == text
 }
 
 test "while the sample stands in, the warning gives the text, and there's no backup" {

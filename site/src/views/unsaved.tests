@@ -8,7 +8,9 @@ import ../rules/dog { Dog }
 import ../rules/sample { sample_book }
 import ./doing { add_dog, click_all, open_after, restore_backup }
 import ./elsewhere { save_book }
-import ./reading { centered, chosen, last_download, round_walks, saved_book, summary, warnings }
+import ./reading {
+  centered, chosen, last_download, round_walks, saved_book, summary, trial_pack, warnings,
+}
 
 with test_tabs
 
@@ -47,6 +49,24 @@ test "the warning stays and offers a backup, until a change finds room" {
   expect not tab.is_visible(unsaved)
   tab.reload()
   expect dog_count(tab) == 19 and tab.browser_messages() == []
+}
+
+test "the page asks before it's left with a change that couldn't be saved, and only then" {
+  tab = open_tab("/")
+  tab.set_storage_full(true)
+  tab.click("Follow Frida")
+  is_saved_later = each(false, true)
+  if is_saved_later {
+    tab.set_storage_full(false)
+    tab.click("Follow Rocco")
+  }
+
+  tab.reload()
+  if is_saved_later {
+    expect tab.browser_messages() == [] and trial_pack(tab) == ["Tango", "Luna", "Frida", "Rocco"]
+  } else {
+    expect tab.browser_messages() == ["Leave site?"]
+  }
 }
 
 test "another tab's change wins over unsaved ones, and later changes are saved" {
