@@ -2,7 +2,10 @@ import test_tabs { BrowserTab, css, open_tab, wait }
 import ../rules/sample { sample_book }
 import ./doing { click_all, load_sample, open_after, restore_backup, type_limit }
 import ./elsewhere { save_book }
-import ./reading { centenario, flags_in, lezama, messages, palermo, reliances, round_walks, saved_book, summary, trial_pack }
+import ./reading {
+  centenario, flags_in, lezama, messages, palermo, reliances, round_walks, saved_book, summary,
+  trial_pack,
+}
 
 with test_tabs
 

@@ -4,7 +4,7 @@ import ../rules/dog { Dog }
 import ../rules/examples { ada, bo, cleo, drawn_book, fig }
 import ./doing { choose_backup, click_all, open_after, restore_backup }
 import ./elsewhere { save_book }
-import ./reading { members_of, saved_book, trial_pack }
+import ./reading { flags_in, last_download, members_of, saved_book, summary, trial_pack }
 
 with test_tabs
 
@@ -34,6 +34,14 @@ test "a declined replacement or a wrong file changes nothing" {
   choose_backup(tab, `{"recipes":[]}`)
   expect tab.is_visible("That file isn't a backup from this page, so nothing was changed.")
   expect tab.is_disabled("Undo")
+}
+
+test "a backup whose key for the bonds is misspelled is let in, with every dog a stranger" {
+  tab = open_after(["Your book", "Download a backup"])
+  restore_backup(tab, last_download(tab).replace(`"recorded"`, `"recoded"`))
+  expect flags_in(tab, ".trial") == ["Tango and Luna have never met."]
+  tab.click("Rounds")
+  expect summary(tab) == "14 dogs in 14 walks."
 }
 
 test "a backup carries every dog, bond and pack to another browser" {

@@ -3,7 +3,7 @@ import ../rules/book { Book }
 import ../rules/sample { sample_book }
 import ./doing { add_dog, click_all, open_after }
 import ./elsewhere { save_book }
-import ./reading { centered, standing }
+import ./reading { centered, messages, standing }
 
 with test_tabs
 
@@ -29,6 +29,15 @@ test "a blank name or a taken one is explained, and the form keeps the rest" {
   expect tab.value("Note") == "Bites shoes"
   tab.click("Cancel")
   expect tab.count(css(".knot")) == 16
+}
+
+test "spaces inside a name tell two dogs apart, but those at its ends don't" {
+  tab = open_tab("/")
+  for name in ["Don Juan", "Don  Juan"] { add_dog(tab, name) }
+  expect tab.count(css(".knot")) == 18 and messages(tab) == []
+  add_dog(tab, " don juan ")
+  expect messages(tab) == ["Another dog has that name. Add an initial to tell them apart."]
+  expect tab.count(css(".knot")) == 18
 }
 
 test "a renamed dog keeps its bonds, and a canceled edit is forgotten" {

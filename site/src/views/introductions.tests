@@ -116,3 +116,8 @@ test "either dog that came for company can be recorded as the one that's needed"
   click_all(tab, ["They got along", "Only with {calmer}", "Friendships"])
   expect caption(tab, "Truco") == "Only with {calmer}"
 }
+
+test "a dog that's away is still asked to come for company" {
+  tab = open_after(["Rounds", "Canela is away", "Introductions"])
+  expect plan_walks(tab)[0] == "Mora meets Borges" and company(tab)[0] == "With Canela for company"
+}

@@ -54,7 +54,8 @@ fn follow_plan(tab: BrowserTab, book: Book, pack: Name) {
     expected.record(pairs_of(meeting)[0], :friends)
   }
 
-  expect plan_walks(tab) == ["Everyone has met"] and named_in(book, company(tab)[0]) == coming.sorted()
+  expect plan_walks(tab) == ["Everyone has met"]
+    and named_in(book, company(tab)[0]) == coming.sorted()
   expect named_in(book, tab.texts(css(".walks .warning")).join(""))
     == coming.filter(id => id != fig and not book.packs[pack].has(id)).sorted()
   tab.click("Welcome Fig to the pack")

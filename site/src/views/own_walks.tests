@@ -2,7 +2,10 @@
 import test_tabs { BrowserTab, css }
 import ../rules/sample { sample_book }
 import ./doing { click_all, load_sample, open_after, restore_backup, type_limit }
-import ./reading { centenario, flags_in, lezama, members_of, palermo, round_walks, saved_book, set_aside, summary, trial_pack }
+import ./reading {
+  centenario, flags_in, lezama, members_of, palermo, round_walks, saved_book, set_aside, summary,
+  trial_pack,
+}
 
 with test_tabs
 
@@ -117,6 +120,20 @@ test "my walks are set aside while a calm dog is away, or two dogs on one of the
   expect not round_walks(tab).any(walk => walk.contains("Frida") and walk.contains("Borges"))
   click_all(tab, ["Undo", "Undo"])
   expect round_walks(tab) == my_four
+}
+
+test "a move takes no account of an away dog, whose quarrel then sets my walks aside" {
+  tab = open_after(["Rounds", "Move Luna", "A walk of its own", "Borges is away", "Lobo is away"])
+  click_all(tab, ["Move Luna", "Walk 3"])
+  expect round_walks(tab)[2] == "Luna, Canela and Truco"
+  expect summary(tab) == "12 dogs in 3 walks. Arranged by you."
+
+  tab.click("Lobo is away")
+  expect summary(tab) == "13 dogs in 3 walks."
+  expect set_aside(tab) == ["Your walks for Monday are set aside.", "Luna and Lobo quarrel."]
+
+  tab.click("Lobo is away")
+  expect round_walks(tab)[2] == "Luna, Canela and Truco" and set_aside(tab) == []
 }
 
 test "a walk that nobody comes to loses its number, and is back in its place with its dogs" {

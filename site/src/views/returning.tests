@@ -73,6 +73,37 @@ test "a welcome in another tab, or a replaced book, ends the stay" {
   expect centered(tab) == ["Mora"]
 }
 
+test "an undone welcome still ends the stay, unless it was made in another tab" {
+  tab = plan_for_frida()
+  is_here = each(true, false)
+  if not is_here { tab.click("Friendships") }
+  welcomer = if is_here { tab } else { open_after(["Introductions", "Center Frida"]) }
+  welcome(welcomer)
+  welcomer.click("Undo")
+  tab.click("Introductions")
+  expect centered(tab) == [if is_here { "Mora" } else { "Frida" }]
+}
+
+test "a pack that's chosen in another tab comes before the one that was showing" {
+  tab = open_after(["Introductions", "Friendships"])
+  open_after(["Introductions"]).click(css(".routes b", text: "Parque Centenario"))
+  tab.click("Introductions")
+  expect centered(tab) == ["Mora"] and chosen(tab) == ["Parque Centenario"]
+}
+
+test "the whole web doesn't end the stay, but it lets go of the pack that was come back to" {
+  tab = open_after(["Introductions", "Center Frida", "Whole web", "Friendships", "Center Frida"])
+  tab.click("Introductions")
+  expect centered(tab) == ["Frida"] and chosen(tab) == ["Parque Lezama"]
+
+  tab.click("Friendships")
+  make_friends(tab, ["Negra", "Fernet", "Alfajor", "Pampa"])
+  tab.click("Introductions")
+  expect chosen(tab) == ["Parque Lezama"]
+  click_all(tab, ["Whole web", "Center Frida"])
+  expect chosen(tab) == ["Parque Centenario"]
+}
+
 fn find(tab: BrowserTab, name: Str) {
   tab.type("Find a dog", name)
   tab.press("enter")

@@ -79,6 +79,18 @@ fn open_rounds_of(book: Book) -> BrowserTab {
   tab
 }
 
+test "eighteen friends in three packs can get a walk too many, though sixteen of them don't" {
+  var book = book_of_packs([6; 3])
+  dogs = book.dogs.keys()
+  for pair in pairs_of(dogs) { book.record(pair, :friends) }
+  book.set_ticks(:monday, dogs, true)
+  book.set_limit(9)
+  tab = open_rounds_of(book)
+  expect summary(tab) == "18 dogs in 3 walks. There may be a shorter round."
+  click_all(tab, ["Dog 0-0 is away", "Dog 1-0 is away"])
+  expect summary(tab) == "16 dogs in 2 walks."
+}
+
 test "sixty dogs in six packs take twelve walks, or at a limit of ten, the six packs" {
   set_time_limit(2m)
   book = book_of_packs([10; 6])

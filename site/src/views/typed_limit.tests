@@ -3,7 +3,7 @@ import random
 import test_tabs { BrowserTab, css, open_blank_tab, wait }
 import ./doing { click_all, open_after, type_limit }
 import ./elsewhere { save_book }
-import ./reading { messages, round_walks, saved_book, summary }
+import ./reading { messages, round_walks, saved_book, summary, trial_pack }
 
 with test_tabs
 
@@ -51,6 +51,23 @@ test "a limit that's refused doesn't take the press with it" {
   press(tab, "Alfajor comes", is_finger)
   expect messages(tab) == ["The most dogs on a walk has to be a whole number from 1 to 20."]
   expect summary(tab) == "13 dogs in 3 walks." and tab.value(limit_field) == "8"
+}
+
+test "a Try does nothing if the limit that was just typed has changed its walk" {
+  tab = open_rounds(1280, 900, false)
+  tab.type(limit_field, "4")
+  tab.click("Try walk 1")
+  expect summary(tab) == "14 dogs in 4 walks."
+  tab.click("Build a pack")
+  expect trial_pack(tab) == ["Tango", "Luna"]
+}
+
+test "a Try counts for its own walk, if the limit that was just typed has left that whole" {
+  tab = open_rounds(1280, 900, false)
+  tab.type(limit_field, "4")
+  tab.click("Try walk 3")
+  expect trial_pack(tab) == ["Borges", "Canela", "Truco", "Lobo"]
+  expect saved_book(tab).week.limit == 4
 }
 
 const targets: List<Text> = [

@@ -252,6 +252,31 @@ test "what was opened for a dog that's left out closes, and that dog isn't cente
   expect centered(tab) == if steps[0] == "Center Luna" { ["Luna"] } else { [] }
 }
 
+test "a dog that's left out isn't centered again by later changes, but its id's new dog can be" {
+  tab = open_with_uno([])
+  _ = save_otro(tab, is_heard: true)
+  click_all(tab, ["Rounds", "Pipa comes", "Undo"])
+  expect centered(tab) == []
+  tab.click("Center Otro")
+  expect centered(tab) == ["Otro"]
+}
+
+test "a saved dog's form keeps what's typed when other changes are left out" {
+  tab = open_with_uno(["Center Luna", "Edit Luna"])
+  tab.type("Note", "Shy")
+  _ = save_otro(tab, is_heard: true)
+  tab.click("Save changes")
+  expect warnings(tab) == [left_out] and tab.texts(css(".note")) == ["Shy"]
+}
+
+test "a half-typed limit stays when other changes are left out" {
+  tab = open_with_uno(["Rounds"])
+  tab.type("Most dogs on a walk", "3")
+  _ = save_otro(tab, is_heard: true)
+  tab.press("enter")
+  expect warnings(tab) == [left_out] and saved_book(tab).week.limit == 3
+}
+
 test "a press for a dog that's left out doesn't count for the one that now has its id" {
   set_time_limit(2m)
   steps = each<List<Text>>(

@@ -1,6 +1,6 @@
 import test_tabs { BrowserTab, css, open_blank_tab, open_tab, wait }
 import ./doing { click_all, open_after }
-import ./reading { caption, standing }
+import ./reading { caption, standing, trial_pack }
 
 with test_tabs
 
@@ -65,4 +65,21 @@ test "in Rounds, each of the day's dogs has its walk's number, and the others fa
   expect caption(tab, "Rocco") == "Walk 2"
   tab.click("Sunday")
   expect tab.count(css(".knot .pin")) == 0 and caption(tab, "Luna") == "Not on Sunday"
+}
+
+test "the captions count packs and mark a start, and the key has just the threads that are drawn" {
+  tab = open_tab("/")
+  tab.type("Name of the pack", "Dawn")
+  click_all(tab, ["Save pack", "Clear"])
+  expect caption(tab, "Tango") == "2 packs" and caption(tab, "Luna") == "2 packs"
+  tab.click("Center Frida")
+  expect caption(tab, "Frida") == "Starts the pack" and trial_pack(tab) == []
+
+  click_all(tab, ["Friendships", "Center Tango", "Remove Tango"])
+  expect tab.is_visible(
+    "Tango will leave the web and every pack. 2 pairs rely on Tango, and will be flagged."
+  )
+  tab.click("Remove")
+  expect tab.texts(css(".legend li"))
+    == ["Friends", "Only with a calm dog", "Quarrel", "Lost their calm dog"]
 }
