@@ -144,8 +144,9 @@ pub fn Book.check_edition(self, edition: Int) {
 }
 
 // Takes a change that the walker made while looking at `shown`. If another tab has saved since
-// then, she can only add dogs to the book or its trial pack.
-pub fn Book.accept(edit self, changed: Book, shown: Book) {
+// then, she can only add dogs to the book or its trial pack. If her own tab `had_unsaved_changes`,
+// she can't add to the trial pack either, since an unsaved dog's id may now be another's.
+pub fn Book.accept(edit self, changed: Book, shown: Book, had_unsaved_changes: Bool = false) {
   claim identical(self, if fails { old self } else { changed })
   claim if old self == shown { succeeds }
 
@@ -158,7 +159,14 @@ pub fn Book.accept(edit self, changed: Book, shown: Book) {
       and every id, dog in old @dogs { @dogs.get(id) == dog }
   }
 
-  if self != shown and not changed.only_adds_dogs_to(self) { fail Refusal.book_changed }
+  // No dog that she hasn't seen goes on trial in place of one that was never saved.
+  claim if old self != shown and had_unsaved_changes { @trial == old @trial }
+
+  if self != shown {
+    may_be_another_dog = had_unsaved_changes and changed.trial != @trial
+    if may_be_another_dog or not changed.only_adds_dogs_to(self) { fail Refusal.book_changed }
+  }
+
   self = changed
 }
 

@@ -209,6 +209,16 @@ test "a change to the week isn't made to a book that the walker hasn't seen" {
   expect theirs.accept(changed, trio()) fails :book_changed
 }
 
+test "a tab that's behind can add to the trial pack, unless it had unsaved changes" {
+  var theirs = trio()
+  theirs.leave_trial(ada)
+  var changed = copy theirs
+  changed.join_trial([ada])
+  expect theirs.accept(changed, trio(), had_unsaved_changes: true) fails :book_changed
+  theirs.accept(changed, trio())
+  expect theirs == changed
+}
+
 fn trio_with_walks() -> Book {
   var book = trio_with_days()
   book.keep_walks(:monday, Arrangement([[bo], [ada, cleo]]))

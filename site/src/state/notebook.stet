@@ -120,13 +120,7 @@ pub fn change<R: Owned>(shown: Book, make_change: pure fn(edit Book) -> R fails 
     newest.check_edition(shown.edition)
     var changed = copy newest
     outcome = make_change(edit changed)
-
-    // Another tab may have given an unsaved dog's id to a dog that she hasn't seen.
-    if was_unsaved and newest != shown and changed.trial != newest.trial {
-      fail Refusal.book_changed
-    }
-
-    newest.accept(changed, shown)
+    newest.accept(changed, shown, had_unsaved_changes: was_unsaved)
     outcome
   })
 
