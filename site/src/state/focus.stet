@@ -1,5 +1,4 @@
 // What the walker is looking at.
-import ../rules/book { Book }
 import ../rules/dog { DogId }
 import ./notebook
 import ./round
@@ -12,11 +11,20 @@ pub table Mode  | label: Str {
   rounds        | "Rounds"
 }
 
+// A dog that was centered, with the key that its id had then.
+data Pick { dog: DogId, key_then: Int }
+
 pub var mode = Mode.pack
-var chosen: DogId? = notebook.trial.last()
+var chosen: Pick? = notebook.trial.last().map(id => Pick(id))
 
 // The dog in the middle of the web. Without one, the web shows everyone alike.
-pub live center: DogId? = if @chosen is some(id) and notebook.book.dogs.has(id) { id } else { none }
+pub live center: DogId? = if @chosen is some(pick) and pick.still_holds() { pick.dog } else { none }
+
+fn Pick.new(dog: DogId) -> Pick { Pick { dog, key_then: notebook.numbering.for_center(dog) } }
+
+fn Pick.still_holds(self) -> Bool {
+  notebook.book.dogs.has(@dog) and notebook.numbering.for_center(@dog) == @key_then
+}
 
 pub fn show(wanted: Mode) { @mode = wanted }
 
@@ -37,14 +45,7 @@ pub fn switch_to(wanted: Mode) {
   show(wanted)
 }
 
-pub fn center_on(id: DogId?) { @chosen = id }
-
-// A dog that was never saved is gone, even if the saved book has another with its id.
-pub fn leave_dogs_of(unsaved: Book) {
-  if @chosen is some(id) and unsaved.dogs.get(id)?.name != notebook.book.dogs.get(id)?.name {
-    center_on(none)
-  }
-}
+pub fn center_on(id: DogId?) { @chosen = id.map(dog => Pick(dog)) }
 
 // Adds a companion to the trial pack, and moves on to it.
 pub fn follow(id: DogId) {

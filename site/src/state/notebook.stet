@@ -5,23 +5,20 @@ import storage
 import extra/undo
 import widgets/toasts
 import ../rules/book { Book, Refusal }
-import ../rules/choices { BookMark, Choice, Choices }
+import ../rules/choices { Choice, Choices }
 import ../rules/dog { DogId }
+import ../rules/numbering { Numbering }
 import ../rules/routes { Destination }
 import ../rules/sample { sample_book }
 import ../rules/wording
-import ./focus
 import ./keeping { keeper }
+import ./left_out
 
 pub const book_key = "book"
 const choices_key = "choices"
 const plans_left_out = "Another tab's plans have replaced your unsaved ones."
 
 var history = undo.History<Book>.new(max_steps: 200)
-
-// The books whose unsaved changes gave way to another tab's, by number, until each is dismissed.
-pub var left_out = Map<Int, Book>()
-var times_left_out = 0
 
 live book_slot = storage.slot(book_key, sample_book(), area: :unsent, shows_notice: false)
 
@@ -44,13 +41,15 @@ live saved_choices = keeper(
   on.leave_out: toasts.show(plans_left_out, kind: :warning, duration: 0s),
 )
 
-live mark = BookMark { edition: @edition, is_stand_in: @saved.is_standing_in }
+live mark = @numbering.for_chosen_packs()
 
 pub live book = @saved.value
-pub live edition = @book.edition
 
-// When this changes, an id may have come to mean another dog.
-pub live numbering = (@edition, @times_left_out)
+pub live numbering = Numbering {
+  edition: @book.edition,
+  is_stand_in: @saved.is_standing_in,
+  lapses: left_out.lapses,
+}
 
 pub live is_unreadable = @saved.is_unreadable
 pub live is_book_unsaved = @saved.is_unsaved
@@ -79,13 +78,9 @@ task guard_unsaved_changes {
 }
 
 fn leave_out(unsaved: Book) {
-  @times_left_out += 1
-  @left_out[@times_left_out] = unsaved
+  left_out.add(unsaved, @book)
   @saved_choices.forget_changes()
-  focus.leave_dogs_of(unsaved)
 }
-
-pub fn dismiss(number: Int) { @left_out.retain((other, _) => other != number) }
 
 pub fn choice_for(id: DogId) -> Choice? { @saved_choices.value.of(@mark, @book, id) }
 

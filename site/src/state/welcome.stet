@@ -38,14 +38,18 @@ pub live route =
   routes.pick(@choices, if @has_chosen { @choice?.pack } else { if_centered(@resumed)?.pack })
 
 live in_view = focus.center.map(dog => Sight {
-  edition: notebook.edition,
+  edition: notebook.numbering.for_work_in_hand(),
   dog,
   pack: @route?.pack,
   packs: @choices.map(route => route.pack),
 })
 
 fn if_centered(sight: Sight?) -> Sight? {
-  if sight?.dog == focus.center and sight?.edition == notebook.edition { sight } else { none }
+  if sight?.dog == focus.center and sight?.edition == notebook.numbering.for_work_in_hand() {
+    sight
+  } else {
+    none
+  }
 }
 
 task note_what_she_sees {

@@ -17,8 +17,8 @@ pub view Attendance(day: Day) {
 }
 
 view LimitField() {
-  // What was half typed for one book isn't kept for the book that replaces it.
-  <label class="limit line" key={notebook.edition}>
+  // A half-typed limit goes with its book. It names no dog, so it stays if changes are left out.
+  <label class="limit line" key={notebook.numbering.for_work_in_hand()}>
     <span class="grow">"Most dogs on a walk"</span>
     <input
       inputmode="numeric"

@@ -18,10 +18,12 @@ import ./threads { strand_of }
 pub view FriendshipsPanel() {
   <LostCalmers/>
   if focus.center is some(id) {
-    <Profile id={id} key={(notebook.edition, id)}/>
+    // A dog's form goes with its book. If changes are left out, it stays while its dog is centered.
+    <Profile id={id} key={(notebook.numbering.for_work_in_hand(), id)}/>
     <ChoiceKey/>
-    // An open list of calm dogs was meant for one book's pair, and closes if that's replaced.
-    <ul class="bonds bare" aria-label="Bonds" key={(notebook.numbering, id)}>
+    // An open list of calm dogs closes if the book is replaced or changes are left out, since its
+    // pair's ids may then mean other dogs.
+    <ul class="bonds bare" aria-label="Bonds" key={(notebook.numbering.for_open_lists(), id)}>
       for other in notebook.everyone {
         if other != id { <BondRow pair={Pair(id, other)} other={other}/> }
       }

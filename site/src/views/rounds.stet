@@ -26,8 +26,9 @@ pub view RoundsPanel() {
     <h2>"{round.day.label}'s round"</h2>
     <p class="muted" role="status">{wording.round_summary(round.current, round.day)}</p>
     <OwnWalks day={round.day}/>
-    // An open Move was meant for one book's dog, and closes if that book is replaced.
-    <ol class="stack bare" aria-label="Walks" key={notebook.numbering}>
+    // An open Move closes if the book is replaced or changes are left out, since its dog's id may
+    // then mean another dog.
+    <ol class="stack bare" aria-label="Walks" key={notebook.numbering.for_open_lists()}>
       // allow(old-index): the number is only shown, and a move names its walks by their dogs.
       for i, dogs in round.current.walks key dogs { <Walk number={i + 1} dogs={dogs}/> }
     </ol>

@@ -1,6 +1,7 @@
 // The warnings about changes that aren't saved.
 import icons { Icon }
 import ../rules/book { Book }
+import ../state/left_out
 import ../state/notebook
 import ./book_menu { download_backup }
 
@@ -15,12 +16,12 @@ pub view UnsavedWarnings() {
       }
     </div>
   }
-  for number, book in notebook.left_out {
+  for number, book in left_out.books {
     <div class="unsaved alert warning stack" role="alert">
       <p>"Another tab has changed your book, so your unsaved changes were left out."</p>
       <div class="row">
         <BackupButton book={book} label="Download the book that had them"/>
-        <button on.click={notebook.dismiss(number)}>"Dismiss"</button>
+        <button on.click={left_out.dismiss(number)}>"Dismiss"</button>
       </div>
     </div>
   }

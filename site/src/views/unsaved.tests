@@ -15,7 +15,7 @@ import ./reading {
 with test_tabs
 
 const unsaved = "Your changes couldn't be saved on this device."
-const left_out = "Another tab has changed your book, so your unsaved changes were left out."
+const were_left_out = "Another tab has changed your book, so your unsaved changes were left out."
 
 fn add_without_room(tab: BrowserTab, name: Str) {
   tab.set_storage_full(true)
@@ -76,12 +76,12 @@ test "another tab's change wins over unsaved ones, and later changes are saved" 
   tab.click("Rounds")
   expect dog_count(tab) == 16 and summary(tab) == "14 dogs in 4 walks."
   expect not round_walks(tab).any(walk => walk.contains("Frida") and walk.contains("Luna"))
-  expect warnings(tab) == [left_out] and tab.is_disabled("Undo")
+  expect warnings(tab) == [were_left_out] and tab.is_disabled("Undo")
   backup = backup_from(tab, "Download the book that had them")
   expect backup.dog_named("Uno") is not none and backup.bonds.of(frida_and_luna(backup)) is :friends
 
   add_dog(tab, "Dos")
-  expect other.is_visible("Center Dos") and warnings(tab) == [left_out]
+  expect other.is_visible("Center Dos") and warnings(tab) == [were_left_out]
   for each_tab in [tab, other] {
     each_tab.reload()
     expect dog_count(each_tab) == 17 and warnings(each_tab) == []
@@ -186,7 +186,7 @@ test "each of two tabs shows the saved book, or warns and offers every book that
     for j, reader in tabs {
       pending = [model.unsaved[j]].filter_map(names => names)
       expect reader.texts(css(".knot b")) == model.shown_in(j)
-      expect warnings(reader) == pending.map(_ => "{unsaved}") + lost[j].map(_ => "{left_out}")
+      expect warnings(reader) == pending.map(_ => "{unsaved}") + lost[j].map(_ => "{were_left_out}")
       expect backups_in(reader) == pending + lost[j]
     }
   }
@@ -266,7 +266,7 @@ test "a saved dog's form keeps what's typed when other changes are left out" {
   tab.type("Note", "Shy")
   _ = save_otro(tab, is_heard: true)
   tab.click("Save changes")
-  expect warnings(tab) == [left_out] and tab.texts(css(".note")) == ["Shy"]
+  expect warnings(tab) == [were_left_out] and tab.texts(css(".note")) == ["Shy"]
 }
 
 test "a half-typed limit stays when other changes are left out" {
@@ -274,7 +274,7 @@ test "a half-typed limit stays when other changes are left out" {
   tab.type("Most dogs on a walk", "3")
   _ = save_otro(tab, is_heard: true)
   tab.press("enter")
-  expect warnings(tab) == [left_out] and saved_book(tab).week.limit == 3
+  expect warnings(tab) == [were_left_out] and saved_book(tab).week.limit == 3
 }
 
 test "a press for a dog that's left out doesn't count for the one that now has its id" {
@@ -293,7 +293,7 @@ test "a press for a dog that's left out doesn't count for the one that now has i
   tab = open_with_uno(steps[..steps.size - 1])
   theirs = save_otro(tab, is_heard: false)
   tab.click(steps[steps.size - 1])
-  expect saved_book(tab) == theirs and warnings(tab) == [left_out]
+  expect saved_book(tab) == theirs and warnings(tab) == [were_left_out]
 }
 
 test "a dog can still be added by the press that finds the other tab's change" {
@@ -301,7 +301,9 @@ test "a dog can still be added by the press that finds the other tab's change" {
   var expected = save_otro(tab, is_heard: false)
   _ = expected.add_dog(Dog { name: "Dos" })
   add_dog(tab, "Dos")
-  expect saved_book(tab) == expected and centered(tab) == ["Dos"] and warnings(tab) == [left_out]
+  expect saved_book(tab) == expected
+    and centered(tab) == ["Dos"]
+    and warnings(tab) == [were_left_out]
 }
 
 test "a replacement that's too large to save doesn't erase the saved book's plans" {
@@ -317,6 +319,6 @@ test "a replacement that's too large to save doesn't erase the saved book's plan
 
   other.click("They got along")
   click_all(tab, ["Build a pack", "Follow Frida", "Center Mora", "Introductions"])
-  expect warnings(tab) == [left_out]
+  expect warnings(tab) == [were_left_out]
   expect chosen(tab) == ["Trial pack"] and chosen(other) == ["Trial pack"]
 }
