@@ -1,24 +1,20 @@
-// The walker's book and the packs that she has chosen for its dogs, which are kept in the browser.
+// The walker's book, which is kept in the browser. Every change to it is made here, and passed on
+// to the history and the chosen packs.
 import locale
 import router
 import storage
-import extra/undo
 import widgets/toasts
 import ../rules/book { Book, Refusal }
-import ../rules/choices { Choice, Choices }
 import ../rules/dog { DogId }
 import ../rules/numbering { Numbering }
-import ../rules/routes { Destination }
 import ../rules/sample { sample_book }
 import ../rules/wording
+import ./chosen_packs
+import ./history
 import ./keeping { keeper }
 import ./left_out
 
 pub const book_key = "book"
-const choices_key = "choices"
-const plans_left_out = "Another tab's plans have replaced your unsaved ones."
-
-var history = undo.History<Book>.new(max_steps: 200)
 
 live book_slot = storage.slot(book_key, sample_book(), area: :unsent, shows_notice: false)
 
@@ -27,21 +23,9 @@ live saved = keeper(
   book_key,
   sample_book(),
   // Undoing past another tab's change would erase it.
-  on.outside_change: @history.clear(),
+  on.outside_change: history.clear(),
   on.leave_out: leave_out(value),
 )
-
-// These have their own slot, so that choosing is no change to the book.
-live choices_slot = storage.slot(choices_key, Choices(), area: :unsent, shows_notice: false)
-
-live saved_choices = keeper(
-  @choices_slot,
-  choices_key,
-  Choices(),
-  on.leave_out: toasts.show(plans_left_out, kind: :warning, duration: 0s),
-)
-
-live mark = @numbering.for_chosen_packs()
 
 pub live book = @saved.value
 
@@ -53,11 +37,9 @@ pub live numbering = Numbering {
 
 pub live is_unreadable = @saved.is_unreadable
 pub live is_book_unsaved = @saved.is_unsaved
-pub live has_unsaved_changes = @saved.is_unsaved or @saved_choices.is_unsaved
+pub live has_unsaved_changes = @saved.is_unsaved or chosen_packs.is_unsaved
 pub live trial = @book.trial.keys()
 pub live trial_flags = @book.trial_flags()
-pub live can_undo = @history.can_undo()
-pub live can_redo = @history.can_redo()
 
 // This lasts until her first change, saved or not. A tab that had read her book before it was
 // damaged goes on showing that.
@@ -79,31 +61,15 @@ task guard_unsaved_changes {
 
 fn leave_out(unsaved: Book) {
   left_out.add(unsaved, @book)
-  @saved_choices.forget_changes()
+  chosen_packs.forget_changes()
 }
 
-pub fn choice_for(id: DogId) -> Choice? { @saved_choices.value.of(@mark, @book, id) }
-
-pub fn choose(id: DogId, pack: Destination) {
-  (shown_mark, shown) = (@mark, @book)
-
-  // Choices that have followed an unsaved book wait for it, as they do in `save`.
-  @saved_choices.change(
-    newest => newest.choose(shown_mark, shown, id, pack),
-    is_held: @is_book_unsaved and @saved_choices.is_unsaved,
-  )
-}
-
-// Every change to the book is saved here, so that the choices keep up with it. Returns the book as
-// it was, and the change's answer.
+// Returns the book as it was, and the change's answer.
 fn save<R: Owned, E>(make_change: pure fn(edit Book) -> R fails E) -> (Book, R) fails E {
   @saved.read_again()
-  from = copy @mark
+  from = @numbering.for_chosen_packs()
   (before, answer) = @saved.change(newest => (copy newest, make_change(edit newest)))
-  (to, after) = (@mark, @book)
-
-  // The saved choices belong to the saved book, so they wait until this one is saved.
-  @saved_choices.change(newest => newest.carry(from, before, to, after), is_held: @is_book_unsaved)
+  chosen_packs.carry(from, before, @numbering.for_chosen_packs(), @book, @is_book_unsaved)
   (before, answer)
 }
 
@@ -119,7 +85,7 @@ pub fn change<R: Owned>(shown: Book, make_change: pure fn(edit Book) -> R fails 
     outcome
   })
 
-  if @book != before { @history.record(before) }
+  if @book != before { history.record(before) }
   answer
 }
 
@@ -153,12 +119,12 @@ pub fn read_newest() -> Book {
 // Reading again clears the history if there's a change that this tab hasn't heard of yet.
 pub fn step_back() {
   var restored = read_newest()
-  if @history.undo(edit restored) { turn_to(restored) }
+  if history.step_back(edit restored) { turn_to(restored) }
 }
 
 pub fn step_forward() {
   var restored = read_newest()
-  if @history.redo(edit restored) { turn_to(restored) }
+  if history.step_forward(edit restored) { turn_to(restored) }
 }
 
 fn turn_to(version: Book) { _ = save(newest => newest.turn_to(version)) }

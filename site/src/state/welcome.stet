@@ -6,6 +6,7 @@ import ../rules/choices { Choice }
 import ../rules/dog { DogId }
 import ../rules/routes { Destination, Route }
 import ../rules/wording
+import ./chosen_packs
 import ./focus
 import ./notebook
 
@@ -17,7 +18,13 @@ var last_seen: Sight? = none
 // What she came back to. Its pack stays while she looks at that dog, unless one is chosen.
 var resumed: Sight? = none
 
-live choice: Choice? = if focus.center is some(id) { notebook.choice_for(id) } else { none }
+live mark = notebook.numbering.for_chosen_packs()
+
+live choice: Choice? = if focus.center is some(id) {
+  chosen_packs.of(@mark, notebook.book, id)
+} else {
+  none
+}
 
 pub live trial_route: Route? = if focus.center is some(id) and @choice?.has_trial_plan == true {
   routes.into_trial(notebook.book, id)
@@ -75,13 +82,17 @@ fn Sight.has_joined(self, book: Book) -> Bool {
   })
 }
 
+fn choose_for(id: DogId, pack: Destination) {
+  chosen_packs.choose(@mark, notebook.book, id, pack, notebook.is_book_unsaved)
+}
+
 pub fn choose(pack: Destination) {
-  if focus.center is some(id) { notebook.choose(id, pack) }
+  if focus.center is some(id) { choose_for(id, pack) }
 }
 
 // Turns to the centered dog's introductions into the trial pack.
 pub fn plan_into_trial(id: DogId) {
-  notebook.choose(id, :trial)
+  choose_for(id, :trial)
   focus.show(:introductions)
 }
 

@@ -4,6 +4,7 @@ import text_search
 import widgets/combobox
 import ../rules/dog { DogId }
 import ../state/focus
+import ../state/history
 import ../state/notebook
 import ./book_menu { BookMenu }
 import ./dog_form { AddDogButton }
@@ -17,7 +18,7 @@ pub view Toolbar() {
       class="icon ghost"
       aria-label="Undo"
       data-tip="Undo"
-      disabled={not notebook.can_undo}
+      disabled={not history.can_undo}
       on.click={notebook.step_back()}
     >
       <Icon name={icons.undo_2}/>
@@ -26,7 +27,7 @@ pub view Toolbar() {
       class="icon ghost"
       aria-label="Redo"
       data-tip="Redo"
-      disabled={not notebook.can_redo}
+      disabled={not history.can_redo}
       on.click={notebook.step_forward()}
     >
       <Icon name={icons.redo_2}/>
