@@ -7,6 +7,8 @@ import widgets/toasts
 import widgets/tooltips
 import ./state/focus { Mode }
 import ./state/notebook
+import ./state/round
+import ./state/welcome
 import ./views/book_menu { SampleNotice }
 import ./views/dog_form { AddDogButton, NewDogForm }
 import ./views/friendships { FriendshipsPanel }
@@ -90,6 +92,12 @@ view Stage() {
   </section>
 }
 
+fn switch_to(mode: Mode) {
+  if mode is :introductions { welcome.open() }
+  if mode is :rounds { round.open() }
+  focus.show(mode)
+}
+
 view Sidebar() {
   <aside>
     <tabs.Tabs
@@ -98,7 +106,7 @@ view Sidebar() {
       aria-label="What to do"
       items={Mode.all}
       selected={focus.mode}
-      on.select={focus.switch_to(value)}
+      on.select={switch_to(value)}
     >
       view label(mode) { {mode.label} }
     </tabs.Tabs>

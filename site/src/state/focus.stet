@@ -1,8 +1,6 @@
 // What the walker is looking at.
 import ../rules/dog { DogId }
 import ./notebook
-import ./round
-import ./welcome
 
 pub table Mode  | label: Str {
   pack          | "Build a pack"
@@ -27,23 +25,6 @@ fn Pick.still_holds(self) -> Bool {
 }
 
 pub fn show(wanted: Mode) { @mode = wanted }
-
-// Opening the introductions turns to a dog that needs them, unless one is centered already, or
-// she's coming back to the one that is.
-pub fn switch_to(wanted: Mode) {
-  newcomers = notebook.book.newcomers()
-  is_back = wanted is :introductions and welcome.resume()
-  if wanted is :introductions
-      and not is_back
-      and welcome.trial_route is none
-      and not newcomers.any(id => id == @center)
-      and newcomers.first() is some(first) {
-    center_on(first)
-  }
-
-  if wanted is :rounds { round.open() }
-  show(wanted)
-}
 
 pub fn center_on(id: DogId?) { @chosen = id.map(dog => Pick(dog)) }
 

@@ -21,13 +21,13 @@ pub view IntroductionsPanel() {
     </header>
     if focus.center is none {
       <p class="muted">"Center any dog to plan its way into a pack."</p>
-    } else if welcome.choices.is_empty() and notebook.book.packs.is_empty() {
+    } else if welcome.listed_routes.is_empty() and notebook.book.packs.is_empty() {
       <p class="muted">"There's no pack to join yet. Build one and save it first."</p>
-    } else if welcome.choices.is_empty() {
+    } else if welcome.listed_routes.is_empty() {
       <p class="muted">"This dog already walks with every pack."</p>
     }
     <div class="routes" role="group" aria-label="Packs to join">
-      for route in welcome.choices { <RouteButton route={route}/> }
+      for route in welcome.listed_routes { <RouteButton route={route}/> }
     </div>
   </section>
   if welcome.route is some(route) and focus.center is some(id) {
