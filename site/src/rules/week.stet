@@ -1,4 +1,5 @@
 // Which dogs come on which days, how many the walker can hold, and the walks that she has arranged.
+// Only book/days.stet changes them.
 import json { Json }
 import ./arrangement { Arrangement }
 import ./dog { DogId }
@@ -31,20 +32,4 @@ pub fn Week.is_ticked(self, day: Day, dog: DogId) -> Bool { @ticks.has(Tick { da
 
 pub fn Week.comes(self, day: Day, dog: DogId) -> Bool {
   @is_ticked(day, dog) and not @away.has(dog)
-}
-
-pub fn Week.forget(edit self, id: DogId) {
-  @ticks.retain(tick => tick.dog != id)
-  @away.retain(dog => dog != id)
-  @arranged = arranged_without(@arranged, id)
-}
-
-fn arranged_without(arranged: Map<Day, Arrangement>, id: DogId) -> Map<Day, Arrangement> {
-  claim every day: Day { result.has(day) == arranged.has(day) }
-  claim every day, mine in result { mine.is_left_from(arranged[day], id) }
-
-  var kept = Map<Day, Arrangement>()
-  for day, mine in arranged { kept[day] = mine.without(id) }
-
-  kept
 }
