@@ -2,9 +2,19 @@
 import ./arrangement { Arrangement, share_a_walk }
 import ./book { Book, Refusal }
 import ./dog { DogId }
-import ./harmony
-import ./rounds { Fault, Round, Walks, is_fit }
-import ./week { Day, Tick }
+import ./harmony { Flag }
+import ./rounds { Round, Walks, have_no_quarrels_or_strangers, is_fit, is_split_of_day }
+import ./week { Day }
+
+// Why some dogs can't be one walk.
+pub type Fault = crowded(dogs: List<DogId>) | uneasy(Flag)
+
+pub type Source =
+  | page
+  | walker
+  | set_aside(List<Fault>)  // The page's round stands in for the walker's, which has these faults.
+
+pub data ShownRound { walks: Walks, is_surely_shortest: Bool, source: Source }
 
 // The gravest reason why these dogs can't be one walk.
 fn fault_of(book: Book, walk: [DogId]) -> Fault? {
@@ -14,18 +24,10 @@ fn fault_of(book: Book, walk: [DogId]) -> Fault? {
   :uneasy(try harmony.flags(book.bonds, walk).first())
 }
 
-pub fn shown_on(book: Book, day: Day) -> Round {
+pub fn shown_on(book: Book, day: Day) -> ShownRound {
   claim is_split_of_day(book, day, result.walks)
   claim every walk in result.walks { is_fit(book, walk) }
-
-  // The walker never has to hold two dogs that quarrel, or that have never met.
-  claim every walk in result.walks {
-    every a in walk {
-      every b in walk {
-        a == b or book.bonds.between(a, b) is not (:quarrel | :strangers)
-      }
-    }
-  }
+  claim have_no_quarrels_or_strangers(book.bonds, result.walks)
 
   // Her walks are shown just when they can be used, and as she left them.
   claim (result.source is :page) == not book.week.arranged.has(day)
@@ -33,24 +35,19 @@ pub fn shown_on(book: Book, day: Day) -> Round {
     == (book.week.arranged.get(day) is some(mine) and can_be_used(book, day, mine))
   claim if result.source is :walker { follows(book, day, book.week.arranged[day], result.walks) }
 
-  mine = book.week.arranged.get(day) else return rounds.round_on(book, day)
+  mine = book.week.arranged.get(day) else return as_shown(rounds.round_on(book, day), :page)
   walks = own_walks(book, day, mine)
   faults = walks.filter_map(walk => fault_of(book, walk))
   if faults.is_empty() {
-    return Round { walks, is_surely_shortest: false, source: :walker }
+    return ShownRound { walks, is_surely_shortest: false, source: :walker }
   }
 
-  Round { ..rounds.round_on(book, day), source: :set_aside(faults) }
+  as_shown(rounds.round_on(book, day), :set_aside(faults))
 }
 
-// Every dog that comes is on exactly one walk, and no other dog is on any.
-spec fn is_split_of_day(book: Book, day: Day, walks: [List<DogId>]) -> Bool {
-  has_each_once = every id: DogId {
-    comes = book.week.ticks.has(Tick { day, dog: id }) and not book.week.away.has(id)
-    walks.count(walk => walk.has(id)) == if comes { 1 } else { 0 }
-  }
-
-  has_each_once and every walk in walks { not walk.is_empty() }
+fn as_shown(take round: Round, take source: Source) -> ShownRound {
+  Round { walks, is_surely_shortest } = take round
+  ShownRound { walks, is_surely_shortest, source }
 }
 
 // The dogs that come, and that her walks put with this one. One that's new to the day is alone.
@@ -205,7 +202,7 @@ fn walk_of(walks: [List<DogId>], id: DogId) -> List<DogId> {
 }
 
 // The walks that are shown. If they're hers, they also hold the places of dogs that aren't coming.
-fn starting_point(book: Book, day: Day, round: Round) -> Arrangement {
+fn starting_point(book: Book, day: Day, round: ShownRound) -> Arrangement {
   proved require is_split_of_day(book, day, round.walks)
   proved require if round.source is :walker {
     book.week.arranged.has(day) and follows(book, day, book.week.arranged[day], round.walks)

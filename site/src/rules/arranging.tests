@@ -138,7 +138,7 @@ test "moves, among other changes to the book, give the walks that a plain model 
   expect outcomes.size == 6
 }
 
-table source_name(source: rounds.Source) -> Str {
+table source_name(source: Source) -> Str {
   :page         => "page"
   :walker       => "walker"
   :set_aside(_) => "set aside"

@@ -8,35 +8,15 @@ import ./week { Day, Tick }
 
 pub type Walks = List<List<DogId>>
 
-// Why some dogs can't be one walk.
-pub type Fault = crowded(dogs: List<DogId>) | uneasy(Flag)
-
-pub type Source =
-  | page
-  | walker
-  | set_aside(List<Fault>)  // The page's round stands in for the walker's, which has these faults.
-
-pub data Round { walks: Walks, is_surely_shortest: Bool, source: Source = :page }
+pub data Round { walks: Walks, is_surely_shortest: Bool }
 
 // `most_weighed` is how many dogs are split at their best in one go. Only tests lower it.
 pub fn round_on(book: Book, day: Day, most_weighed: Int = shortest.most_dogs) -> Round {
-  // Every dog that comes is on exactly one walk, and no other dog is on any.
-  claim every id: DogId {
-    comes = book.week.ticks.has(Tick { day, dog: id }) and not book.week.away.has(id)
-    result.walks.count(walk => walk.has(id)) == if comes { 1 } else { 0 }
-  }
-
+  claim is_split_of_day(book, day, result.walks)
   claim result.walks.sum(walk => walk.size) == book.coming_on(day).size
-  claim every walk in result.walks { not walk.is_empty() and is_fit(book, walk) }
+  claim every walk in result.walks { is_fit(book, walk) }
+  claim have_no_quarrels_or_strangers(book.bonds, result.walks)
   claim are_all_apart(book, result.walks)
-
-  // The walker never has to hold two dogs that quarrel, or that have never met.
-  claim every walk in result.walks { has_no_quarrel(book.bonds, walk) }
-  claim every walk in result.walks {
-    every a in walk {
-      every b in walk { a == b or book.bonds.between(a, b) is not :strangers }
-    }
-  }
 
   dogs = book.coming_on(day)
   var proposed = Walks(), fewest = 0
@@ -56,8 +36,27 @@ pub fn round_on(book: Book, day: Day, most_weighed: Int = shortest.most_dogs) ->
   Round { walks, is_surely_shortest: walks.size == fewest }
 }
 
+// Every dog that comes is on exactly one walk, and no other dog is on any.
+pub spec fn is_split_of_day(book: Book, day: Day, walks: [List<DogId>]) -> Bool {
+  has_each_once = every id: DogId {
+    comes = book.week.ticks.has(Tick { day, dog: id }) and not book.week.away.has(id)
+    walks.count(walk => walk.has(id)) == if comes { 1 } else { 0 }
+  }
+
+  has_each_once and every walk in walks { not walk.is_empty() }
+}
+
 pub spec fn is_fit(book: Book, walk: [DogId]) -> Bool {
   walk.size <= book.week.limit and is_harmonious(book.bonds, walk)
+}
+
+// The walker never has to hold two dogs that quarrel, or that have never met.
+pub spec fn have_no_quarrels_or_strangers(bonds: Bonds, walks: [List<DogId>]) -> Bool {
+  every walk in walks {
+    has_no_quarrel(bonds, walk) and every a in walk {
+      every b in walk { a == b or bonds.between(a, b) is not :strangers }
+    }
+  }
 }
 
 // No two of these walks could be joined.

@@ -1,9 +1,9 @@
 // Puts the rules' findings into words.
+import ./arranging { Fault, ShownRound }
 import ./bonds { Bond, Pair }
 import ./book { Book, Refusal }
 import ./dog { DogId }
 import ./harmony { Flag }
-import ./rounds { Fault, Round }
 import ./routes { Destination }
 import ./week { Day }
 
@@ -64,7 +64,7 @@ pub fn arrival(book: Book, pack: Destination, newcomer: DogId) -> Text {
   }
 }
 
-pub fn round_summary(round: Round, day: Day) -> Text {
+pub fn round_summary(round: ShownRound, day: Day) -> Text {
   if round.walks.is_empty() { return "Nobody comes on {day.label}." }
   dogs = round.walks.sum(walk => walk.size).with_noun("dog", "dogs")
   count = "{dogs} in {round.walks.size.with_noun("walk", "walks")}."
