@@ -1,10 +1,10 @@
 // Puts the rules' findings into words.
-import ./arranging { Fault, ShownRound }
 import ./bonds { Bond, Pair }
 import ./book { Book, Refusal }
 import ./dog { DogId }
 import ./harmony { Flag }
 import ./routes { Destination }
+import ./shown_round { Fault, ShownRound }
 import ./week { Day }
 
 // Gives "Tango", "Tango and Luna" or "Tango, Luna and Rocco".

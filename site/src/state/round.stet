@@ -1,7 +1,7 @@
 // The day that the walker is looking at in Rounds, and its round. Nothing here changes the book.
 import locale
 import time
-import ../rules/arranging
+import ../rules/shown_round
 import ../rules/week { Day }
 import ./notebook
 
@@ -9,7 +9,7 @@ pub var day = Day.monday
 var last_opened: time.Date? = none
 
 pub live coming = notebook.book.coming_on(@day)
-pub live current = arranging.shown_on(notebook.book, @day)
+pub live current = shown_round.shown_on(notebook.book, @day)
 
 pub fn choose(wanted: Day) {
   claim never uses Storage

@@ -1,8 +1,8 @@
 // A dog on one of a round's walks, as a button that lists where it could be moved.
 import widgets/menus
 import widgets/toasts
-import ../rules/arranging
 import ../rules/dog { DogId }
+import ../rules/moves
 import ../rules/wording
 import ../state/notebook
 import ../state/round
@@ -36,14 +36,14 @@ pub view MoveMenu(id: DogId, walk: [DogId]) {
 
 // One that's ruled out can still be chosen, and then gives its reason again.
 view Destination(label: Str, id: DogId, from: [DogId], to: [DogId]) {
-  live reason = arranging.obstacle(notebook.book, id, from, to)
+  live reason = moves.obstacle(notebook.book, id, from, to)
     .map(fault => wording.why_not_moved(notebook.book, fault))
   live detail = @reason else wording.names(notebook.book, to)
 
   fn choose() {
     if @reason is some(why) { return toasts.show(why, kind: :warning) }
     (day, dog, beside) = (round.day, id, copy to.first())
-    if notebook.attempt(book => arranging.move_dog(edit book, day, dog, beside)) {
+    if notebook.attempt(book => moves.move_dog(edit book, day, dog, beside)) {
       Window.focus("move-{dog}")
     }
   }

@@ -4,6 +4,8 @@ import ./bonds { Pair }
 import ./dog { Dog }
 import ./examples { ada, bo, cleo, dot }
 import ./round_model { book_of_packs, drawn_day, is_fine, is_round_of }
+import ./rounds
+import ./shown_round { Source }
 import ./week { Limit }
 
 // Four friends who all come on Monday.
