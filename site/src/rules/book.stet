@@ -6,7 +6,7 @@ import unicode { name_key }
 import ./arrangement { Arrangement }
 import ./bonds { Bond, Bonds, Pair }
 import ./dog { Dog, DogId, Name }
-import ./harmony { Flag, are_at_ease, has_no_quarrel, is_harmonious }
+import ./harmony { Flag, are_at_ease, has_no_quarrel, is_at_ease }
 import ./introductions { joined_pack }
 import ./week { Day, Limit, Tick, Week }
 
@@ -91,6 +91,6 @@ spec fn is_left_from(rest: Set<DogId>, pack: Set<DogId>, gone: DogId) -> Bool {
   every id: DogId { rest.has(id) == (pack.has(id) and id != gone) }
 }
 
-spec fn Book.can_walk(self, dogs: [DogId]) -> Bool {
-  is_harmonious(@bonds, dogs) and every id in dogs { @dogs.has(id) }
+spec fn Book.are_known_and_at_ease(self, dogs: [DogId]) -> Bool {
+  is_at_ease(@bonds, dogs) and every id in dogs { @dogs.has(id) }
 }

@@ -8,12 +8,14 @@ pub spec fn are_at_ease(bonds: Bonds, walk: [DogId], a: DogId, b: DogId) -> Bool
   bond is :friends or (bond is :calmed_by(calmer) and walk.has(calmer))
 }
 
-pub spec fn is_harmonious(bonds: Bonds, walk: [DogId]) -> Bool {
+// A walk or a pack is at ease if all its pairs are.
+pub spec fn is_at_ease(bonds: Bonds, walk: [DogId]) -> Bool {
   every a in walk {
     every b in walk { a == b or are_at_ease(bonds, walk, a, b) }
   }
 }
 
+// A dog outside the pack is welcome if it would be at ease with each member.
 pub spec fn is_welcome(bonds: Bonds, pack: [DogId], id: DogId) -> Bool {
   not pack.has(id) and every member in pack { are_at_ease(bonds, pack, member, id) }
 }
@@ -60,7 +62,7 @@ pub fn flags(bonds: Bonds, walk: [DogId]) -> List<Flag> {
   }
 
   claim every flag in result { flag.pair.first != flag.pair.second }
-  claim result.is_empty() == is_harmonious(bonds, walk)
+  claim result.is_empty() == is_at_ease(bonds, walk)
 
   pairs_among(walk)
     .filter_map(pair => flag_for(bonds, walk, pair))
@@ -164,7 +166,7 @@ fn can_join(bonds: Bonds, pack: [DogId], id: DogId) -> Bool {
 }
 
 // Whether each of these dogs is at ease with all the others on a walk that includes them.
-pub fn are_welcome(bonds: Bonds, walk: [DogId], dogs: [DogId]) -> Bool {
+pub fn are_at_ease_with_all(bonds: Bonds, walk: [DogId], dogs: [DogId]) -> Bool {
   claim result == every id in dogs {
     every other in walk { id == other or are_at_ease(bonds, walk, id, other) }
   }
@@ -213,29 +215,29 @@ fn missing_calmer(bonds: Bonds, walk: [DogId]) -> DogId? {
 }
 
 // How a dog stands with a pack that's being put together.
-pub type Fit =
+pub type Prospect =
   | member
   | welcome
   | waits(quarrels: List<Flag>)  // It would be welcome, but these members quarrel.
   | needs(calmers: List<DogId>)  // It can join only along with these dogs.
   | unsuitable(Flag)
 
-pub fn fit(bonds: Bonds, pack: [DogId], id: DogId) -> Fit {
+pub fn prospect(bonds: Bonds, pack: [DogId], id: DogId) -> Prospect {
   // A card offers to add its dog only in these two cases.
   claim (result is :welcome) == (is_welcome(bonds, pack, id) and has_no_quarrel(bonds, pack))
-  claim if result is :needs(calmers) { is_harmonious(bonds, pack + [id] + calmers) }
+  claim if result is :needs(calmers) { is_at_ease(bonds, pack + [id] + calmers) }
 
-  fit_given(bonds, pack, quarrels(bonds, pack), id)
+  prospect_given(bonds, pack, quarrels(bonds, pack), id)
 }
 
 // For judging many dogs, with the pack's quarrels found just once.
-pub fn fit_given(bonds: Bonds, pack: [DogId], unsettled: [Flag], id: DogId) -> Fit {
+pub fn prospect_given(bonds: Bonds, pack: [DogId], unsettled: [Flag], id: DogId) -> Prospect {
   proved require quarrels(bonds, pack) returns _ and unsettled == quarrels(bonds, pack)
   claim (result is :member) == pack.has(id)
   claim (result is :welcome) == (is_welcome(bonds, pack, id) and has_no_quarrel(bonds, pack))
   claim (result is :waits(_)) == (is_welcome(bonds, pack, id) and not has_no_quarrel(bonds, pack))
   claim if result is :waits(listed) { listed == quarrels(bonds, pack) }
-  claim if result is :needs(calmers) { is_harmonious(bonds, pack + [id] + calmers) }
+  claim if result is :needs(calmers) { is_at_ease(bonds, pack + [id] + calmers) }
   claim if result is :needs(calmers) { pack + [id] + calmers == with_calmers(bonds, pack + [id]) }
 
   // No dog is invited onto a walk with a quarrel in it.
@@ -267,10 +269,10 @@ pub fn fit_given(bonds: Bonds, pack: [DogId], unsettled: [Flag], id: DogId) -> F
 
 // Whether any candidate could join along with calm dogs, though not on its own.
 pub fn can_any_join_together(bonds: Bonds, pack: [DogId], candidates: [DogId]) -> Bool {
-  claim result == any id in candidates { fit(bonds, pack, id) is :needs(_) }
+  claim result == any id in candidates { prospect(bonds, pack, id) is :needs(_) }
 
   unsettled = quarrels(bonds, pack)
-  candidates.any(id => fit_given(bonds, pack, unsettled, id) is :needs(_))
+  candidates.any(id => prospect_given(bonds, pack, unsettled, id) is :needs(_))
 }
 
 // Suggests a fuller walk, by adding candidates until no more can join. Each time it takes the one
@@ -278,7 +280,7 @@ pub fn can_any_join_together(bonds: Bonds, pack: [DogId], candidates: [DogId]) -
 pub fn filled(bonds: Bonds, pack: [DogId], candidates: [DogId]) -> List<DogId> {
   require flags(bonds, pack).is_empty()
   claim terminates
-  claim is_harmonious(bonds, result) and has_no_quarrel(bonds, result)
+  claim is_at_ease(bonds, result) and has_no_quarrel(bonds, result)
   claim result.size >= pack.size and result[..pack.size] == pack
   claim every id in result { pack.has(id) or candidates.has(id) }
   claim every id in candidates { not is_welcome(bonds, result, id) }

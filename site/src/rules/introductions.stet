@@ -154,7 +154,7 @@ pub fn plan(bonds: Bonds, group: [DogId], others: [DogId]) -> Plan {
   }
 
   // No walk is left just when the group is at ease, which is when a newcomer is admitted.
-  claim (result is :walks([])) == harmony.is_harmonious(bonds, group)
+  claim (result is :walks([])) == harmony.is_at_ease(bonds, group)
     or not has_its_calmers(bonds, group)
 
   // Two dogs that quarrel never share a walk, and no pair walks without its calm dog.
@@ -227,7 +227,7 @@ pub proof fn walks_that_go_well_end_at_ease(
         == if walks.any(walk => walk.meeting == pair) { :friends } else { before.of(pair) }
     }
 
-  claim harmony.is_harmonious(after, joined_pack(after, pack, newcomer))
+  claim harmony.is_at_ease(after, joined_pack(after, pack, newcomer))
 
   // The dogs that then join are the ones that the plan named.
   claim every id: DogId {

@@ -2,7 +2,7 @@
 import ./bonds { Bonds, Pair }
 import ./book { Book }
 import ./dog { DogId }
-import ./harmony { Flag, has_no_quarrel, is_harmonious }
+import ./harmony { Flag, has_no_quarrel, is_at_ease }
 import ./shortest
 import ./week { Day, Tick }
 
@@ -46,8 +46,9 @@ pub spec fn is_split_of_day(book: Book, day: Day, walks: [List<DogId>]) -> Bool 
   has_each_once and every walk in walks { not walk.is_empty() }
 }
 
+// A walk is fit if it's at ease and within the limit.
 pub spec fn is_fit(book: Book, walk: [DogId]) -> Bool {
-  walk.size <= book.week.limit and is_harmonious(book.bonds, walk)
+  walk.size <= book.week.limit and is_at_ease(book.bonds, walk)
 }
 
 // The walker never has to hold two dogs that quarrel, or that have never met.
@@ -66,17 +67,18 @@ spec fn are_all_apart(book: Book, walks: [List<DogId>]) -> Bool {
   }
 }
 
-fn can_walk(book: Book, walk: [DogId]) -> Bool {
+// The test that the code runs, since a spec function is never built.
+fn passes_as_fit(book: Book, walk: [DogId]) -> Bool {
   claim result == is_fit(book, walk)
 
-  walk.size <= book.week.limit and harmony.are_welcome(book.bonds, walk, walk)
+  walk.size <= book.week.limit and harmony.are_at_ease_with_all(book.bonds, walk, walk)
 }
 
 fn is_sound(book: Book, dogs: [DogId], walks: [List<DogId>]) -> Bool {
   dogs.all(id => walks.count(walk => walk.has(id)) == 1)
     and walks.sum(walk => walk.size) == dogs.size
     and walks.all(
-      walk => not walk.is_empty() and walk.all(id => dogs.has(id)) and can_walk(book, walk)
+      walk => not walk.is_empty() and walk.all(id => dogs.has(id)) and passes_as_fit(book, walk)
     )
 }
 
@@ -139,7 +141,7 @@ fn joined(book: Book, walks: [List<DogId>]) -> Walks {
   var kept = Walks()
   for walk in walks {
     var growing = copy walk
-    while kept.find_where(other => can_walk(book, other[..] + growing[..])) is some(place) {
+    while kept.find_where(other => passes_as_fit(book, other[..] + growing[..])) is some(place) {
       growing = kept.remove(place) + growing
     }
 

@@ -1,7 +1,7 @@
 // A newcomer's ways into the trial pack and the established packs.
 import ./book { Book }
 import ./dog { DogId, Name }
-import ./harmony { has_no_quarrel, is_harmonious }
+import ./harmony { has_no_quarrel, is_at_ease }
 import ./introductions { Plan, Walk }
 
 pub type Destination = trial | established(Name)
@@ -77,7 +77,7 @@ fn route_into(book: Book, pack: Destination, members: [DogId], newcomer: DogId) 
   claim result.plan is :blocked(_) or introductions.is_safe(book.bonds, result.group)
 
   // The last press is offered just when it would be accepted.
-  claim (result.plan is :walks([])) == is_harmonious(book.bonds, result.group)
+  claim (result.plan is :walks([])) == is_at_ease(book.bonds, result.group)
 
   group = introductions.joined_pack(book.bonds, members, newcomer)
   extras = group.filter(id => id != newcomer and not members.has(id))

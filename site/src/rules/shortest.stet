@@ -60,8 +60,8 @@ fn walk_costs(book: Book, dogs: [DogId]) -> List<i32> {
   }
 
   List.filled_by(needs.size, group => {
-    can_walk = group.count_ones() <= book.week.limit and needs[group] & ~group == 0
-    if can_walk { cost_of_a_walk - pairs[group] } else { forbidden }
+    is_fit = group.count_ones() <= book.week.limit and needs[group] & ~group == 0
+    if is_fit { cost_of_a_walk - pairs[group] } else { forbidden }
   })
 }
 

@@ -47,16 +47,16 @@ pub fn for_trial(book: Book, center: DogId?) -> Map<DogId, Tag> {
 }
 
 spec fn standing_with(book: Book, pack: [DogId], id: DogId) -> Standing {
-  is_at_ease = every member in pack {
+  gets_along = every member in pack {
     member == id or harmony.are_at_ease(book.bonds, pack, member, id)
   }
 
-  if pack.has(id) and not is_at_ease { return :flagged }
+  if pack.has(id) and not gets_along { return :flagged }
   if pack.has(id) {
     return if book.trial.has(id) { :member } else { :neutral }
   }
 
-  if is_at_ease and harmony.has_no_quarrel(book.bonds, pack) { return :welcome }
+  if gets_along and harmony.has_no_quarrel(book.bonds, pack) { return :welcome }
   if pack.any(member => book.bonds.between(member, id) is :quarrel) { :quarreling } else { :faded }
 }
 
@@ -77,7 +77,7 @@ fn trial_tag(
     return Tag { standing: :flagged, caption: wording.reason(book, flag, id) }
   }
 
-  match harmony.fit_given(book.bonds, pack, quarrels, id) {
+  match harmony.prospect_given(book.bonds, pack, quarrels, id) {
     :member if book.trial.has(id) => Tag { standing: :member, caption: "In the pack" }
     :member => Tag { caption: "Starts the pack" }
     :welcome => Tag { standing: :welcome, caption: thanks(book, pack, id) }

@@ -28,7 +28,7 @@ test "a flagged or faded dog's caption is a true reason, or names all the calm d
     tags = for_trial(book, none)
     for id in book.trial.keys() + [fig] {
       reasons = true_reasons(book, id)
-      if harmony.fit(book.bonds, book.trial.keys(), id) is :needs(_) {
+      if harmony.prospect(book.bonds, book.trial.keys(), id) is :needs(_) {
         calmers = all_coming(book, book.trial)[book.trial.size + 1..]
         expect everyone.filter(dog => tags[id].caption.contains(book.name_of(dog)))
           == calmers.sorted()

@@ -20,7 +20,7 @@ pub view FriendshipsPanel() {
   if focus.center is some(id) {
     // A dog's form goes with its book. If changes are left out, it stays while its dog is centered.
     <Profile id={id} key={(notebook.numbering.for_work_in_hand(), id)}/>
-    <ChoiceKey/>
+    <BondKey/>
     // An open list of calm dogs closes if the book is replaced or changes are left out, since its
     // pair's ids may then mean other dogs.
     <ul class="bonds bare" aria-label="Bonds" key={(notebook.numbering.for_open_lists(), id)}>
@@ -113,7 +113,7 @@ view Profile(id: DogId) {
 fn record(pair: Pair, bond: Bond) { notebook.attempt(book => book.record(pair, bond)) }
 
 // A finger gets no tooltips, so the icons are explained once above the list.
-view ChoiceKey() {
+view BondKey() {
   <small class="key muted" aria-hidden="true">
     <span><Icon name={icons.heart}/>"Friends"</span>
     <span><Icon name={icons.leaf}/>"With a calm dog"</span>
@@ -132,21 +132,21 @@ view BondRow(pair: Pair, other: DogId) {
       <b>{dog.name}</b><small>{wording.bond_label(notebook.book, bond)}</small>
     </div>
     <div class="choices">
-      <Choice pair={pair} bond={:friends} label="Friends with {dog.name}">
+      <BondButton pair={pair} bond={:friends} label="Friends with {dog.name}">
         <Icon name={icons.heart}/>
-      </Choice>
+      </BondButton>
       <CalmerMenu pair={pair} label="Needs a calm dog with {dog.name}"/>
-      <Choice pair={pair} bond={:quarrel} label="Quarrels with {dog.name}">
+      <BondButton pair={pair} bond={:quarrel} label="Quarrels with {dog.name}">
         <Icon name={icons.zap}/>
-      </Choice>
-      <Choice pair={pair} bond={:strangers} label="Has never met {dog.name}">
+      </BondButton>
+      <BondButton pair={pair} bond={:strangers} label="Has never met {dog.name}">
         <Icon name={icons.circle_dashed}/>
-      </Choice>
+      </BondButton>
     </div>
   </li>
 }
 
-view Choice(pair: Pair, bond: Bond, label: Str, children: view()) {
+view BondButton(pair: Pair, bond: Bond, label: Str, children: view()) {
   is_chosen = notebook.book.bonds.of(pair) == bond
 
   <button

@@ -23,11 +23,11 @@ pub view MoveMenu(id: DogId, walk: [DogId]) {
     }
     for i, other in round.current.walks key i {
       if not other.has(id) {
-        <Destination label="Walk {i + 1}" id={id} from={walk} to={other}/>
+        <MoveItem label="Walk {i + 1}" id={id} from={walk} to={other}/>
       }
     }
     if walk.size > 1 {
-      <Destination label="A walk of its own" id={id} from={walk} to={[]}/>
+      <MoveItem label="A walk of its own" id={id} from={walk} to={[]}/>
     } else if round.current.walks.size == 1 {
       <menus.MenuItem disabled={true} on.click={}>"There's no other walk."</menus.MenuItem>
     }
@@ -35,7 +35,7 @@ pub view MoveMenu(id: DogId, walk: [DogId]) {
 }
 
 // One that's ruled out can still be chosen, and then gives its reason again.
-view Destination(label: Str, id: DogId, from: [DogId], to: [DogId]) {
+view MoveItem(label: Str, id: DogId, from: [DogId], to: [DogId]) {
   live reason = moves.obstacle(notebook.book, id, from, to)
     .map(fault => wording.why_not_moved(notebook.book, fault))
   live detail = @reason else wording.names(notebook.book, to)

@@ -10,7 +10,7 @@ import ../state/notebook
 import ./flags { Flags }
 import ./huddle { Huddle }
 
-pub view Packs() {
+pub view EstablishedPacks() {
   <section class="packs stack" tabindex="-1">
     <h2>"Established packs"</h2>
     if notebook.book.packs.is_empty() {

@@ -30,7 +30,7 @@ pub view RoundsPanel() {
     // then mean another dog.
     <ol class="stack bare" aria-label="Walks" key={notebook.numbering.for_open_lists()}>
       // allow(old-index): the number is only shown, and a move names its walks by their dogs.
-      for i, dogs in round.current.walks key dogs { <Walk number={i + 1} dogs={dogs}/> }
+      for i, dogs in round.current.walks key dogs { <WalkRow number={i + 1} dogs={dogs}/> }
     </ol>
     <KeptApart/>
   </section>
@@ -62,7 +62,7 @@ fn try_out(dogs: [DogId]) {
   }
 }
 
-view Walk(number: Int, dogs: [DogId]) {
+view WalkRow(number: Int, dogs: [DogId]) {
   book = notebook.book
 
   <li class="walk stack">

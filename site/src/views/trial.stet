@@ -9,7 +9,7 @@ import ../state/focus
 import ../state/notebook
 import ../state/welcome
 import ./flags { Flags }
-import ./packs { Packs, SaveForm }
+import ./packs { EstablishedPacks, SaveForm }
 import ./portrait { Portrait }
 import ./street { Street }
 
@@ -62,7 +62,7 @@ pub view TrialPanel() {
     if notebook.trial.size > 1 and @flags.is_empty() { <SaveForm/> }
   </section>
   if focus.center is some(id) and not @missed.has(id) { <Candidate id={id}/> }
-  <Packs/>
+  <EstablishedPacks/>
 }
 
 fn start_over() {
@@ -90,19 +90,19 @@ view Member(id: DogId) {
 view Candidate(id: DogId) {
   (book, trial) = (notebook.book, notebook.trial)
   dog = book.dogs.get(id) else return
-  fit = harmony.fit(book.bonds, trial, id)
+  prospect = harmony.prospect(book.bonds, trial, id)
 
-  if fit is :member { return }
+  if prospect is :member { return }
 
   <section class="candidate card stack">
     <header class="line">
       <Portrait dog={dog}/>
       <h3 class="grow">
-        if fit is :welcome { "{dog.name} can come" } else { "Why not {dog.name}?" }
+        if prospect is :welcome { "{dog.name} can come" } else { "Why not {dog.name}?" }
       </h3>
-      if fit is :welcome { <button on.click={join([id])}>"Add to the pack"</button> }
+      if prospect is :welcome { <button on.click={join([id])}>"Add to the pack"</button> }
     </header>
-    if fit is :waits(quarrels) {
+    if prospect is :waits(quarrels) {
       <Flags flags={quarrels}/>
     } else {
       <Flags flags={introductions.reasons_against(book.bonds, trial, id)}/>
@@ -110,7 +110,7 @@ view Candidate(id: DogId) {
     if routes.into_trial(book, id) is some(route) and not route.walks().is_empty() {
       <button on.click={welcome.plan_into_trial(id)}>"Plan introductions"</button>
     }
-    if fit is :needs(calmers) {
+    if prospect is :needs(calmers) {
       <button on.click={join([id] + calmers)}>
         "Add {wording.names(book, [id] + calmers)} together"
       </button>

@@ -15,7 +15,7 @@ pub fn Book.newcomers(self) -> List<DogId> {
 }
 
 pub fn Book.establish_trial(edit self, name: Name) {
-  claim succeeds == (@trial.size >= 2 and is_harmonious(@bonds, @trial.keys()))
+  claim succeeds == (@trial.size >= 2 and is_at_ease(@bonds, @trial.keys()))
   claim if succeeds { are_saved_in(@packs, old @packs, name, @trial.keys()) }
   claim identical(self, if fails { old self } else { Book { ..old self, packs: @packs } })
 
@@ -24,7 +24,7 @@ pub fn Book.establish_trial(edit self, name: Name) {
 
 // Saves a pack, in place of any that has the same name.
 pub fn Book.establish(edit self, name: Name, dogs: [DogId]) {
-  claim succeeds == (dogs.size >= 2 and @can_walk(dogs))
+  claim succeeds == (dogs.size >= 2 and @are_known_and_at_ease(dogs))
   claim if succeeds { are_saved_in(@packs, old @packs, name, dogs) }
   claim identical(self, if fails { old self } else { Book { ..old self, packs: @packs } })
 
@@ -52,8 +52,7 @@ pub fn Book.admit(edit self, name: Name, newcomer: DogId) {
   claim (old @packs).has(name) or fails
   claim if (old @packs).get(name) is some(members) and not members.has(newcomer) {
     succeeds
-      == (@dogs.has(newcomer)
-        and is_harmonious(@bonds, joined_pack(@bonds, members.keys(), newcomer)))
+      == (@dogs.has(newcomer) and is_at_ease(@bonds, joined_pack(@bonds, members.keys(), newcomer)))
   }
 
   claim if succeeds and (old @packs).get(name) is some(members) {

@@ -12,7 +12,7 @@ pub fn Book.party(self, center: DogId?) -> List<DogId> {
 
 pub fn Book.trial_flags(self) -> List<Flag> {
   // The trial pack is never shown as at ease when it isn't.
-  claim result.is_empty() == is_harmonious(@bonds, @trial.keys())
+  claim result.is_empty() == is_at_ease(@bonds, @trial.keys())
   claim every a in @trial {
     every b in @trial {
       a == b
@@ -55,7 +55,7 @@ pub fn Book.join_trial(edit self, joining: [DogId]) {
   claim identical(self, Book { ..old self, trial: @trial })
 
   // A group that's at ease, and has the whole trial pack in it, is never turned away.
-  claim if is_harmonious(@bonds, joining) and every id in old @trial { joining.has(id) } {
+  claim if is_at_ease(@bonds, joining) and every id in old @trial { joining.has(id) } {
     succeeds == joining.all(id => @dogs.has(id))
   }
 
@@ -63,7 +63,7 @@ pub fn Book.join_trial(edit self, joining: [DogId]) {
   if not @trial_quarrels().is_empty() { fail Refusal.not_at_ease }
   larger = Set.of(@trial.keys() + joining)
   prove every id: DogId { larger.keys().has(id) == (@trial.has(id) or joining.has(id)) }
-  if not harmony.are_welcome(@bonds, larger.keys(), joining) { fail Refusal.not_at_ease }
+  if not harmony.are_at_ease_with_all(@bonds, larger.keys(), joining) { fail Refusal.not_at_ease }
   @trial = larger
 }
 
@@ -90,11 +90,11 @@ pub fn Book.follow(edit self, center: DogId?, id: DogId) {
 // Adds every dog that fits. An empty trial pack is built round the centered dog.
 pub fn Book.fill_trial(edit self, center: DogId? = none) {
   spec start = (old self).party(center)
-  claim succeeds == (old self).can_walk(start)
+  claim succeeds == (old self).are_known_and_at_ease(start)
 
   // The old members stay, the pack is at ease, and no dog is left out that could have come.
   claim if succeeds {
-    is_harmonious(@bonds, @trial.keys()) and every id in start { @trial.has(id) }
+    is_at_ease(@bonds, @trial.keys()) and every id in start { @trial.has(id) }
   }
 
   claim if succeeds {
@@ -114,7 +114,7 @@ pub fn Book.fill_trial(edit self, center: DogId? = none) {
 // Adds a newcomer that has met everyone on trial, along with any calm dogs that are needed.
 pub fn Book.admit_to_trial(edit self, newcomer: DogId) {
   spec coming = joined_pack(old @bonds, (old @trial).keys(), newcomer)
-  claim succeeds == (@dogs.has(newcomer) and is_harmonious(@bonds, coming))
+  claim succeeds == (@dogs.has(newcomer) and is_at_ease(@bonds, coming))
   claim if succeeds {
     every id: DogId { @trial.has(id) == coming.has(id) }
   }
@@ -162,7 +162,7 @@ pub fn Book.try_pack(edit self, name: Name) {
 
 // Makes one of a round's walks the trial pack, unless it's no longer at ease.
 pub fn Book.try_walk(edit self, dogs: [DogId]) {
-  claim succeeds == @can_walk(dogs)
+  claim succeeds == @are_known_and_at_ease(dogs)
   claim if succeeds { has_just(@trial, dogs) }
   claim identical(self, if fails { old self } else { Book { ..old self, trial: @trial } })
 
