@@ -2,8 +2,9 @@ import test_tabs { BrowserTab, css, open_blank_tab, open_tab, wait }
 import ./rules/book { Book }
 import ./rules/dog { Dog }
 import ./rules/harmony
-import ./views/doing { click_all }
+import ./views/doing { click_all, open_after }
 import ./views/elsewhere { save_book }
+import ./views/reading { chosen, members_of, palermo, plan_walks, round_walks, summary, trial_pack }
 
 with test_tabs
 
@@ -119,4 +120,21 @@ test "a book of sixty dogs draws only the threads that matter, and still plans" 
   for _ in 0..14 { tab.click("They got along") }
   tab.click("Welcome Dog 56 to the pack")
   expect tab.is_visible("15 dogs, at ease. Nobody else fits.")
+}
+
+test "the example in README.md works as it's written" {
+  tab = open_after(["Follow Rocco", "Fill it for me"])
+  expect trial_pack(tab) == ["Tango", "Luna", "Rocco", "Milanesa", "Frida"]
+  tab.type("Name of the pack", "Dawn")
+  tab.click("Save pack")
+  expect members_of(tab, "Dawn") == [palermo]
+
+  tab.click("Introductions")
+  expect chosen(tab) == ["Parque Lezama"] and plan_walks(tab)[0] == "Mora meets Borges"
+  for _ in 0..3 { tab.click("They got along") }
+  click_all(tab, ["Welcome Mora to the pack", "Rounds", "Monday"])
+  expect summary(tab) == "14 dogs in 3 walks."
+  tab.click("Mora comes")
+  expect summary(tab) == "15 dogs in 3 walks."
+  expect round_walks(tab)[2] == "Borges, Canela, Truco, Lobo and Mora"
 }

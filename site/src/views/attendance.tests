@@ -51,6 +51,14 @@ test "with Tango away his pairs are kept apart every day, and no pack is touched
   }
 }
 
+test "ticking a pack ticks its away dog too, whose tick can still be changed" {
+  tab = open_after(["Rounds", "Sunday", "Lobo is away", "Tick all of Parque Lezama"])
+  expect ticked(tab) == ["Borges", "Canela", "Lobo", "Truco"]
+    and summary(tab) == "3 dogs in 1 walk."
+  click_all(tab, ["Lobo comes", "Lobo is away"])
+  expect ticked(tab) == ["Borges", "Canela", "Truco"] and summary(tab) == "3 dogs in 1 walk."
+}
+
 test "the round follows the limit, which is a whole number from 1 to 20" {
   tab = open_after(["Rounds"])
   expect tab.value("Most dogs on a walk") == "8"
